@@ -1,0 +1,28 @@
+import ./path { origin }
+
+fn red_ring() -> List<Stroke> {
+  var painting = Painting(Dice(1, 0))
+  hole = origin.circle(0, 0, 4)
+  painting.fill(origin.circle(0, 0, 12), medium, _ => rgb(1, 0, 0), _ => 0, around: hole)
+  painting.strokes
+}
+
+test "a fill stays inside its shape, and out of what it's painted around" {
+  for stroke in red_ring() {
+    expect 3.5 < stroke.at.length() < 12.2 and 3 < (stroke.at + stroke.reach).length() < 13
+    expect stroke.color.r > 0.7 and stroke.color.g == 0
+  }
+}
+
+test "a fill leaves no bare patch" {
+  strokes = red_ring()
+  for at in origin.circle(0, 0, each(5, 8, 11)).points {
+    expect strokes.any(stroke => (stroke.at - at).length() < 0.6)
+  }
+}
+
+test "a ramp passes through its colors, and stops at its ends" {
+  colors: List<u32> = [0xff0000, 0x00ff00, 0x0000ff]
+  expect ramp(colors, -3) == rgb(1, 0, 0) and ramp(colors, 9) == rgb(0, 0, 1)
+  expect ramp(colors, 0.75) == rgb(0, 0.5, 0.5)
+}
