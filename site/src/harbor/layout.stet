@@ -1,0 +1,72 @@
+// Where a seed puts the parts of the harbor, and the hour that it paints them at.
+import shading { sin, vec2 }
+import ../dice { Dice }
+import ../painting { width }
+import ../path { Place }
+import ../sky { Sky }
+
+// The sun's colors run from its middle outward, and the sea's from the horizon to the shore.
+pub data Palette { sky: [u32; 5], glow: u32, sun: [u32; 3], sea: [u32; 4], streak: u32 }
+
+const noon = Palette {
+  sky: [0x3f8fdc, 0x66b9ea, 0xa9e0e6, 0xffe7b0, 0xffc48c],
+  glow: 0xfff3b8,
+  sun: [0xfff6b0, 0xffd02e, 0xff9a1f],
+  sea: [0x3f86d4, 0x2aa3d6, 0x2fc6cb, 0x9aebd2],
+  streak: 0xffa89a,
+}
+
+const sunset = Palette {
+  sky: [0x7580d8, 0xb68fd6, 0xf79bae, 0xffb173, 0xffd66b],
+  glow: 0xffe9a0,
+  sun: [0xffe37a, 0xff9d2e, 0xf5542c],
+  sea: [0x7a7fd6, 0x4b93d4, 0x3ab5c6, 0xa4e2cf],
+  streak: 0xff7d62,
+}
+
+const morning = Palette {
+  sky: [0x39a7c4, 0x72cfcb, 0xc9ebc4, 0xffd9b8, 0xffa9a8],
+  glow: 0xfff6d4,
+  sun: [0xfff3c0, 0xffc247, 0xff7f50],
+  sea: [0x4a8fc9, 0x23a8b8, 0x3cc9ae, 0xb4f0cb],
+  streak: 0xf78fb3,
+}
+
+pub data Layout {
+  palette: Palette,
+  sky: Sky,
+  fleet: Place,
+  village: Place,
+  lighthouse: Place,
+  palm: Place,
+  tide: F32,
+}
+
+pub fn Layout.new(seed: Int) -> Layout {
+  var dice = Dice(seed, 0)
+  palette = dice.pick([noon, sunset, morning])
+  (horizon, sun_size) = (dice.between(47, 51), dice.between(0.92, 1.04))
+  middles = dice.arrange([32 * sun_size, 50, 27, 26, 15], 4, width - 4)
+  sun = Place { at: vec2(middles[0], horizon - 12 * sun_size), size: sun_size }
+
+  // The windsock sticks out toward the middle of the picture, so the tower stands back from it.
+  inward: F32 = if middles[3] < width / 2 { 1 } else { -1 }
+  Layout {
+    palette,
+    sky: Sky { colors: palette.sky, glow: palette.glow, horizon, light: sun, radius: 8.5 },
+    fleet: Place { at: vec2(middles[1], horizon + dice.between(4, 7)), facing: dice.facing() },
+    village: Place { at: vec2(middles[2], horizon + 3), facing: dice.facing() },
+    lighthouse: Place {
+      at: vec2(middles[3] - inward * 5, 73),
+      size: dice.between(0.98, 1.08),
+      facing: inward,
+    },
+    palm: Place { at: vec2(middles[4], 75), size: dice.between(0.88, 1.02), facing: dice.facing() },
+    tide: dice.between(0, 100),
+  }
+}
+
+// How far down the picture the sea comes.
+pub fn Layout.shore(self, x: F32) -> F32 {
+  67.5 + sin(x * 0.035 + @tide) * 2.4 + sin(x * 0.13 + @tide * 2) * 1.1
+}

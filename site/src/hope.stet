@@ -1,0 +1,14 @@
+// One part of the picture, which he paints because of one clue.
+import ./clue { Clue }
+import ./dice { Dice }
+import ./painting { Painting }
+
+pub type Hope { pub readonly clue: Clue, pub dice: Dice, pub paint: Painting }
+
+// This is the only way to make a Hope, so there's none without a clue.
+pub fn Hope.from(clue: Clue, seed: Int, imagine: fn(edit Hope)) -> Hope {
+  paint = Painting(Dice(seed, 200 + Int(clue)))
+  var hope = Hope { clue, dice: Dice(seed, 100 + Int(clue)), paint }
+  imagine(edit hope)
+  hope
+}
