@@ -1,11 +1,23 @@
-// The page: it finds a GPU, and draws a frame whenever the browser wants one.
+// The page: it finds a GPU, moves the playhead, and draws a frame whenever the browser wants one.
 import browser
 import gpu
-import graphics
-import shading { Camera2d, Vec2, black, vec2 }
-import ./easel { Easel, linen_at }
-import ./picture { Picture }
-import ./schedule
+import widgets/shortcuts
+import widgets/tooltips { Tooltips }
+import ./controls { Controls }
+import ./player { Command }
+import ./stage { Stage }
+
+// A hidden tab gets no frames, so the story skips no more than this between two of them.
+const longest_frame_ms = 250
+
+const commands: List<shortcuts.Command<Command>> = [
+  shortcuts.Command { id: :play_or_pause, label: "Play or pause", keys: "k" },
+  shortcuts.Command { id: :hurry, label: "Hurry", keys: "h" },
+  shortcuts.Command { id: :flip, label: "Add or lift the ink", keys: "i" },
+  shortcuts.Command { id: :earlier, label: "Scrub back", keys: "left" },
+  shortcuts.Command { id: :later, label: "Scrub forward", keys: "right" },
+  shortcuts.Command { id: :next_tunnel, label: "Next tunnel", keys: "n" },
+]
 
 var screen: HTMLCanvasElement? = none
 var has_gpu: Bool? = none
@@ -23,32 +35,38 @@ task find_gpu {
   }
 }
 
-task draw {
+task play {
   run while @has_gpu == true and @screen is some(canvas)
 
-  picture = Picture(1)
-  var easel = Easel(picture.strokes)
-  start = await Window.next_frame()
+  var stage = Stage(player.picture)
+  var last_frame = await Window.next_frame()
   loop {
-    time = (await Window.next_frame() - start).to_int_clamped(0, schedule.ending)
-    graphics.resize_to_display(canvas)
-    pixel_size = 160 / F32(canvas.width)
-    easel.show(picture.plan.landed(time), pixel_size)
-    graphics.Frame.new(canvas).render_to_screen(black, (edit pass) => {
-      pass.camera = Camera2d {
-        top_left: Vec2.zero(),
-        size: vec2(160, F32(canvas.height) * pixel_size),
-      }
-
-      pass.fill(pixel => linen_at(pixel.position_2d(), pixel_size))
-      easel.draw(edit pass)
-    })
+    now = await Window.next_frame()
+    player.advance(u16((now.round() - last_frame.round()).to_int_clamped(0, longest_frame_ms)))
+    last_frame = now
+    stage.draw(canvas, player.picture, player.playhead.time)
   }
 }
 
 view Page() {
-  <main>
-    <canvas role="img" aria-label="A harbor paints itself." on.mount={@screen = element}></canvas>
-    if @has_gpu == false { <p>"This page needs WebGPU."</p> }
+  var listener = shortcuts.Listener()
+
+  <main
+    class="dark"
+    on.keydown={if @listener.press(event, commands) is some(command) { player.run(command) }}
+  >
+    <div class="stage">
+      <canvas
+        role="img"
+        aria-label="A prisoner digs a tunnel with a spoon, and each spoonful lands as a brushstroke in the picture above him."
+        on.mount={@screen = element}
+      ></canvas>
+      <hgroup class.gone={player.playhead.time > 4500 and @has_gpu != false}>
+        <h1>"Almost the Seaside"</h1>
+        if @has_gpu == false { <p>"This page needs WebGPU."</p> }
+      </hgroup>
+    </div>
+    <Controls/>
+    <Tooltips/>
   </main>
 }

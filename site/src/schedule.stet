@@ -18,12 +18,12 @@ pub const careful_ms = careful_spoonfuls * scoop_ms
 const rush_ms = digging_ms - careful_ms
 
 pub const flight_ms = 1000
-const inking_ms = 6000
+const inking_ms = 8000
 
 pub const last_spoonful = arriving_ms + hope_count * hope_ms
 pub const breakthrough = last_spoonful + 5000
 pub const last_ink = breakthrough + inking_ms
-const sigh = last_ink + 4000
+const sigh = last_ink + 3000
 const departure = sigh + 4000
 pub const ending = departure + 6000
 

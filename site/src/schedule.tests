@@ -25,5 +25,5 @@ test "the acts come in the story's order" {
 }
 
 test "the ink arrives evenly after the breakthrough" {
-  expect [0, 50, 3000, 9000].map(wait => inked(60, breakthrough + wait)) == [0, 500, 30000, 60000]
+  expect [0, 100, 4000, 9000].map(wait => inked(60, breakthrough + wait)) == [0, 750, 30000, 60000]
 }

@@ -1,0 +1,81 @@
+// The caption, the timeline and the buttons.
+import icons { Icon }
+import ./captions
+import ./player { Command }
+import ./schedule { breakthrough, ending, last_ink, meeting }
+
+pub view Controls() {
+  live time = player.playhead.time
+  live is_playing = player.playhead.motion == :playing
+
+  <footer class="controls">
+    <p class="caption" role="status">{captions.narration(player.picture, @time)}</p>
+    <p class="tally">{captions.tally(player.picture, @time)}</p>
+    <Timeline/>
+    <div class="buttons">
+      <IconButton
+        command={:play_or_pause}
+        label={if @is_playing { "Pause" } else { "Play" }}
+        icon={if @is_playing { icons.pause } else { icons.play }}
+        data-tip-keys="K"
+      />
+      <IconButton
+        command={:hurry}
+        label="Hurry"
+        icon={icons.fast_forward}
+        data-tip-keys="H"
+        aria-pressed={player.playhead.is_hurried}
+      />
+      <IconButton command={:next_tunnel} label="Next tunnel" icon={icons.shovel} data-tip-keys="N"/>
+      <button
+        class="flip"
+        data-tip="Cross the moment of truth"
+        data-tip-keys="I"
+        on.click={player.run(:flip)}
+      >
+        if player.playhead.faces_truth() { "Lift the ink" } else { "Break through" }
+      </button>
+      <input
+        inputmode="numeric"
+        aria-label="Seed"
+        data-tip="Each seed is a different picture"
+        value={player.seed}
+        on.change={player.start(value)}
+      />
+    </div>
+  </footer>
+}
+
+view IconButton(command: Command, label: Str, icon: icons.Drawing, ...button) {
+  <button class="icon ghost" aria-label={label} data-tip={label} on.click={player.run(command)} ...>
+    <Icon name={icon}/>
+  </button>
+}
+
+// A clue is named on the timeline only once he has met it.
+view Timeline() {
+  <div class="timeline">
+    for hope, clue in player.picture.clues key hope {
+      <span class="mark" style.left="{percent(meeting(hope))}%">
+        if player.playhead.time >= meeting(hope) { {clue.label} }
+      </span>
+    }
+    <span
+      class="mark ink"
+      style.left="{percent(breakthrough)}%"
+      style.width="{percent(last_ink - breakthrough)}%"
+    >
+      "Ink"
+    </span>
+    <input
+      type="range"
+      aria-label="Time"
+      min="0"
+      max={ending}
+      value={Int(player.playhead.time)}
+      on.input={player.scrub_to(value)}
+    />
+  </div>
+}
+
+fn percent(time: Int) -> F64 { F64(time) * 100 / F64(ending) }

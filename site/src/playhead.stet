@@ -1,0 +1,46 @@
+// Which tunnel is showing, how far it has got, and how it's moving.
+import ./schedule { Time, breakthrough, ending, last_ink }
+
+const hurried_speed = 4
+const gliding_speed = 7
+
+pub type Motion = playing | paused | gliding(to: Time)
+
+pub data Playhead { seed: u32, time: Time = 0, motion: Motion = :playing, is_hurried: Bool = false }
+
+// When one tunnel ends, the next seed's begins.
+pub fn Playhead.advance(edit self, elapsed_ms: u16) {
+  match @motion {
+    :paused => {}
+    :playing => {
+      later = @time + Int(elapsed_ms) * (if @is_hurried { hurried_speed } else { 1 })
+      if later > ending { @start(@seed +% 1) } else { @time = later }
+    }
+    :gliding(to) => {
+      reach = Int(elapsed_ms) * gliding_speed
+      @time += (to - @time).clamp(-reach, reach)
+      if @time == to { @motion = :paused }
+    }
+  }
+}
+
+pub fn Playhead.start(edit self, seed: u32) { (@seed, @time, @motion) = (seed, 0, :playing) }
+
+pub fn Playhead.scrub_to(edit self, time: Int) {
+  (@time, @motion) = (time.clamp(0, ending), :paused)
+}
+
+pub fn Playhead.play_or_pause(edit self) {
+  @motion = if @motion == :playing { :paused } else { :playing }
+}
+
+// Whether it's past the breakthrough, or on its way there.
+pub fn Playhead.faces_truth(self) -> Bool {
+  if @motion is :gliding(to) { to > breakthrough } else { @time > breakthrough }
+}
+
+// Glides across the arrival of the ink, to whichever side it isn't on.
+pub fn Playhead.flip(edit self) {
+  @motion = :gliding(if @faces_truth() { breakthrough } else { last_ink })
+  @time = @time.clamp(breakthrough, last_ink)
+}

@@ -1,0 +1,27 @@
+test "it plays, hurries and pauses" {
+  var playhead = Playhead { seed: 7 }
+  playhead.advance(100)
+  playhead.is_hurried = true
+  playhead.advance(100)
+  playhead.play_or_pause()
+  playhead.advance(100)
+  expect playhead.time == 500
+}
+
+test "scrubbing stops at the end of a tunnel, and playing goes on to the next" {
+  var playhead = Playhead { seed: 7 }
+  playhead.scrub_to(ending + 999)
+  playhead.advance(16)
+  expect (playhead.seed, playhead.time) == (7, ending)
+  playhead.play_or_pause()
+  playhead.advance(16)
+  expect playhead == Playhead { seed: 8 }
+}
+
+test "a flip from anywhere comes to rest on the other side of the ink" (time: Time) {
+  var playhead = Playhead { seed: 7, time }
+  playhead.flip()
+  for _ in 0..20 { playhead.advance(100) }
+  expect playhead.time == (if time <= breakthrough { last_ink } else { breakthrough })
+  expect playhead.motion == :paused
+}
