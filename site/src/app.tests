@@ -1,4 +1,8 @@
-import test_tabs { BrowserTab, css, open_blank_tab, open_tab, wait }
+import shading { Vec2, vec2 }
+import test_tabs { BrowserTab, TestColor, css, open_blank_tab, open_tab, wait }
+import ./camera
+import ./harbor/layout as harbor
+import ./schedule { Time, breakthrough, last_ink }
 
 with test_tabs
 
@@ -49,4 +53,74 @@ test "the seed comes from the address, the next tunnel or its field" {
   tab.type("Seed", "12")
   tab.press("enter")
   expect tab.value("Seed") == "12" and tab.is_visible("Spoonfuls: 0")
+}
+
+// ## What the canvas shows
+
+// A tab that's paused at some time in a tunnel.
+type Viewer { tab: BrowserTab, window: Vec2, time: Time = 0 }
+
+fn Viewer.new(seed: Int, time: Time) -> Viewer {
+  tab = open_playing("/?seed={seed}")
+  tab.resize(820, 600)
+  box = tab.bounding_box(css("canvas"))
+  var viewer = Viewer { tab, window: vec2(F32(box.width), F32(box.height)) }
+  viewer.go_to(time)
+  viewer
+}
+
+fn Viewer.go_to(edit self, time: Time) {
+  @time = time
+  @tab.type("Time", "{time}")
+  @redraw()
+}
+
+fn Viewer.redraw(self) {
+  @tab.set_gpu_drawing(true)
+  wait(500ms)
+}
+
+// Where a point of the world is on the canvas.
+fn Viewer.pixel(self, at: Vec2) -> (F64, F64) {
+  shown = camera.framing(@window)
+  pixel = (at - shown.top_left) / shown.size * @window
+  (F64(pixel.x), F64(pixel.y))
+}
+
+fn Viewer.color(self, at: Vec2) -> TestColor {
+  (x, y) = @pixel(at)
+  @tab.color_at(css("canvas"), x, y)
+}
+
+// Whether there's such a color at a point, or just beside it.
+fn Viewer.finds(self, at: Vec2, is_wanted: fn(TestColor) -> Bool) -> Bool {
+  [vec2(0, 0), vec2(0.2, 0), vec2(-0.2, 0), vec2(0, 0.2), vec2(0, -0.2)].any(
+    step => is_wanted(@color(at + step))
+  )
+}
+
+fn is_ink(color: TestColor) -> Bool { color.r < 50 and color.g < 45 and 25 < color.b < 60 }
+
+fn is_linen(color: TestColor) -> Bool {
+  225 < color.r < 250 and 215 < color.g < 238 and 193 < color.b < 214
+}
+
+fn is_golden(color: TestColor) -> Bool { color.r > 220 and color.g > 110 and color.b < 150 }
+fn is_blue(color: TestColor) -> Bool { Int(color.b) > Int(color.r) + 30 and color.b > 130 }
+fn is_white(color: TestColor) -> Bool { color.r > 215 and color.g > 215 and color.b > 220 }
+
+test "the bare canvas becomes a sun, a sky and a sea, and the ink makes a dryer" {
+  set_time_limit(3m)
+  layout = harbor.Layout(3)
+  (sun, water) = (layout.sky.light, vec2(3, layout.sky.horizon + 6.5))
+  var viewer = Viewer(3, 6000)
+  expect is_linen(viewer.color(sun.point(5, 0))) and is_linen(viewer.color(water))
+
+  viewer.go_to(breakthrough)
+  expect is_golden(viewer.color(sun.point(5, 0)))
+  expect is_blue(viewer.color(vec2(3, 4))) and is_blue(viewer.color(water))
+  expect not viewer.finds(sun.point(-14, 0), is_ink)
+
+  viewer.go_to(last_ink)
+  expect viewer.finds(sun.point(-14, 0), is_ink) and viewer.finds(sun.point(-8.7, 0), is_ink)
 }

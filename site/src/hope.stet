@@ -1,14 +1,15 @@
-// One part of the picture, which he paints because of one clue.
+// One part of the picture, which he paints because of one clue, and the ink that will undo it.
 import ./clue { Clue }
 import ./dice { Dice }
+import ./ink { Pen }
 import ./painting { Painting }
 
-pub type Hope { pub readonly clue: Clue, pub dice: Dice, pub paint: Painting }
+pub type Hope { pub readonly clue: Clue, pub dice: Dice, pub paint: Painting, pub pen: Pen }
 
 // This is the only way to make a Hope, so there's none without a clue.
 pub fn Hope.from(clue: Clue, seed: Int, imagine: fn(edit Hope)) -> Hope {
   paint = Painting(Dice(seed, 200 + Int(clue)))
-  var hope = Hope { clue, dice: Dice(seed, 100 + Int(clue)), paint }
+  var hope = Hope { clue, dice: Dice(seed, 100 + Int(clue)), paint, pen: Pen() }
   imagine(edit hope)
   hope
 }

@@ -76,6 +76,9 @@ pub fn traced(steps: Size, formula: fn(F32) -> Vec2) -> Path {
   Path { points: List.filled_by(steps + 1, step => formula(F32(step) / F32(steps))) }
 }
 
+// This line, going straight on into another.
+pub fn Path.then(self, next: Path) -> Path { Path { points: @points + next.points } }
+
 // The top left and bottom right corners of the box around the path.
 pub fn Path.bounds(self) -> (Vec2, Vec2) {
   var low = @points[0], high = @points[0]

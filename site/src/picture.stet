@@ -1,7 +1,8 @@
 // The double picture that a seed composes.
 import ./clue { Clue }
 import ./harbor/harbor
-import ./schedule { Plan, hope_count }
+import ./ink { Dash, Pen }
+import ./schedule { LineCount, Plan, hope_count }
 import ./stroke { Stroke }
 
 // No other module can write these fields, and nothing here changes a Picture once it's made.
@@ -10,15 +11,25 @@ pub type Picture {
   pub readonly clues: List<Clue>,
   pub readonly plan: Plan,
   pub readonly strokes: List<Stroke>,
+  pub readonly lines: LineCount,
+  pub readonly ink: List<Dash>,
 }
 
 pub fn Picture.new(seed: Int) -> Picture {
   hopes = harbor.hopes(seed)
-  var plan = Plan { spoonfuls: [0; hope_count] }, strokes = List<Stroke>()
+  var plan = Plan { spoonfuls: [0; hope_count] }, strokes = List<Stroke>(), pen = Pen()
   for number, hope in hopes {
     plan.spoonfuls[number] = u16(hope.paint.strokes.size)
     strokes.extend(hope.paint.strokes)
+    pen.extend(hope.pen)
   }
 
-  Picture { seed, clues: hopes.map(hope => hope.clue), plan, strokes }
+  Picture {
+    seed,
+    clues: hopes.map(hope => hope.clue),
+    plan,
+    strokes,
+    lines: pen.line_count(),
+    ink: pen.dashes(),
+  }
 }

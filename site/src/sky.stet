@@ -9,7 +9,7 @@ import ./path { Place, origin }
 // `radius` is its size in its own place.
 pub data Sky { colors: [u32; 5], glow: u32, horizon: F32, light: Place, radius: F32 }
 
-const broad = Brush { size: 1.15, length: 3.8, spill: 1.2, scatter: 2.2, variety: 0.09 }
+const broad = Brush { size: 1.3, length: 3.6, spill: 1, scatter: 2.8, variety: 0.11 }
 
 fn Sky.color(self, at: Vec2) -> Rgb {
   open = ramp(@colors, at.y / @horizon + wander(at + @light.at, 26, 7) * 0.11)

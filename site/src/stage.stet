@@ -1,17 +1,19 @@
 // Draws one moment of a tunnel, from back to front.
 import browser
-import graphics { Frame }
-import shading { black, vec2 }
+import gpu
+import graphics { Frame, RenderPass }
+import shading { Quad, black, vec2 }
 import ./camera
 import ./easel { Easel, linen_at }
+import ./ink { Dash, ink_color }
 import ./picture { Picture }
-import ./schedule { Time }
+import ./schedule { Time, inked }
 
 // What the GPU keeps of the picture that has this seed.
-pub type Stage { seed: Int, easel: Easel }
+pub type Stage { seed: Int, easel: Easel, ink: gpu.Buffer<Dash> }
 
 pub fn Stage.new(picture: Picture) -> Stage {
-  Stage { seed: picture.seed, easel: Easel(picture.strokes) }
+  Stage { seed: picture.seed, easel: Easel(picture.strokes), ink: gpu.Buffer.of(picture.ink) }
 }
 
 pub fn Stage.draw(edit self, canvas: HTMLCanvasElement, picture: Picture, time: Time) {
@@ -25,5 +27,15 @@ pub fn Stage.draw(edit self, canvas: HTMLCanvasElement, picture: Picture, time: 
     pass.camera = view
     pass.fill(pixel => linen_at(pixel.position_2d(), pixel_size))
     @easel.draw(edit pass)
+    @draw_ink(edit pass, F32(inked(picture.lines, time)), pixel_size)
   })
+}
+
+fn Stage.draw_ink(self, edit pass: RenderPass, drawn: F32, pixel_size: F32) {
+  pass.draw_quads(
+    @ink,
+    :alpha,
+    dash => if dash.turn < drawn { dash.quad(pixel_size) } else { Quad.square(dash.from, 0) },
+    (pixel, dash) => ink_color.with_alpha(dash.coverage(pixel.position_2d(), pixel_size)),
+  )
 }

@@ -47,7 +47,7 @@ pub fn Layout.new(seed: Int) -> Layout {
   palette = dice.pick([noon, sunset, morning])
   (horizon, sun_size) = (dice.between(47, 51), dice.between(0.92, 1.04))
   middles = dice.arrange([32 * sun_size, 50, 27, 26, 15], 4, width - 4)
-  sun = Place { at: vec2(middles[0], horizon - 12 * sun_size), size: sun_size }
+  sun = Place { at: vec2(middles[0], horizon - 13.5 * sun_size), size: sun_size }
 
   // The windsock sticks out toward the middle of the picture, so the tower stands back from it.
   inward: F32 = if middles[3] < width / 2 { 1 } else { -1 }

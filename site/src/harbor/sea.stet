@@ -1,22 +1,27 @@
 // The sea, which is a flooded floor, and its surf, which is suds.
-import shading { Rgb, Vec2, abs, direction, mix, smoothstep, srgb, vec2 }
+import shading { Rgb, Vec2, abs, direction, mix, sin, smoothstep, srgb, vec2 }
 import ../hope { Hope }
+import ../laundry/suds
 import ../painting { Brush, ramp, wander, width }
-import ../path { Path, origin, traced }
-import ../sky { circling }
+import ../path { Path, traced }
 import ./layout { Layout }
 
-const foam: [u32; _] = [0xffffff, 0xfffdf4, 0xc3e3f2]
+const foam: [u32; _] = [0xf2fffa, 0x8fdcdc, 0xe2f3fa, 0xffffff, 0xfffdf4]
 
 pub fn add(edit hope: Hope, layout: Layout) {
   paint_water(edit hope, layout)
   paint_glitter(edit hope, layout)
-  for k in 0..4 {
-    left = 6 + F32(k) * 38 + hope.dice.between(0, 16)
-    add_breaker(edit hope, layout, left, left + hope.dice.between(10, 18), offshore: 5.5, size: 1.2)
+  for k in 0..2 {
+    left = 6 + F32(k) * 62 + hope.dice.between(0, 30)
+    right = left + hope.dice.between(20, 30)
+    add_breaker(edit hope, layout, Breaker { left, right, offshore: 4.5, size: 2.1 })
   }
 
-  add_breaker(edit hope, layout, 4, width - 4, offshore: 0.6, size: 2.3)
+  add_breaker(edit hope, layout, Breaker { left: 2, right: width - 2, offshore: -0.8, size: 3.8 })
+  for k in 0..4 {
+    x = 6 + F32(k) * 36 + hope.dice.between(0, 18)
+    suds.draw_bubbles(edit hope, vec2(x, layout.shore(x) - 2), 6)
+  }
 }
 
 fn paint_water(edit hope: Hope, layout: Layout) {
@@ -60,30 +65,37 @@ fn paint_glitter(edit hope: Hope, layout: Layout) {
   }
 }
 
-// A breaker is a row of round curls, which follows the shore.
-fn add_breaker(edit hope: Hope, layout: Layout, left: F32, right: F32, offshore: F32, size: F32) {
-  var x = left
-  while x < right {
-    radius = size * hope.dice.between(0.55, 1.05) * (1 + wander(vec2(x, layout.tide), 11, 1) * 0.5)
-    center = vec2(x, layout.shore(x) - offshore - radius * 0.35)
-    hope.paint.fill(
-      origin.circle(center.x, center.y, radius),
-      Brush { size: 0.42, spill: 0.4, variety: 0.04 },
-      at => ramp(foam, (at.y - center.y) / radius * 0.6 + 0.45),
-      at => circling(center + vec2(0.4, radius * 0.6), at),
-    )
+// A line of surf, which follows the shore at a distance.
+type Breaker { left: F32, right: F32, offshore: F32, size: F32 }
 
-    for _ in 0..7 {
-      spray = center + vec2(0, -radius * 0.7) + hope.dice.offset(radius)
-      hope.paint.dab(
-        spray,
-        direction(hope.dice.between(-1, 0)) * 0.45,
-        0.17,
-        srgb(0xffffff),
-        variety: 0.03,
-      )
+// It rises in crests, and thins to nothing at each end.
+fn Breaker.height(self, x: F32, tide: F32) -> F32 {
+  crests = 1 + sin(x * 0.42 + sin(x * 0.42) * 0.7 + tide) * 0.3 + wander(vec2(x, tide), 13, 1) * 0.5
+  @size * crests * smoothstep(-2, 7, min(x - @left, @right - x))
+}
+
+fn add_breaker(edit hope: Hope, layout: Layout, breaker: Breaker) {
+  Breaker { left, right, offshore, .. } = breaker
+  foot = traced(80, t => vec2(mix(left, right, t), layout.shore(mix(left, right, t)) - offshore))
+  crest = foot.points.map(at => at - vec2(0, breaker.height(at.x, layout.tide)))
+  surf = Path { points: crest + foot.points.reversed() }
+  hope.paint.fill(
+    surf,
+    Brush { size: 0.5, length: 3, spill: 0.5, scatter: 1, variety: 0.05 },
+    at => {
+      rise = layout.shore(at.x) - offshore - at.y
+      ramp(foam, rise / (breaker.height(at.x, layout.tide) + 0.1) + wander(at, 2.5, 2.5) * 0.3)
+    },
+    at => wander(at, 2.2, 2.2) * 1.3 - 0.35,
+  )
+
+  for top in crest {
+    for _ in 0..((right - left) / 30).ceil().to_int_clamped() {
+      spray = top + hope.dice.offset(breaker.height(top.x, layout.tide) * 0.4)
+      reach = direction(hope.dice.between(-1.2, 0)) * 0.45
+      hope.paint.dab(spray, reach, 0.17, srgb(0xffffff), variety: 0.03)
     }
-
-    x += radius * 1.35
   }
+
+  suds.draw_heap(edit hope, surf, breaker.size)
 }

@@ -1,11 +1,18 @@
 // The sun, which is the door of a dryer.
 import shading { srgb, vec2 }
 import ../hope { Hope }
+import ../laundry/floor
+import ../laundry/machine
 import ../painting { Brush, ramp, wander }
 import ../sky { circling, soft_box }
 import ./layout { Layout }
 
-pub fn add(edit hope: Hope, layout: Layout) { paint(edit hope, layout) }
+pub fn add(edit hope: Hope, layout: Layout) {
+  paint(edit hope, layout)
+  floor.draw(edit hope.pen, layout.sky.horizon)
+  machine.draw(edit hope.pen, layout.sky.light)
+  machine.draw_tumbling(edit hope.pen, layout.sky.light)
+}
 
 fn paint(edit hope: Hope, layout: Layout) {
   (sun, palette) = (layout.sky.light, layout.palette)

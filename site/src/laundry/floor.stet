@@ -1,0 +1,32 @@
+// The walls that close the picture in, and the tiles that turn any ground or water into a floor.
+import shading { Vec2, mix, vec2 }
+import ../ink { Pen }
+import ../painting { height, width }
+import ../path { Path, origin }
+
+const left: F32 = 0.8
+const right: F32 = width - left
+
+pub fn draw(edit pen: Pen, horizon: F32) {
+  room = origin.box(left, 0.8, right, height).then(origin.box(left, 0.8, right, horizon))
+  pen.line(room, nib: :bold)
+  pen.line(receding_joints(horizon), nib: :thin)
+  for nearness in [F32(0.17), 0.41, 0.78] {
+    y = mix(horizon, height, nearness)
+    pen.line(Path { points: [vec2(left, y), vec2(right, y)] }, nib: :thin)
+  }
+}
+
+// The pen goes down one joint and back up the next.
+fn receding_joints(horizon: F32) -> Path {
+  var points = List<Vec2>()
+  for joint in -6..=6 {
+    far = vec2(width / 2 + F32(joint) * 12, horizon)
+    near = vec2(width / 2 + F32(joint) * (right - left) / 8, height)
+    inside = near.x.clamp(left, right)
+    end = if inside == near.x { near } else { far.mix(near, (inside - far.x) / (near.x - far.x)) }
+    points.extend(if joint % 2 == 0 { [end, far] } else { [far, end] })
+  }
+
+  Path { points }
+}
