@@ -71,12 +71,8 @@ fn Viewer.new(seed: Int, time: Time) -> Viewer {
 
 fn Viewer.go_to(edit self, time: Time) {
   @time = time
-  @tab.type("Time", "{time}")
-  @redraw()
-}
-
-fn Viewer.redraw(self) {
   @tab.set_gpu_drawing(true)
+  @tab.type("Time", "{time}")
   wait(500ms)
 }
 
@@ -123,4 +119,18 @@ test "the bare canvas becomes a sun, a sky and a sea, and the ink makes a dryer"
 
   viewer.go_to(last_ink)
   expect viewer.finds(sun.point(-14, 0), is_ink) and viewer.finds(sun.point(-8.7, 0), is_ink)
+}
+
+test "the sails become sheets, and the lighthouse becomes a guard with a sock" {
+  set_time_limit(3m)
+  layout = harbor.Layout(3)
+  (tower, sail) = (layout.lighthouse, layout.fleet.point(-1, -19))
+  (moustache, heel) = (tower.point(-1, -34), tower.point(12.1, -21.1))
+  var viewer = Viewer(3, breakthrough)
+  expect [F32(-1), 0, 1].any(x => is_white(viewer.color(sail + vec2(x, 0))))
+    and viewer.finds(tower.point(3, -23), is_white)
+  expect not viewer.finds(moustache, is_ink) and not viewer.finds(heel, is_ink)
+
+  viewer.go_to(last_ink)
+  expect viewer.finds(moustache, is_ink) and viewer.finds(heel, is_ink)
 }

@@ -21,8 +21,8 @@ pub data Brush {
   variety: F32 = 0.12,
 }
 
-pub const fine = Brush { size: 0.4, length: 3 }
-pub const medium = Brush { size: 0.65 }
+pub const fine = Brush { size: 0.55, length: 3, variety: 0.15 }
+pub const medium = Brush { size: 0.75, variety: 0.17 }
 
 // A painter blocks a shape in, and goes over it with smaller and smaller brushes. `coverage` is how
 // many times over a coat's strokes would cover the shape.

@@ -55,7 +55,7 @@ pub fn beat_at(time: Time) -> Beat {
   if time < arriving_ms { return Beat { act: :arriving, from: 0, to: arriving_ms } }
   if time >= departure { return Beat { act: :leaving, from: departure, to: ending } }
   if time >= sigh { return Beat { act: :sighing, from: sigh, to: departure } }
-  if time >= breakthrough { return Beat { act: :staring, from: breakthrough, to: sigh } }
+  if time > breakthrough { return Beat { act: :staring, from: breakthrough, to: sigh } }
   if time >= last_spoonful {
     return Beat { act: :pushing, from: last_spoonful, to: breakthrough }
   }

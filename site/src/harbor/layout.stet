@@ -1,7 +1,7 @@
 // Where a seed puts the parts of the harbor, and the hour that it paints them at.
 import shading { sin, vec2 }
 import ../dice { Dice }
-import ../painting { width }
+import ../laundry/guard
 import ../path { Place }
 import ../sky { Sky }
 
@@ -46,22 +46,20 @@ pub fn Layout.new(seed: Int) -> Layout {
   var dice = Dice(seed, 0)
   palette = dice.pick([noon, sunset, morning])
   (horizon, sun_size) = (dice.between(47, 51), dice.between(0.92, 1.04))
-  middles = dice.arrange([32 * sun_size, 50, 27, 26, 15], 4, width - 4)
+  middles = guard.arrange(edit dice, [31 * sun_size, 52, 25, 13, 31])
   sun = Place { at: vec2(middles[0], horizon - 13.5 * sun_size), size: sun_size }
 
-  // The windsock sticks out toward the middle of the picture, so the tower stands back from it.
-  inward: F32 = if middles[3] < width / 2 { 1 } else { -1 }
   Layout {
     palette,
     sky: Sky { colors: palette.sky, glow: palette.glow, horizon, light: sun, radius: 8.5 },
-    fleet: Place { at: vec2(middles[1], horizon + dice.between(4, 7)), facing: dice.facing() },
+    fleet: Place { at: vec2(middles[1], horizon + dice.between(6, 8)), facing: dice.facing() },
     village: Place { at: vec2(middles[2], horizon + 3), facing: dice.facing() },
     lighthouse: Place {
-      at: vec2(middles[3] - inward * 5, 73),
-      size: dice.between(0.98, 1.08),
-      facing: inward,
+      at: vec2(middles[4] + 5.5, 73),
+      size: dice.between(0.95, 1.05),
+      facing: -1,
     },
-    palm: Place { at: vec2(middles[4], 75), size: dice.between(0.88, 1.02), facing: dice.facing() },
+    palm: Place { at: vec2(middles[3], 75), size: dice.between(0.88, 1.02), facing: dice.facing() },
     tide: dice.between(0, 100),
   }
 }
