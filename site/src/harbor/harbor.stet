@@ -1,17 +1,21 @@
 // A harbor, which is the laundry's wash house.
 import ../hope { Hope }
+import ./beach
 import ./fleet
 import ./layout { Layout }
 import ./lighthouse
 import ./sea
 import ./sun
+import ./village
 
 pub fn hopes(seed: Int) -> List<Hope> {
   layout = Layout(seed)
   [
     Hope.from(:warmth, seed, (edit hope) => sun.add(edit hope, layout)),
     Hope.from(:sloshing, seed, (edit hope) => sea.add(edit hope, layout)),
+    Hope.from(:singing, seed, (edit hope) => village.add(edit hope, layout.village)),
     Hope.from(:flapping, seed, (edit hope) => fleet.add(edit hope, layout.fleet)),
+    Hope.from(:grit, seed, (edit hope) => beach.add(edit hope, layout)),
     Hope.from(:beam, seed, (edit hope) => lighthouse.add(edit hope, layout.lighthouse)),
   ]
 }
