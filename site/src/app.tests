@@ -119,6 +119,8 @@ test "the bare canvas becomes a sun, a sky and a sea, and the ink makes a dryer"
 
   viewer.go_to(last_ink)
   expect viewer.finds(sun.point(-14, 0), is_ink) and viewer.finds(sun.point(-8.7, 0), is_ink)
+  expect viewer.finds(layout.overhead.window.point(1.6, 2), is_ink)
+  expect viewer.finds(layout.overhead.sign.point(-15.4, 0), is_ink)
 }
 
 test "the sails become sheets, and the lighthouse becomes a guard with a sock" {

@@ -8,9 +8,9 @@ const dash_length: F32 = 0.45
 pub const ink_color = srgb(0x17121f)
 
 pub table Nib | radius: F32 {
-  thin        | 0.15
-  regular     | 0.25
-  bold        | 0.36
+  thin        | 0.14
+  regular     | 0.23
+  bold        | 0.33
 }
 
 // A `cover` isn't drawn. It's the outline of something solid, which hides the lines before it.

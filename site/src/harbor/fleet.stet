@@ -84,15 +84,15 @@ fn sail_color(at: Vec2, trim: Rgb, is_ticking: Bool) -> Rgb {
   if is_dyed { cloth * trim.mix(cloth, 0.15) } else { cloth }
 }
 
-// One rope comes down from the ceiling, and passes along both rows of yards.
+// Two ropes run between two posts, one along each row of yards.
 fn draw_clothesline(edit hope: Hope, boats: [Place]) {
-  (first, last) = (boats[0].point(-9, -31), boats[boats.size - 1].point(10, -31))
-  lower = boats.flat_map(boat => boat.path("-6.4,-26.1 6.4,-26.1").points)
-  upper = boats.flat_map(boat => boat.path("-3.2,-34 3.2,-34").points)
-  var points: List<Vec2> = [vec2(first.x, 1), first]
-  points.extend(lower + [last, vec2(last.x, 1), last - vec2(0, 5)])
-  points.extend(upper.reversed() + [first - vec2(0, 5)])
-  hope.pen.line(Path { points }, nib: :thin)
+  lower = Path { points: boats.flat_map(boat => boat.path("-6.4,-26.1 6.4,-26.1").points) }
+  upper = Path { points: boats.flat_map(boat => boat.path("-3.2,-34 3.2,-34").points).reversed() }
+  near_post = boats[0].path("-8.8,-1 -8.8,-36.5 -8.8,-27")
+  far_post = boats[boats.size - 1].path("9.6,-27 9.6,-1 9.6,-36.5 9.6,-35.5")
+  hope.pen.line(
+    near_post.then(lower).then(far_post).then(upper).then(boats[0].path("-3.2,-34 -8.8,-35.5"))
+  )
 }
 
 fn draw_washing(edit hope: Hope, boat: Place) {

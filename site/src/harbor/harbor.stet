@@ -14,7 +14,10 @@ pub fn hopes(seed: Int) -> List<Hope> {
     Hope.from(:warmth, seed, (edit hope) => sun.add(edit hope, layout)),
     Hope.from(:sloshing, seed, (edit hope) => sea.add(edit hope, layout)),
     Hope.from(:singing, seed, (edit hope) => village.add(edit hope, layout.village)),
-    Hope.from(:flapping, seed, (edit hope) => fleet.add(edit hope, layout.fleet)),
+    Hope.from(:flapping, seed, (edit hope) => {
+      fleet.add(edit hope, layout.fleet)
+      layout.overhead.add_birds(edit hope)
+    }),
     Hope.from(:grit, seed, (edit hope) => beach.add(edit hope, layout)),
     Hope.from(:beam, seed, (edit hope) => lighthouse.add(edit hope, layout.lighthouse)),
   ]

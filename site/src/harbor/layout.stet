@@ -1,7 +1,9 @@
 // Where a seed puts the parts of the harbor, and the hour that it paints them at.
-import shading { sin, vec2 }
+import shading { sign, sin, vec2 }
 import ../dice { Dice }
 import ../laundry/guard
+import ../overhead { Overhead }
+import ../painting { width }
 import ../path { Place }
 import ../sky { Sky }
 
@@ -35,6 +37,7 @@ const morning = Palette {
 pub data Layout {
   palette: Palette,
   sky: Sky,
+  overhead: Overhead,
   fleet: Place,
   village: Place,
   lighthouse: Place,
@@ -52,6 +55,7 @@ pub fn Layout.new(seed: Int) -> Layout {
   Layout {
     palette,
     sky: Sky { colors: palette.sky, glow: palette.glow, horizon, light: sun, radius: 8.5 },
+    overhead: Overhead(edit dice, palette.streak),
     fleet: Place { at: vec2(middles[1], horizon + dice.between(6, 8)), facing: dice.facing() },
     village: Place { at: vec2(middles[2], horizon + 3), facing: dice.facing() },
     lighthouse: Place {
@@ -59,7 +63,11 @@ pub fn Layout.new(seed: Int) -> Layout {
       size: dice.between(0.95, 1.05),
       facing: -1,
     },
-    palm: Place { at: vec2(middles[3], 75), size: dice.between(0.88, 1.02), facing: dice.facing() },
+    palm: Place {
+      at: vec2(middles[3], 75),
+      size: dice.between(0.8, 0.95),
+      facing: sign(width / 2 - middles[3]),
+    },
     tide: dice.between(0, 100),
   }
 }

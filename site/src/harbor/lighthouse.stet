@@ -18,9 +18,9 @@ pub fn add(edit hope: Hope, tower: Place) {
 }
 
 fn paint_beams(edit hope: Hope, lantern: Place) {
-  for _ in 0..520 {
+  for _ in 0..380 {
     heading = direction(hope.dice.spread(0.15)) * hope.dice.facing()
-    distance = 4 + hope.dice.between(0, 1).powi(2) * 18
+    distance = 4 + hope.dice.between(0, 1).powi(2) * 13
     at = lantern.at + heading * distance
     if at.x > width - 3 { continue }
     hope.paint.dab(

@@ -12,6 +12,7 @@ pub fn add(edit hope: Hope, layout: Layout) {
   floor.draw(edit hope.pen, layout.sky.horizon)
   machine.draw(edit hope.pen, layout.sky.light)
   machine.draw_tumbling(edit hope.pen, layout.sky.light)
+  layout.overhead.add_clouds(edit hope)
 }
 
 fn paint(edit hope: Hope, layout: Layout) {
@@ -25,7 +26,7 @@ fn paint(edit hope: Hope, layout: Layout) {
 
   layout.sky.paint(edit hope, (at, color) => {
     cabinet = soft_box(sun.local(at) + vec2(0, 1.5), vec2(14.5, 17), 3.5)
-    color.mix(srgb(palette.glow), cabinet * 0.62)
+    layout.overhead.tint_sky(at, color).mix(srgb(palette.glow), cabinet * 0.62)
   })
 
   // The halo is the rim of the door.

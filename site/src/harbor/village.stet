@@ -32,6 +32,7 @@ pub fn add(edit hope: Hope, village: Place) {
 // A roof is a bottle's shoulders, and its chimney is the cap.
 const bottle = "-2.4,0 -2.4,-5 -0.8,-7 -0.8,-8.4 0.8,-8.4 0.8,-7 -0.8,-7 0.8,-7 2.4,-5"
   + " 2.4,-4 -2.4,-4 -2.4,-1.2 2.4,-1.2 2.4,-4 2.4,0"
+
 const jug = "-2.4,0 -2.4,-2.6 Q 0,0 2.4,-2.6 Q 0,-5.4 -2.4,-2.6 -2.4,-5 Q -2.2,-6.6 -0.8,-7"
   + " -0.8,-8.4 0.8,-8.4 0.8,-7 Q 3.6,-7.8 2.4,-5 0.8,-7 2.4,-5 2.4,0"
 
@@ -39,7 +40,10 @@ fn paint_hill(edit hope: Hope, village: Place) {
   hope.paint.fill(
     village.path("-15.5,0 Q -13,-9 -11.6,-17 Q -10,-29 -1,-29 Q 9,-29 11.6,-18 Q 13,-8 15.5,0"),
     Brush { size: 0.8, length: 2.2, spill: 0.7, scatter: 1.5, variety: 0.2 },
-    at => ramp([0x3f9a86, 0x7cc06a, 0xcfdc78], 0.55 + village.local(at).x / 40 + wander(at, 3, 2) * 0.5),
+    at => ramp(
+      [0x3f9a86, 0x7cc06a, 0xcfdc78],
+      0.55 + village.local(at).x / 40 + wander(at, 3, 2) * 0.5,
+    ),
     at => wander(at, 2, 2) * 1.2,
   )
 
@@ -62,7 +66,9 @@ fn paint_house(edit hope: Hope, house: Place, color: Rgb) {
 
   hope.paint.dab(house.point(0, -7.4), vec2(0, 1.1), 0.6, srgb(0xfff0dc))
   hope.paint.block(house.path("-3.1,-4.8 -1,-7.2 1,-7.2 3.1,-4.8"), srgb(0xe8683f))
-  for x in [F32(-1), 1] { hope.paint.dab(house.point(x, -2.6), vec2(0, 0.9), 0.42, srgb(0x3f6cab)) }
+  for x in [F32(-1), 1] {
+    hope.paint.dab(house.point(x, -2.6), vec2(0, 0.9), 0.42, srgb(0x3f6cab))
+  }
 }
 
 fn draw_shelves(edit hope: Hope, village: Place) {
