@@ -2,7 +2,8 @@ import shading { Vec2, vec2 }
 import test_tabs { BrowserTab, TestColor, css, open_blank_tab, open_tab, wait }
 import ./camera
 import ./harbor/layout as harbor
-import ./schedule { Time, breakthrough, last_ink }
+import ./picture { Picture }
+import ./schedule { Time, breakthrough, last_ink, meeting }
 
 with test_tabs
 
@@ -135,4 +136,15 @@ test "the sails become sheets, and the lighthouse becomes a guard with a sock" {
 
   viewer.go_to(last_ink)
   expect viewer.finds(moustache, is_ink) and viewer.finds(heel, is_ink)
+}
+
+test "the tunnel grows through the earth, and is lit where he is" {
+  set_time_limit(3m)
+  tunnel = Picture(3).tunnel
+  behind_him = tunnel.floor(tunnel.stop(1) - 3) - vec2(0, 5)
+  var viewer = Viewer(3, 8000)
+  solid = viewer.color(behind_him)
+  expect 140 > solid.r > solid.g > solid.b
+  viewer.go_to(meeting(1))
+  expect viewer.color(behind_him).r > 150
 }

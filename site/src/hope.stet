@@ -3,8 +3,13 @@ import ./clue { Clue }
 import ./dice { Dice }
 import ./ink { Pen }
 import ./painting { Painting }
+import ./path { Place }
+import ./schedule { hope_count }
 
 pub type Hope { pub readonly clue: Clue, pub dice: Dice, pub paint: Painting, pub pen: Pen }
+
+// A picture's hopes, in the order that he has them, and where its guard stands.
+pub data Scene { hopes: [Hope; hope_count], guard: Place }
 
 // This is the only way to make a Hope, so there's none without a clue.
 pub fn Hope.from(clue: Clue, seed: Int, imagine: fn(edit Hope)) -> Hope {

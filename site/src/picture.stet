@@ -2,8 +2,11 @@
 import ./clue { Clue }
 import ./harbor/harbor
 import ./ink { Dash, Pen }
+import ./laundry/floor
 import ./schedule { LineCount, Plan, hope_count }
 import ./stroke { Stroke }
+import ./underground/tunnel { Tunnel }
+import ./hope
 
 // No other module can write these fields, and nothing here changes a Picture once it's made.
 pub type Picture {
@@ -13,10 +16,14 @@ pub type Picture {
   pub readonly strokes: List<Stroke>,
   pub readonly lines: LineCount,
   pub readonly ink: List<Dash>,
+  pub readonly tunnel: Tunnel,
 }
 
 pub fn Picture.new(seed: Int) -> Picture {
-  hopes = harbor.hopes(seed)
+  hope.Scene { hopes, guard } = harbor.scene(seed)
+
+  // He comes up just under the sock.
+  tunnel = Tunnel { exit: guard.point(17, 0).x, winding: F32(seed % 1000) }
   var plan = Plan { spoonfuls: [0; hope_count] }, strokes = List<Stroke>(), pen = Pen()
   for number, hope in hopes {
     plan.spoonfuls[number] = u16(hope.paint.strokes.size)
@@ -24,6 +31,7 @@ pub fn Picture.new(seed: Int) -> Picture {
     pen.extend(hope.pen)
   }
 
+  floor.draw_cracks(edit pen, tunnel.exit)
   Picture {
     seed,
     clues: hopes.map(hope => hope.clue),
@@ -31,5 +39,6 @@ pub fn Picture.new(seed: Int) -> Picture {
     strokes,
     lines: pen.line_count(),
     ink: pen.dashes(),
+    tunnel,
   }
 }

@@ -6,8 +6,11 @@ import shading { Quad, black, vec2 }
 import ./camera
 import ./easel { Easel, linen_at }
 import ./ink { Dash, ink_color }
+import ./painting { height }
 import ./picture { Picture }
 import ./schedule { Time, inked }
+import ./underground/earth { Earth }
+import ./underground/tunnel { Tunnel }
 
 // What the GPU keeps of the picture that has this seed.
 pub type Stage { seed: Int, easel: Easel, ink: gpu.Buffer<Dash> }
@@ -27,8 +30,25 @@ pub fn Stage.draw(edit self, canvas: HTMLCanvasElement, picture: Picture, time: 
     pass.camera = view
     pass.fill(pixel => linen_at(pixel.position_2d(), pixel_size))
     @easel.draw(edit pass)
+    draw_earth(edit pass, picture.tunnel, time)
     @draw_ink(edit pass, F32(inked(picture.lines, time)), pixel_size)
   })
+}
+
+fn draw_earth(edit pass: RenderPass, tunnel: Tunnel, time: Time) {
+  earth = Earth {
+    course: tunnel,
+    cleared: tunnel.cleared(time),
+    light: tunnel.position(time) + vec2(2, -4),
+  }
+
+  below = Quad.square(vec2(0, height + 1000), 1000)
+  pass.draw_quads(
+    gpu.Buffer.of([below]),
+    :replace,
+    quad => quad,
+    (pixel, _) => earth.color_at(pixel.position_2d()).opaque(),
+  )
 }
 
 fn Stage.draw_ink(self, edit pass: RenderPass, drawn: F32, pixel_size: F32) {

@@ -1,5 +1,5 @@
 // A harbor, which is the laundry's wash house.
-import ../hope { Hope }
+import ../hope { Hope, Scene }
 import ./beach
 import ./fleet
 import ./layout { Layout }
@@ -8,9 +8,9 @@ import ./sea
 import ./sun
 import ./village
 
-pub fn hopes(seed: Int) -> List<Hope> {
+pub fn scene(seed: Int) -> Scene {
   layout = Layout(seed)
-  [
+  hopes = [
     Hope.from(:warmth, seed, (edit hope) => sun.add(edit hope, layout)),
     Hope.from(:sloshing, seed, (edit hope) => sea.add(edit hope, layout)),
     Hope.from(:singing, seed, (edit hope) => village.add(edit hope, layout.village)),
@@ -21,4 +21,6 @@ pub fn hopes(seed: Int) -> List<Hope> {
     Hope.from(:grit, seed, (edit hope) => beach.add(edit hope, layout)),
     Hope.from(:beam, seed, (edit hope) => lighthouse.add(edit hope, layout.lighthouse)),
   ]
+
+  Scene { hopes, guard: layout.lighthouse }
 }

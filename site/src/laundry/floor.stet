@@ -17,6 +17,12 @@ pub fn draw(edit pen: Pen, horizon: F32) {
   }
 }
 
+pub fn draw_cracks(edit pen: Pen, x: F32) {
+  leftward = "-4,0 -6,-1.2 -9.5,-1 -6,-1.2 -4.6,-2.6 -6.6,-4.4 -4.6,-2.6 -2,-3.4"
+  rightward = "2,-3.2 4.4,-2.4 6,-4.2 4.4,-2.4 5.6,-1.2 9,-1.8 5.6,-1.2 4,0"
+  pen.outline(origin.part(x, height).path("{leftward} {rightward}"), nib: :regular)
+}
+
 // The pen goes down one joint and back up the next.
 fn receding_joints(horizon: F32) -> Path {
   var points = List<Vec2>()

@@ -1,0 +1,67 @@
+// The course of a tunnel, and where he is in it. He comes out of an old drain at the left, digs
+// past each clue in turn, goes up a shaft, and leaves by another drain for the next canvas.
+import shading { Vec2, mix, saturate, sin, smoothstep, vec2 }
+import ../painting { height }
+import ../schedule { Time, beat_at, breakthrough, hope_count, last_spoonful }
+
+// How far it is from one picture to the next, along an endless roll of canvas.
+pub const canvas_pitch: F32 = 220
+
+pub const radius: F32 = 4
+pub const drain_mouth: F32 = 7
+pub const drain_floor: F32 = 96.6
+const entrance: F32 = -4
+const first_stop: F32 = 11
+
+// Where his feet are when he's under the floor, and when he has come up through it.
+const under_floor = height + 12.4
+const through_floor = height + 2.6
+
+// How much of the last spell of digging is level, before the shaft.
+pub const level_share: F32 = 0.7
+
+// `exit` is where the shaft comes up, and `winding` chooses the tunnel's dips and rises.
+pub data Tunnel { exit: F32, winding: F32 }
+
+// Where he stops for a hope's clue. The stop after the last is the foot of the shaft.
+pub fn Tunnel.stop(self, hope: Int) -> F32 { mix(first_stop, @exit, F32(hope) / F32(hope_count)) }
+
+pub fn Tunnel.floor(self, x: F32) -> Vec2 {
+  freedom = smoothstep(drain_mouth, 30, x) * smoothstep(@exit, @exit - 20, x)
+  vec2(x, drain_floor + (sin(x * 0.11 + @winding) + sin(x * 0.23 + @winding * 3) * 0.4) * freedom)
+}
+
+// The point under his hips.
+pub fn Tunnel.position(self, time: Time) -> Vec2 {
+  beat = beat_at(time)
+  t = beat.progress(time)
+  match beat.act {
+    :arriving => @floor(mix(entrance, first_stop, t * (2 - t)))
+    :noticing(hope) => @floor(@stop(hope))
+    :digging(hope) if hope + 1 < hope_count => @floor(mix(@stop(hope), @stop(hope + 1), t * t))
+    :digging(hope) if t < level_share => @floor(mix(@stop(hope), @exit, (t / level_share).powi(2)))
+    :digging(_) => vec2(@exit, mix(drain_floor, under_floor, smoothstep(level_share, 1, t)))
+    :pushing => vec2(@exit, under_floor)
+    :staring => vec2(@exit, mix(under_floor, through_floor, smoothstep(0, 0.03, t)))
+    :sighing => vec2(@exit, through_floor)
+    :leaving if t < 0.15 => vec2(@exit, mix(through_floor, drain_floor, smoothstep(0, 0.15, t)))
+    :leaving => @floor(mix(@exit, canvas_pitch + entrance, saturate((t - 0.2) / 0.8)))
+  }
+}
+
+// How far the earth has been cleared: along the tunnel to x, and up the shaft to y.
+pub fn Tunnel.cleared(self, time: Time) -> Vec2 {
+  digger = @position(min(time, last_spoonful))
+  along = max(
+    min(digger.x + 4, @exit),
+    if time > breakthrough { @position(time).x * 3 - @exit * 2 } else { 0 },
+  )
+  climbed = saturate((drain_floor - digger.y) / (drain_floor - under_floor))
+  top = if time > breakthrough {
+    height - 5
+  } else {
+    mix(drain_floor - radius, height + 3, climbed.sqrt())
+  }
+
+  vec2(max(along, first_stop + 4), top)
+}
