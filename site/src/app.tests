@@ -4,6 +4,7 @@ import ./camera
 import ./harbor/layout as harbor
 import ./picture { Picture }
 import ./schedule { Time, breakthrough, last_ink, meeting }
+import ./underground/pose { pose_at }
 
 with test_tabs
 
@@ -147,4 +148,23 @@ test "the tunnel grows through the earth, and is lit where he is" {
   expect 140 > solid.r > solid.g > solid.b
   viewer.go_to(meeting(1))
   expect viewer.color(behind_him).r > 150
+}
+
+fn is_skin(color: TestColor) -> Bool {
+  color.r > 225 and 170 < color.g < 205 and 135 < color.b < 168
+}
+
+fn cheek(picture: Picture, time: Time) -> Vec2 {
+  picture.tunnel.position(time) + pose_at(time).face(-0.1, 0.1)
+}
+
+test "the prisoner digs below the floor, and comes up through it" {
+  set_time_limit(3m)
+  picture = Picture(3)
+  (digging, staring) = (cheek(picture, 8000), cheek(picture, last_ink))
+  expect staring.y < 80 < digging.y
+  var viewer = Viewer(3, 8000)
+  expect viewer.finds(digging, is_skin)
+  viewer.go_to(last_ink)
+  expect viewer.finds(staring, is_skin) and not viewer.finds(digging, is_skin)
 }

@@ -6,7 +6,7 @@ import ./laundry/floor
 import ./schedule { LineCount, Plan, hope_count }
 import ./stroke { Stroke }
 import ./underground/tunnel { Tunnel }
-import ./hope
+import ./hope { Scene }
 
 // No other module can write these fields, and nothing here changes a Picture once it's made.
 pub type Picture {
@@ -20,7 +20,7 @@ pub type Picture {
 }
 
 pub fn Picture.new(seed: Int) -> Picture {
-  hope.Scene { hopes, guard } = harbor.scene(seed)
+  Scene { hopes, guard } = harbor.scene(seed)
 
   // He comes up just under the sock.
   tunnel = Tunnel { exit: guard.point(17, 0).x, winding: F32(seed % 1000) }

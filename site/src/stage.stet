@@ -9,7 +9,9 @@ import ./ink { Dash, ink_color }
 import ./painting { height }
 import ./picture { Picture }
 import ./schedule { Time, inked }
+import ./underground/blob { Blob }
 import ./underground/earth { Earth }
+import ./underground/prisoner
 import ./underground/tunnel { Tunnel }
 
 // What the GPU keeps of the picture that has this seed.
@@ -32,6 +34,7 @@ pub fn Stage.draw(edit self, canvas: HTMLCanvasElement, picture: Picture, time: 
     @easel.draw(edit pass)
     draw_earth(edit pass, picture.tunnel, time)
     @draw_ink(edit pass, F32(inked(picture.lines, time)), pixel_size)
+    draw_blobs(edit pass, prisoner.blobs(picture.tunnel, time), pixel_size)
   })
 }
 
@@ -48,6 +51,15 @@ fn draw_earth(edit pass: RenderPass, tunnel: Tunnel, time: Time) {
     :replace,
     quad => quad,
     (pixel, _) => earth.color_at(pixel.position_2d()).opaque(),
+  )
+}
+
+fn draw_blobs(edit pass: RenderPass, blobs: [Blob], pixel_size: F32) {
+  pass.draw_quads(
+    gpu.Buffer.of(blobs),
+    :alpha,
+    blob => blob.quad(pixel_size),
+    (pixel, blob) => blob.color_at(pixel.position_2d(), pixel_size),
   )
 }
 

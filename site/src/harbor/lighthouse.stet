@@ -59,7 +59,7 @@ fn paint_tower(edit hope: Hope, tower: Place) {
 }
 
 fn paint_rocks(edit hope: Hope, tower: Place) {
-  for x in [F32(-8), 7.5, -3.2, 2.6, 13, 16.5] {
+  for x in [F32(-8), 7.5, -3.2, 2.6, 11] {
     rock = tower.part(
       x,
       0.8 + hope.dice.spread(0.5),

@@ -2,7 +2,7 @@
 // past each clue in turn, goes up a shaft, and leaves by another drain for the next canvas.
 import shading { Vec2, mix, saturate, sin, smoothstep, vec2 }
 import ../painting { height }
-import ../schedule { Time, beat_at, breakthrough, hope_count, last_spoonful }
+import ../schedule { Time, beat_at, breakthrough, hope_count }
 
 // How far it is from one picture to the next, along an endless roll of canvas.
 pub const canvas_pitch: F32 = 220
@@ -12,6 +12,7 @@ pub const drain_mouth: F32 = 7
 pub const drain_floor: F32 = 96.6
 const entrance: F32 = -4
 const first_stop: F32 = 11
+const arms_length: F32 = 3.2
 
 // Where his feet are when he's under the floor, and when he has come up through it.
 const under_floor = height + 12.4
@@ -51,17 +52,14 @@ pub fn Tunnel.position(self, time: Time) -> Vec2 {
 
 // How far the earth has been cleared: along the tunnel to x, and up the shaft to y.
 pub fn Tunnel.cleared(self, time: Time) -> Vec2 {
-  digger = @position(min(time, last_spoonful))
-  along = max(
-    min(digger.x + 4, @exit),
-    if time > breakthrough { @position(time).x * 3 - @exit * 2 } else { 0 },
-  )
-  climbed = saturate((drain_floor - digger.y) / (drain_floor - under_floor))
-  top = if time > breakthrough {
-    height - 5
-  } else {
-    mix(drain_floor - radius, height + 3, climbed.sqrt())
+  at = @position(time)
+
+  // As he leaves, the plug of the drain crumbles away ahead of him.
+  if time > breakthrough { return vec2(@exit + (at.x - @exit) * 3, height - 5) }
+  if at.x < @exit {
+    return vec2(min(max(at.x, first_stop) + arms_length, @exit), drain_floor)
   }
 
-  vec2(max(along, first_stop + 4), top)
+  climbed = saturate((drain_floor - at.y) / (drain_floor - under_floor))
+  vec2(@exit, mix(drain_floor - radius, height + 3, climbed.sqrt()))
 }

@@ -10,6 +10,12 @@ test "he never jumps, and is never inside the earth" {
   }
 }
 
+test "the shaft isn't begun until he has reached its foot" {
+  for time in 0..=first_scoop(hope_count - 1) by 100 {
+    expect tunnel.cleared(time).y == drain_floor
+  }
+}
+
 test "he stays at each clue while he notices it" {
   hope = each(0..hope_count)
   for time in [meeting(hope), first_scoop(hope)] {
