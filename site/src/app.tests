@@ -4,6 +4,7 @@ import ./camera
 import ./harbor/layout as harbor
 import ./picture { Picture }
 import ./schedule { Time, breakthrough, last_ink, meeting }
+import ./spoonful { throw_all }
 import ./underground/pose { pose_at }
 
 with test_tabs
@@ -167,4 +168,15 @@ test "the prisoner digs below the floor, and comes up through it" {
   expect viewer.finds(digging, is_skin)
   viewer.go_to(last_ink)
   expect viewer.finds(staring, is_skin) and not viewer.finds(digging, is_skin)
+}
+
+test "the first spoonful flies over the bare canvas, and lands as the first stroke" {
+  set_time_limit(3m)
+  picture = Picture(3)
+  first = throw_all(picture.strokes, picture.plan, picture.tunnel)[0]
+  midair = first.in_flight(5900).at
+  var viewer = Viewer(3, 5900)
+  expect viewer.finds(midair, is_golden) and is_linen(viewer.color(first.stroke.at))
+  viewer.go_to(6700)
+  expect viewer.finds(first.stroke.at, is_golden) and is_linen(viewer.color(midair))
 }

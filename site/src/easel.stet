@@ -5,6 +5,7 @@ import shading {
   Camera2d, Quad, Rgb, Sprite, Vec2, noise, sin, smoothstep, srgb, transparent, vec2,
 }
 import ./painting { height, width }
+import ./spoonful { Spoonful }
 import ./stroke { Stroke }
 
 const linen = srgb(0xeee3cc)
@@ -12,10 +13,10 @@ const linen = srgb(0xeee3cc)
 const corners = [vec2(-1, -1), vec2(1, -1), vec2(-1, 1), vec2(1, 1)]
 
 // `paint` shows the first `shown` strokes.
-pub type Easel { strokes: gpu.Buffer<Stroke>, paint: Texture, shown: Size = 0 }
+pub type Easel { spoonfuls: gpu.Buffer<Spoonful>, paint: Texture, shown: Size = 0 }
 
-pub fn Easel.new(strokes: [Stroke]) -> Easel {
-  Easel { strokes: gpu.Buffer.of(strokes), paint: blank(1) }
+pub fn Easel.new(spoonfuls: [Spoonful]) -> Easel {
+  Easel { spoonfuls: gpu.Buffer.of(spoonfuls), paint: blank(1) }
 }
 
 fn blank(rows: Int) -> Texture {
@@ -38,31 +39,42 @@ pub fn Easel.show(edit self, landed: Size, pixel_size: F32) {
 
   first = if landed < @shown { 0 } else { @shown }
   @paint.redraw(if first == 0 { transparent } else { none }, (edit pass) => {
-    draw_strokes(edit pass, @strokes, first, landed - first, height / F32(rows))
+    pass.camera = Camera2d { top_left: Vec2.zero(), size: vec2(width, height) }
+    @draw_range(edit pass, first, landed, height / F32(rows), spoonful => spoonful.stroke)
   })
 
   @shown = landed
 }
 
-fn draw_strokes(
+// Draws the spoonfuls from `first` up to `end`, each as the stroke that `look` gives for it.
+fn Easel.draw_range(
+  self,
   edit pass: RenderPass,
-  strokes: gpu.Buffer<Stroke>,
   first: Size,
-  count: Size,
+  end: Size,
   pixel_size: F32,
+  look: pure fn(Spoonful) -> Stroke,
 ) {
-  camera = Camera2d { top_left: Vec2.zero(), size: vec2(width, height) }
+  camera = pass.camera
   pass.draw(
     :triangle_strip,
     4,
-    count,
+    end - first,
     :alpha,
     (corner, number) => {
-      (spot, quad) = (try corners.get(corner), (try strokes.items().get(first + number)).quad())
-      (camera.project(quad.center + quad.across * spot.x + quad.down * spot.y), spot)
+      (spot, stroke) = (try corners.get(corner), look(try @spoonfuls.items().get(first + number)))
+      quad = stroke.quad()
+      (camera.project(quad.center + quad.across * spot.x + quad.down * spot.y), (spot, stroke))
     },
-    (_, spot, number) => strokes.items().get(first + number)?.color_at(spot, pixel_size),
+    (_, (spot, stroke), _) => stroke.color_at(spot, pixel_size),
   )
+}
+
+// Draws the spoonfuls that have been thrown, but haven't landed. Their shadows lift them off the
+// paint, which is often of the same color.
+pub fn Easel.draw_flying(self, edit pass: RenderPass, thrown: Size, time: F32, pixel_size: F32) {
+  @draw_range(edit pass, @shown, thrown, pixel_size, spoonful => spoonful.shadow(time))
+  @draw_range(edit pass, @shown, thrown, pixel_size, spoonful => spoonful.in_flight(time))
 }
 
 pub fn Easel.draw(self, edit pass: RenderPass) {

@@ -9,6 +9,7 @@ import ./ink { Dash, ink_color }
 import ./painting { height }
 import ./picture { Picture }
 import ./schedule { Time, inked }
+import ./spoonful { throw_all }
 import ./underground/blob { Blob }
 import ./underground/earth { Earth }
 import ./underground/prisoner
@@ -18,7 +19,11 @@ import ./underground/tunnel { Tunnel }
 pub type Stage { seed: Int, easel: Easel, ink: gpu.Buffer<Dash> }
 
 pub fn Stage.new(picture: Picture) -> Stage {
-  Stage { seed: picture.seed, easel: Easel(picture.strokes), ink: gpu.Buffer.of(picture.ink) }
+  Stage {
+    seed: picture.seed,
+    easel: Easel(throw_all(picture.strokes, picture.plan, picture.tunnel)),
+    ink: gpu.Buffer.of(picture.ink),
+  }
 }
 
 pub fn Stage.draw(edit self, canvas: HTMLCanvasElement, picture: Picture, time: Time) {
@@ -33,6 +38,7 @@ pub fn Stage.draw(edit self, canvas: HTMLCanvasElement, picture: Picture, time: 
     pass.fill(pixel => linen_at(pixel.position_2d(), pixel_size))
     @easel.draw(edit pass)
     draw_earth(edit pass, picture.tunnel, time)
+    @easel.draw_flying(edit pass, picture.plan.thrown(time), F32(time), pixel_size)
     @draw_ink(edit pass, F32(inked(picture.lines, time)), pixel_size)
     draw_blobs(edit pass, prisoner.blobs(picture.tunnel, time), pixel_size)
   })

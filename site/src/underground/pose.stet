@@ -26,6 +26,8 @@ pub data Pose {
 // A point of his face, which turns as he nods.
 pub fn Pose.face(self, x: F32, y: F32) -> Vec2 { @head + vec2(x, y).rotate(direction(@nod)) }
 
+pub fn Pose.bowl(self) -> Vec2 { @hand + direction(@spoon) * 2.4 }
+
 const kneeling = Pose {}
 
 const standing = Pose {

@@ -42,7 +42,7 @@ fn spoon(pose: Pose) -> List<Blob> {
   heading = direction(pose.spoon)
   [
     Blob(pose.hand - heading * 0.8, pose.hand + heading * 1.8, 0.27, silver, finish: :solid),
-    Blob(pose.hand + heading * 1.9, pose.hand + heading * 2.4, 0.58, silver, finish: :solid),
+    Blob(pose.hand + heading * 1.9, pose.bowl(), 0.58, silver, finish: :solid),
   ]
 }
 
