@@ -5,6 +5,7 @@ import ./harbor/layout as harbor
 import ./picture { Picture }
 import ./schedule { Time, breakthrough, last_ink, meeting }
 import ./spoonful { throw_all }
+import ./underground/fixtures { opening }
 import ./underground/pose { pose_at }
 
 with test_tabs
@@ -179,4 +180,14 @@ test "the first spoonful flies over the bare canvas, and lands as the first stro
   expect viewer.finds(midair, is_golden) and is_linen(viewer.color(first.stroke.at))
   viewer.go_to(6700)
   expect viewer.finds(first.stroke.at, is_golden) and is_linen(viewer.color(midair))
+}
+
+test "a water pipe comes into sight as he nears it, and a rag flaps in the grate" {
+  set_time_limit(3m)
+  tunnel = Picture(3).tunnel
+  (pipe, rag) = (opening(tunnel, 1) + vec2(2.6, -5.5), opening(tunnel, 3) + vec2(0, -5.5))
+  var viewer = Viewer(3, 8000)
+  expect not is_blue(viewer.color(pipe)) and viewer.color(rag).b < 100
+  viewer.go_to(meeting(3) + 2000)
+  expect is_blue(viewer.color(pipe)) and viewer.color(rag).b > 180
 }

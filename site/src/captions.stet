@@ -1,14 +1,15 @@
 // The words under the picture.
+import ./clue { Clue }
 import ./picture { Picture }
-import ./schedule { Time, beat_at }
+import ./schedule { Time, beat_at, hope_count }
 
 pub fn narration(picture: Picture, time: Time) -> Text {
   beat = beat_at(time)
   match beat.act {
     :arriving => "One prisoner, one spoon, and a good feeling about this tunnel."
-    :noticing(hope) | :digging(hope) => picture.clues[hope].guess
+    :noticing(hope) | :digging(hope) => guess(picture.clues[hope])
     :pushing => "The seaside is just above him. One last push…"
-    :staring => picture.clues[(time - beat.from) * picture.clues.size / (beat.to - beat.from)].truth
+    :staring => truth(picture.clues[(time - beat.from) * hope_count / (beat.to - beat.from)])
     :sighing => "It's the prison laundry. He sighs."
     :leaving => "Still, he has always wanted to see the mountains."
   }
@@ -16,4 +17,24 @@ pub fn narration(picture: Picture, time: Time) -> Text {
 
 pub fn tally(picture: Picture, time: Time) -> Text {
   "Spoonfuls: {picture.plan.thrown(time).with_commas()}"
+}
+
+// What he makes of a clue.
+table guess(clue: Clue) -> Str {
+  :warmth   => "Warmth! That must be the sun."
+  :sloshing => "Sloshing! That must be the sea."
+  :singing  => "Someone is singing. A fishing village!"
+  :flapping => "Something flaps overhead. Sails!"
+  :grit     => "White grit. Sand, and surely a palm tree!"
+  :beam     => "A beam sweeps by. A lighthouse!"
+}
+
+// What the ink makes of it.
+table truth(clue: Clue) -> Str {
+  :warmth   => "The sun is a dryer door."
+  :sloshing => "The surf is suds."
+  :singing  => "The village is soap on shelves."
+  :flapping => "The sails are sheets."
+  :grit     => "The palm is a mop."
+  :beam     => "The lighthouse is a guard, holding a sock."
 }

@@ -1,9 +1,13 @@
-// What he meets underground. `guess` is what he makes of it, and `truth` is what the ink shows.
-pub table Clue | label: Str | guess: Str                                  | truth: Str {
-  warmth       | "Warmth"   | "Warmth! That must be the sun."             | "The sun is a dryer door."
-  sloshing     | "Sloshing" | "Sloshing! That must be the sea."           | "The surf is suds."
-  singing      | "Singing"  | "Someone is singing. A village!"            | "The village is soap on shelves."
-  grit         | "Grit"     | "White grit. Sand, and surely a palm tree!" | "The palm is a mop."
-  flapping     | "Flapping" | "Something flaps overhead. Sails!"          | "The sails are sheets."
-  beam         | "A beam"   | "A beam sweeps by. A lighthouse!"           | "The lighthouse is a guard, holding a sock."
+// What he meets underground. A clue is a `sign` of some color, which reaches him from the room
+// above through a `fixture`.
+pub type Fixture = pipe | grate | crack
+pub type Sign = heat | drips | notes | grains | rag | light
+
+pub table Clue | label: Str | fixture: Fixture | sign: Sign | color: u32 {
+  warmth       | "Warmth"   | :pipe            | :heat      | 0xff8a3a
+  sloshing     | "Sloshing" | :pipe            | :drips     | 0x5cc4ee
+  singing      | "Singing"  | :grate           | :notes     | 0xffd9e6
+  flapping     | "Flapping" | :grate           | :rag       | 0xffffff
+  grit         | "Grit"     | :crack           | :grains    | 0xffeec4
+  beam         | "A beam"   | :crack           | :light     | 0xffee8a
 }

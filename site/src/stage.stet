@@ -12,6 +12,7 @@ import ./schedule { Time, inked }
 import ./spoonful { throw_all }
 import ./underground/blob { Blob }
 import ./underground/earth { Earth }
+import ./underground/fixtures
 import ./underground/prisoner
 import ./underground/tunnel { Tunnel }
 
@@ -40,7 +41,8 @@ pub fn Stage.draw(edit self, canvas: HTMLCanvasElement, picture: Picture, time: 
     draw_earth(edit pass, picture.tunnel, time)
     @easel.draw_flying(edit pass, picture.plan.thrown(time), F32(time), pixel_size)
     @draw_ink(edit pass, F32(inked(picture.lines, time)), pixel_size)
-    draw_blobs(edit pass, prisoner.blobs(picture.tunnel, time), pixel_size)
+    clues = fixtures.blobs(picture.clues, picture.tunnel, time)
+    draw_blobs(edit pass, clues + prisoner.blobs(picture.tunnel, time), pixel_size)
   })
 }
 

@@ -1,0 +1,120 @@
+// How each sort of clue looks. A sound or a smell is drawn as a cartoonist would draw it.
+import math { pi }
+import shading { Rgb, Vec2, direction, fract, random, saturate, sin, vec2 }
+import ../clue { Sign }
+import ./blob { Blob, chain, dot }
+
+// How far it is from a clue's opening down to the floor of the tunnel.
+pub const drop: F32 = 7.8
+
+// `seconds` counts from when he met the clue.
+pub data Source { at: Vec2, color: Rgb, seconds: F32 }
+
+pub fn Source.blobs(self, sign: Sign) -> List<Blob> {
+  match sign {
+    :heat => @heat()
+    :drips => @drips() + @sound()
+    :notes => @notes()
+    :grains => @grains()
+    :rag => @rag() + @sound()
+    :light => @light()
+  }
+}
+
+// How far the kth of several things has got through its cycle, from 0 to 1.
+fn Source.age(self, k: Int, count: Int, period: F32) -> F32 {
+  fract(@seconds / period + F32(k) / F32(count))
+}
+
+fn Source.heat(self) -> List<Blob> {
+  var parts: List<Blob> = [
+    dot(@at, 7.5, @color, finish: :glow, opacity: 0.6 + sin(@seconds * 3) * 0.15),
+  ]
+  for wave in -1..=1 {
+    points = List.filled_by(12, k => {
+      down = 1 + F32(k) * 0.36
+      @at + vec2(F32(wave) * (1 + down * 0.2) + sin(down * 2.6 - @seconds * 6) * 0.3, down)
+    })
+
+    parts.append(chain(points, 0.16, @color + 0.12))
+  }
+
+  parts
+}
+
+fn Source.drips(self) -> List<Blob> {
+  drops = List.filled_by(4, k => {
+    at = @at + vec2(random(k) * 1.6 - 0.6, 0.6 + @age(k, 4, 1.1).powi(2) * (drop - 1.4))
+    Blob(at, at + vec2(0, 0.4), 0.3, @color)
+  })
+
+  half = vec2(0.5 + saturate(@seconds / 4) * 2, 0)
+  puddle = @at + vec2(0, drop - 0.3)
+  drops + [Blob(puddle - half, puddle + half, 0.36, @color)]
+}
+
+// Arcs that spread to either side of the fixture.
+fn Source.sound(self) -> List<Blob> {
+  var parts = List<Blob>()
+  for k in 0..6 {
+    age = @age(k / 2, 3, 1.3)
+    arc = List.filled_by(5, step => {
+      @at + vec2(0, -3.2) + direction(F32(k) * pi + F32(step - 2) * 0.17) * (4.2 + age * 3)
+    })
+
+    parts.append(chain(arc, 0.15, @color, opacity: sin(age * pi).powi(2)))
+  }
+
+  parts
+}
+
+fn Source.notes(self) -> List<Blob> {
+  var parts = List<Blob>()
+  for k in 0..3 {
+    age = @age(k, 3, 3)
+    (at, opacity) = (@at + vec2(sin(age * 7) * 1.3, age * 10 - 3.6), saturate(sin(age * pi) * 3))
+    parts.push(Blob(at + vec2(-0.7, 0.2), at + vec2(-0.35, 0), 0.45, @color, opacity: opacity))
+    parts.append(
+      chain([at, at + vec2(0, -2), at + vec2(0.8, -1.3)], 0.14, @color, opacity: opacity)
+    )
+  }
+
+  parts
+}
+
+fn Source.grains(self) -> List<Blob> {
+  falling = List.filled_by(22, k => {
+    age = @age(k, 22, 1.6)
+    dot(
+      @at + vec2((random(k) - 0.5) * 3.4 * age, age * (drop - 0.5)),
+      0.13 + random(k + 50) * 0.14,
+      @color,
+    )
+  })
+
+  heap = List.filled_by(3, layer => {
+    (middle, half) = (@at + vec2(0, drop - 0.3 - F32(layer) * 0.35), vec2(2 - F32(layer) * 0.9, 0))
+    Blob(middle - half, middle + half, 0.32, @color, opacity: saturate(@seconds - F32(layer)))
+  })
+
+  falling + heap
+}
+
+// A corner of cloth that has slipped through the grate.
+fn Source.rag(self) -> List<Blob> {
+  List.filled_by(24, k => {
+    t = F32(k) / 24
+    ripple = sin(t * 6 - @seconds * 11)
+    (middle, half) = (@at + vec2(ripple * t * 1.2, t * 8.4 - 6.4), vec2(1.5 * (1 - t), 0))
+    Blob(middle - half, middle + half, 0.3, @color * (0.78 + ripple * 0.22))
+  })
+}
+
+fn Source.light(self) -> List<Blob> {
+  rays = List.filled_by(11, k => {
+    heading = direction(pi / 2 + sin(@seconds * 1.6) * 0.3 + F32(k - 5) * 0.045)
+    Blob(@at, @at + heading * (drop - 0.3), 0.36, @color, opacity: 0.22)
+  })
+
+  rays + [dot(@at, 3.5, @color, finish: :glow)]
+}
