@@ -7,6 +7,7 @@ import ./schedule { Time, breakthrough, last_ink, meeting }
 import ./spoonful { throw_all }
 import ./underground/fixtures { opening }
 import ./underground/pose { pose_at }
+import ./underground/tunnel { Tunnel }
 
 with test_tabs
 
@@ -62,13 +63,18 @@ test "the seed comes from the address, the next tunnel or its field" {
 // ## What the canvas shows
 
 // A tab that's paused at some time in a tunnel.
-type Viewer { tab: BrowserTab, window: Vec2, time: Time = 0 }
+type Viewer { tab: BrowserTab, window: Vec2, tunnel: Tunnel, time: Time = 0 }
 
 fn Viewer.new(seed: Int, time: Time) -> Viewer {
   tab = open_playing("/?seed={seed}")
   tab.resize(820, 600)
   box = tab.bounding_box(css("canvas"))
-  var viewer = Viewer { tab, window: vec2(F32(box.width), F32(box.height)) }
+  var viewer = Viewer {
+    tab,
+    window: vec2(F32(box.width), F32(box.height)),
+    tunnel: Picture(seed).tunnel,
+  }
+
   viewer.go_to(time)
   viewer
 }
@@ -82,7 +88,7 @@ fn Viewer.go_to(edit self, time: Time) {
 
 // Where a point of the world is on the canvas.
 fn Viewer.pixel(self, at: Vec2) -> (F64, F64) {
-  shown = camera.framing(@window)
+  shown = camera.panes(@window, @tunnel, @time)[0].camera
   pixel = (at - shown.top_left) / shown.size * @window
   (F64(pixel.x), F64(pixel.y))
 }

@@ -23,7 +23,7 @@ const inking_ms = 8000
 pub const last_spoonful = arriving_ms + hope_count * hope_ms
 pub const breakthrough = last_spoonful + 5000
 pub const last_ink = breakthrough + inking_ms
-const sigh = last_ink + 3000
+const sigh = last_ink + 5000
 const departure = sigh + 4000
 pub const ending = departure + 6000
 

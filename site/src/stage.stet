@@ -2,8 +2,8 @@
 import browser
 import gpu
 import graphics { Frame, RenderPass }
-import shading { Quad, black, vec2 }
-import ./camera
+import shading { Quad, Vec2, black, vec2 }
+import ./camera { Pane }
 import ./easel { Easel, linen_at }
 import ./ink { Dash, ink_color }
 import ./painting { height }
@@ -17,7 +17,10 @@ import ./underground/prisoner
 import ./underground/tunnel { Tunnel }
 
 // What the GPU keeps of the picture that has this seed.
-pub type Stage { seed: Int, easel: Easel, ink: gpu.Buffer<Dash> }
+pub type Stage { seed: Int, easel: Easel, ink: gpu.Buffer<Dash>, last_shot: Shot? = none }
+
+// All that a frame depends on, besides the picture. While it stays the same, nothing is redrawn.
+type Shot { size: Vec2, time: Time }
 
 pub fn Stage.new(picture: Picture) -> Stage {
   Stage {
@@ -30,20 +33,30 @@ pub fn Stage.new(picture: Picture) -> Stage {
 pub fn Stage.draw(edit self, canvas: HTMLCanvasElement, picture: Picture, time: Time) {
   if picture.seed != @seed { self = Stage(picture) }
   graphics.resize_to_display(canvas)
-  view = camera.framing(vec2(F32(canvas.width), F32(canvas.height)))
-  pixel_size = view.size.x / F32(canvas.width)
-  @easel.show(picture.plan.landed(time), pixel_size)
+  shot = Shot { size: vec2(F32(canvas.width), F32(canvas.height)), time }
+  if replace(edit @last_shot, shot) == shot { return }
 
+  @easel.show(picture.plan.landed(time), camera.detail(shot.size))
   Frame(canvas).render_to_screen(black, (edit pass) => {
-    pass.camera = view
-    pass.fill(pixel => linen_at(pixel.position_2d(), pixel_size))
-    @easel.draw(edit pass)
-    draw_earth(edit pass, picture.tunnel, time)
-    @easel.draw_flying(edit pass, picture.plan.thrown(time), F32(time), pixel_size)
-    @draw_ink(edit pass, F32(inked(picture.lines, time)), pixel_size)
-    clues = fixtures.blobs(picture.clues, picture.tunnel, time)
-    draw_blobs(edit pass, clues + prisoner.blobs(picture.tunnel, time), pixel_size)
+    for pane in camera.panes(shot.size, picture.tunnel, time) {
+      @draw_pane(edit pass, pane, picture, time)
+    }
   })
+}
+
+fn Stage.draw_pane(self, edit pass: RenderPass, pane: Pane, picture: Picture, time: Time) {
+  (columns, rows) = (pane.size.x.to_int_clamped(), pane.size.y.to_int_clamped())
+  pass.set_viewport(0, pane.top.to_int_clamped(), columns, rows)
+  pass.camera = pane.camera
+  pixel_size = pane.pixel_size()
+
+  pass.fill(pixel => linen_at(pixel.position_2d(), pixel_size))
+  @easel.draw(edit pass)
+  draw_earth(edit pass, picture.tunnel, time)
+  @easel.draw_flying(edit pass, picture.plan.thrown(time), F32(time), pixel_size)
+  @draw_ink(edit pass, F32(inked(picture.lines, time)), pixel_size)
+  clues = fixtures.blobs(picture.clues, picture.tunnel, time)
+  draw_blobs(edit pass, clues + prisoner.blobs(picture.tunnel, time), pixel_size)
 }
 
 fn draw_earth(edit pass: RenderPass, tunnel: Tunnel, time: Time) {
