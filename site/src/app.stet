@@ -62,7 +62,7 @@ view Page() {
         on.mount={@screen = element}
       ></canvas>
       <hgroup class.gone={player.playhead.time > 4500 and @has_gpu != false}>
-        <h1>"Almost the Seaside"</h1>
+        <h1>{player.picture.dream.title}</h1>
         if @has_gpu == false { <p>"This page needs WebGPU."</p> }
       </hgroup>
     </div>

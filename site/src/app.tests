@@ -2,6 +2,7 @@ import shading { Vec2, vec2 }
 import test_tabs { BrowserTab, TestColor, css, open_blank_tab, open_tab, wait }
 import ./camera
 import ./harbor/layout as harbor
+import ./mountains/layout as mountains
 import ./picture { Picture }
 import ./schedule { Time, breakthrough, last_ink, meeting }
 import ./spoonful { throw_all }
@@ -30,7 +31,7 @@ test "a browser without a GPU is told so" {
 
 test "the story plays by itself, until it's paused" {
   set_time_limit(2m)
-  tab = open_playing("/?seed=3")
+  tab = open_playing("/?seed=6")
   expect tab.is_visible("Almost the Seaside") and not tab.is_visible("Warmth")
   wait(4s)
   expect caption(tab) == "Warmth! That must be the sun." and tab.is_visible("Warmth")
@@ -42,7 +43,7 @@ test "the story plays by itself, until it's paused" {
 
 test "the timeline and the arrow keys scrub" {
   set_time_limit(2m)
-  tab = open_playing("/?seed=3")
+  tab = open_playing("/?seed=6")
   tab.type("Time", "5600")
   expect tab.is_visible("Spoonfuls: 1")
   tab.press("right")
@@ -51,9 +52,9 @@ test "the timeline and the arrow keys scrub" {
 
 test "the seed comes from the address, the next tunnel or its field" {
   set_time_limit(2m)
-  tab = open_playing("/?seed=3")
+  tab = open_playing("/?seed=6")
   tab.click("Next tunnel")
-  expect tab.value("Seed") == "4"
+  expect tab.value("Seed") == "7"
   tab.type("Time", "9000")
   tab.type("Seed", "12")
   tab.press("enter")
@@ -117,9 +118,9 @@ fn is_white(color: TestColor) -> Bool { color.r > 215 and color.g > 215 and colo
 
 test "the bare canvas becomes a sun, a sky and a sea, and the ink makes a dryer" {
   set_time_limit(3m)
-  layout = harbor.Layout(3)
+  layout = harbor.Layout(6)
   (sun, water) = (layout.sky.light, vec2(3, layout.sky.horizon + 6.5))
-  var viewer = Viewer(3, 6000)
+  var viewer = Viewer(6, 6000)
   expect is_linen(viewer.color(sun.point(5, 0))) and is_linen(viewer.color(water))
 
   viewer.go_to(breakthrough)
@@ -135,10 +136,10 @@ test "the bare canvas becomes a sun, a sky and a sea, and the ink makes a dryer"
 
 test "the sails become sheets, and the lighthouse becomes a guard with a sock" {
   set_time_limit(3m)
-  layout = harbor.Layout(3)
+  layout = harbor.Layout(6)
   (tower, sail) = (layout.lighthouse, layout.fleet.point(-1, -19))
   (moustache, heel) = (tower.point(-1, -34), tower.point(12.1, -21.1))
-  var viewer = Viewer(3, breakthrough)
+  var viewer = Viewer(6, breakthrough)
   expect [F32(-1), 0, 1].any(x => is_white(viewer.color(sail + vec2(x, 0))))
     and viewer.finds(tower.point(3, -23), is_white)
   expect not viewer.finds(moustache, is_ink) and not viewer.finds(heel, is_ink)
@@ -149,9 +150,9 @@ test "the sails become sheets, and the lighthouse becomes a guard with a sock" {
 
 test "the tunnel grows through the earth, and is lit where he is" {
   set_time_limit(3m)
-  tunnel = Picture(3).tunnel
+  tunnel = Picture(6).tunnel
   behind_him = tunnel.floor(tunnel.stop(1) - 3) - vec2(0, 5)
-  var viewer = Viewer(3, 8000)
+  var viewer = Viewer(6, 8000)
   solid = viewer.color(behind_him)
   expect 140 > solid.r > solid.g > solid.b
   viewer.go_to(meeting(1))
@@ -168,10 +169,10 @@ fn cheek(picture: Picture, time: Time) -> Vec2 {
 
 test "the prisoner digs below the floor, and comes up through it" {
   set_time_limit(3m)
-  picture = Picture(3)
+  picture = Picture(6)
   (digging, staring) = (cheek(picture, 8000), cheek(picture, last_ink))
   expect staring.y < 80 < digging.y
-  var viewer = Viewer(3, 8000)
+  var viewer = Viewer(6, 8000)
   expect viewer.finds(digging, is_skin)
   viewer.go_to(last_ink)
   expect viewer.finds(staring, is_skin) and not viewer.finds(digging, is_skin)
@@ -179,10 +180,10 @@ test "the prisoner digs below the floor, and comes up through it" {
 
 test "the first spoonful flies over the bare canvas, and lands as the first stroke" {
   set_time_limit(3m)
-  picture = Picture(3)
+  picture = Picture(6)
   first = throw_all(picture.strokes, picture.plan, picture.tunnel)[0]
   midair = first.in_flight(5900).at
-  var viewer = Viewer(3, 5900)
+  var viewer = Viewer(6, 5900)
   expect viewer.finds(midair, is_golden) and is_linen(viewer.color(first.stroke.at))
   viewer.go_to(6700)
   expect viewer.finds(first.stroke.at, is_golden) and is_linen(viewer.color(midair))
@@ -190,10 +191,37 @@ test "the first spoonful flies over the bare canvas, and lands as the first stro
 
 test "a water pipe comes into sight as he nears it, and a rag flaps in the grate" {
   set_time_limit(3m)
-  tunnel = Picture(3).tunnel
+  tunnel = Picture(6).tunnel
   (pipe, rag) = (opening(tunnel, 1) + vec2(2.6, -5.5), opening(tunnel, 3) + vec2(0, -5.5))
-  var viewer = Viewer(3, 8000)
+  var viewer = Viewer(6, 8000)
   expect not is_blue(viewer.color(pipe)) and viewer.color(rag).b < 100
   viewer.go_to(meeting(3) + 2000)
   expect is_blue(viewer.color(pipe)) and viewer.color(rag).b > 180
+}
+
+fn is_green(color: TestColor) -> Bool { Int(color.g) > Int(color.r) + 25 and color.g > color.b }
+
+test "the mountains have a moon, peaks, a cabin, a lake, pines and a snowman, and each gets its ink" {
+  set_time_limit(3m)
+  layout = mountains.Layout(7)
+  var viewer = Viewer(7, breakthrough)
+  expect viewer.color(layout.sky.light.at).r > 225
+  expect viewer.finds(layout.peaks[0].point(2, 7), is_white)
+  expect viewer.finds(layout.cabin.point(4, 4), is_golden)
+  expect viewer.finds(layout.lake.point(18, 0), color => is_blue(color) and color.r < 120)
+  expect viewer.finds(layout.pines.point(0, -22.5), is_green)
+  expect viewer.finds(layout.snowman.point(3, -11), is_white)
+
+  inked = [
+    layout.sky.light.at,
+    layout.peaks[0].point(-4, 4.6),
+    layout.cabin.point(-14, 0),
+    layout.lake.point(13, 15),
+    layout.pines.point(0, -26),
+    layout.snowman.point(0, -22),
+  ]
+
+  expect not inked.any(at => viewer.finds(at, is_ink))
+  viewer.go_to(last_ink)
+  expect inked.all(at => viewer.finds(at, is_ink))
 }

@@ -8,10 +8,10 @@ pub fn narration(picture: Picture, time: Time) -> Text {
   match beat.act {
     :arriving => "One prisoner, one spoon, and a good feeling about this tunnel."
     :noticing(hope) | :digging(hope) => guess(picture.clues[hope])
-    :pushing => "The seaside is just above him. One last push…"
+    :pushing => "{picture.dream.arrival} One last push…"
     :staring => truth(picture.clues[(time - beat.from) * hope_count / (beat.to - beat.from)])
     :sighing => "It's the prison laundry. He sighs."
-    :leaving => "Still, he has always wanted to see the mountains."
+    :leaving => "Still, he has always wanted to see {picture.dream.next}."
   }
 }
 
@@ -21,20 +21,32 @@ pub fn tally(picture: Picture, time: Time) -> Text {
 
 // What he makes of a clue.
 table guess(clue: Clue) -> Str {
-  :warmth   => "Warmth! That must be the sun."
-  :sloshing => "Sloshing! That must be the sea."
-  :singing  => "Someone is singing. A fishing village!"
-  :flapping => "Something flaps overhead. Sails!"
-  :grit     => "White grit. Sand, and surely a palm tree!"
-  :beam     => "A beam sweeps by. A lighthouse!"
+  :warmth     => "Warmth! That must be the sun."
+  :sloshing   => "Sloshing! That must be the sea."
+  :singing    => "Someone is singing. A fishing village!"
+  :flapping   => "Something flaps overhead. Sails!"
+  :grit       => "White grit. Sand, and surely a palm tree!"
+  :beam       => "A beam sweeps by. A lighthouse!"
+  :pale_light => "A pale light! That must be the moon."
+  :draft      => "An icy draft, straight off the peaks!"
+  :flakes     => "White flakes! Deep snow, and a cabin snug in it."
+  :whistle    => "Water, steam and a whistle. A steamer on a lake!"
+  :pine       => "The scent of pine. Trees!"
+  :carrot     => "A carrot. There's only one explanation."
 }
 
 // What the ink makes of it.
 table truth(clue: Clue) -> Str {
-  :warmth   => "The sun is a dryer door."
-  :sloshing => "The surf is suds."
-  :singing  => "The village is soap on shelves."
-  :flapping => "The sails are sheets."
-  :grit     => "The palm is a mop."
-  :beam     => "The lighthouse is a guard, holding a sock."
+  :warmth     => "The sun is a dryer door."
+  :sloshing   => "The surf is suds."
+  :singing    => "The village is soap on shelves."
+  :flapping   => "The sails are sheets."
+  :grit       => "The palm is a mop."
+  :beam       => "The lighthouse is a guard, holding a sock."
+  :pale_light => "The moon is a clock."
+  :draft      => "The mountains are mountains of washing."
+  :flakes     => "The cabin is a washing machine."
+  :whistle    => "The steamer is an iron."
+  :pine       => "The pines are coats, and pine fresh."
+  :carrot     => "The snowman is a guard, who has dropped his lunch."
 }

@@ -1,13 +1,19 @@
 // What he meets underground. A clue is a `sign` of some color, which reaches him from the room
 // above through a `fixture`.
 pub type Fixture = pipe | grate | crack
-pub type Sign = heat | drips | notes | grains | rag | light
+pub type Sign = waves | drips | notes | grains | rag | light | gusts | steam | carrot
 
-pub table Clue | label: Str | fixture: Fixture | sign: Sign | color: u32 {
-  warmth       | "Warmth"   | :pipe            | :heat      | 0xff8a3a
-  sloshing     | "Sloshing" | :pipe            | :drips     | 0x5cc4ee
-  singing      | "Singing"  | :grate           | :notes     | 0xffd9e6
-  flapping     | "Flapping" | :grate           | :rag       | 0xffffff
-  grit         | "Grit"     | :crack           | :grains    | 0xffeec4
-  beam         | "A beam"   | :crack           | :light     | 0xffee8a
+pub table Clue | label: Str   | fixture: Fixture | sign: Sign | color: u32 {
+  warmth       | "Warmth"     | :pipe            | :waves     | 0xff8a3a
+  sloshing     | "Sloshing"   | :pipe            | :drips     | 0x5cc4ee
+  singing      | "Singing"    | :grate           | :notes     | 0xffd9e6
+  flapping     | "Flapping"   | :grate           | :rag       | 0xffffff
+  grit         | "Grit"       | :crack           | :grains    | 0xffeec4
+  beam         | "A beam"     | :crack           | :light     | 0xffee8a
+  pale_light   | "Pale light" | :grate           | :light     | 0xdce8ff
+  draft        | "A draft"    | :grate           | :gusts     | 0xbfe6ff
+  flakes       | "Flakes"     | :crack           | :grains    | 0xffffff
+  whistle      | "A whistle"  | :pipe            | :steam     | 0x9fd0e0
+  pine         | "Pine"       | :grate           | :waves     | 0x4fd08a
+  carrot       | "A carrot"   | :crack           | :carrot    | 0xff8a2c
 }

@@ -44,8 +44,9 @@ fn Painting.add(edit self, stroke: Stroke) {
   @strokes.push(stroke)
 }
 
-// Paints a single stroke.
+// Paints a single stroke, unless it would be off the side of the picture.
 pub fn Painting.dab(edit self, at: Vec2, reach: Vec2, radius: F32, color: Rgb, variety: F32 = 0.1) {
+  if not (0.5 < at.x < width - 0.5) { return }
   tint = rgb(@dice.spread(variety), @dice.spread(variety * 0.6), @dice.spread(variety))
   mixed = color * (tint + 1 + @dice.spread(variety * 0.6))
   (bend, grain) = (@dice.spread(0.8), @dice.between(0, 90))

@@ -3,14 +3,22 @@ import ./clue { Clue }
 import ./harbor/harbor
 import ./ink { Dash, Pen }
 import ./laundry/floor
+import ./mountains/mountains
 import ./schedule { LineCount, Plan, hope_count }
 import ./stroke { Stroke }
 import ./underground/tunnel { Tunnel }
 import ./hope { Scene }
 
+// `arrival` is the caption as he's about to get there, and `next` is where he'll try afterward.
+pub table Dream | title: Str             | arrival: Str             | next: Str {
+  harbor        | "Almost the Seaside"   | "He can taste the salt." | "the mountains"
+  mountains     | "Almost the Mountains" | "He can see his breath." | "the sea"
+}
+
 // No other module can write these fields, and nothing here changes a Picture once it's made.
 pub type Picture {
   pub readonly seed: Int,
+  pub readonly dream: Dream,
   pub readonly clues: List<Clue>,
   pub readonly plan: Plan,
   pub readonly strokes: List<Stroke>,
@@ -20,7 +28,11 @@ pub type Picture {
 }
 
 pub fn Picture.new(seed: Int) -> Picture {
-  Scene { hopes, guard } = harbor.scene(seed)
+  dream = Dream.all[seed.floor_mod(Dream.all.size)]
+  Scene { hopes, guard } = match dream {
+    :harbor => harbor.scene(seed)
+    :mountains => mountains.scene(seed)
+  }
 
   // He comes up just under the sock.
   tunnel = Tunnel { exit: guard.point(17, 0).x, winding: F32(seed % 1000) }
@@ -34,6 +46,7 @@ pub fn Picture.new(seed: Int) -> Picture {
   floor.draw_cracks(edit pen, tunnel.exit)
   Picture {
     seed,
+    dream,
     clues: hopes.map(hope => hope.clue),
     plan,
     strokes,

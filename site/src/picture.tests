@@ -17,7 +17,7 @@ test "a picture is tens of thousands of strokes, and a few dozen lines" {
 
 test "a seed always composes the same picture, and another seed composes another" {
   set_time_limit(2m)
-  (first, again, other) = (Picture(3), Picture(3), Picture(6))
+  (first, again, other) = (Picture(6), Picture(6), Picture(12))
   expect first.strokes == again.strokes and first.ink == again.ink
   expect first.strokes != other.strokes and first.ink != other.ink
 }

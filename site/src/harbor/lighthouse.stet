@@ -3,7 +3,7 @@ import math { pi }
 import shading { Rgb, direction, smoothstep, srgb, vec2 }
 import ../hope { Hope }
 import ../laundry/guard
-import ../painting { fine, medium, ramp, wander, width }
+import ../painting { fine, medium, ramp, wander }
 import ../path { Place }
 
 pub fn add(edit hope: Hope, tower: Place) {
@@ -22,7 +22,6 @@ fn paint_beams(edit hope: Hope, lantern: Place) {
     heading = direction(hope.dice.spread(0.15)) * hope.dice.facing()
     distance = 4 + hope.dice.between(0, 1).powi(2) * 13
     at = lantern.at + heading * distance
-    if at.x > width - 3 { continue }
     hope.paint.dab(
       at,
       heading * 2,

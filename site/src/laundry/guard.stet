@@ -40,7 +40,7 @@ pub fn add_sock(edit hope: Hope, fist: Place) {
   hope.paint.fill(
     fist.path("-1.9,0.8 2,0.8 Q 1,8.6 7.4,11 Q -2.2,11 -1.9,0.8"),
     fine,
-    at => srgb(if fract(fist.local(at).length() / 4.6 - 0.1) < 0.5 { 0xee4538 } else { 0xfff8ec }),
+    at => srgb(if fract(fist.local(at).length() / 4.6 - 0.1) < 0.5 { 0xee4538 } else { 0xffefcc }),
     at => (fist.local(at).y - 3) * -0.09 * fist.facing,
   )
 

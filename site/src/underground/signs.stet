@@ -1,8 +1,9 @@
 // How each sort of clue looks. A sound or a smell is drawn as a cartoonist would draw it.
 import math { pi }
-import shading { Rgb, Vec2, direction, fract, random, saturate, sin, vec2 }
+import shading { Rgb, Vec2, direction, fract, random, saturate, sin, srgb, vec2, white }
 import ../clue { Sign }
 import ./blob { Blob, chain, dot }
+import ../path { Place }
 
 // How far it is from a clue's opening down to the floor of the tunnel.
 pub const drop: F32 = 7.8
@@ -12,12 +13,15 @@ pub data Source { at: Vec2, color: Rgb, seconds: F32 }
 
 pub fn Source.blobs(self, sign: Sign) -> List<Blob> {
   match sign {
-    :heat => @heat()
+    :waves => @waves()
     :drips => @drips() + @sound()
     :notes => @notes()
     :grains => @grains()
     :rag => @rag() + @sound()
     :light => @light()
+    :gusts => @gusts()
+    :steam => @steam() + @drips() + @sound()
+    :carrot => @carrot()
   }
 }
 
@@ -26,7 +30,7 @@ fn Source.age(self, k: Int, count: Int, period: F32) -> F32 {
   fract(@seconds / period + F32(k) / F32(count))
 }
 
-fn Source.heat(self) -> List<Blob> {
+fn Source.waves(self) -> List<Blob> {
   var parts: List<Blob> = [
     dot(@at, 7.5, @color, finish: :glow, opacity: 0.6 + sin(@seconds * 3) * 0.15),
   ]
@@ -117,4 +121,41 @@ fn Source.light(self) -> List<Blob> {
   })
 
   rays + [dot(@at, 3.5, @color, finish: :glow)]
+}
+
+// Each gust runs down the shaft, and curls up in his face.
+fn Source.gusts(self) -> List<Blob> {
+  var parts = List<Blob>()
+  for k in 0..3 {
+    age = @age(k, 3, 1.4)
+    route = Place { at: @at + vec2(F32(k) - 0.6, F32(k) * 0.9) }.path(
+      "0,-6 Q 0.6,-2 0.4,0 Q 0,3 -2,2.8 Q -3,1.4 -1.4,1.4"
+    )
+    first = (age * 15).to_int_clamped()
+    parts.append(chain(route.points[first..first + 10], 0.15, @color, opacity: sin(age * pi)))
+  }
+
+  parts
+}
+
+fn Source.steam(self) -> List<Blob> {
+  List.filled_by(7, k => {
+    age = @age(k, 7, 1.5)
+    dot(
+      @at + vec2((random(k) - 0.6) * 5 * age, 0.5 + age * 3),
+      0.3 + age,
+      white,
+      opacity: (1 - age) * 0.7,
+    )
+  })
+}
+
+// It drops through the crack, and sticks in the floor.
+fn Source.carrot(self) -> List<Blob> {
+  tip = @at + vec2(0.6, saturate(@seconds * 1.4).powi(2) * (drop - 0.4))
+  leaves = [F32(-0.5), 0.5, 1.5].map(
+    x => Blob(tip + vec2(0.5, -3.4), tip + vec2(x, -5.2), 0.22, srgb(0x6cc455))
+  )
+  leaves
+    + List.filled_by(12, k => dot(tip + vec2(0.04, -0.28) * F32(k), 0.15 + F32(k) * 0.045, @color))
 }
