@@ -3,6 +3,7 @@ import test_tabs { BrowserTab, TestColor, css, open_blank_tab, open_tab, wait }
 import ./camera
 import ./harbor/layout as harbor
 import ./mountains/layout as mountains
+import ./orchard/layout as orchard
 import ./picture { Picture }
 import ./schedule { Time, breakthrough, last_ink, meeting }
 import ./spoonful { throw_all }
@@ -219,6 +220,31 @@ test "the mountains have a moon, peaks, a cabin, a lake, pines and a snowman, an
     layout.lake.point(13, 15),
     layout.pines.point(0, -26),
     layout.snowman.point(0, -22),
+  ]
+
+  expect not inked.any(at => viewer.finds(at, is_ink))
+  viewer.go_to(last_ink)
+  expect inked.all(at => viewer.finds(at, is_ink))
+}
+
+test "the orchard has a sun, a fence, trees, a pond, hives and a scarecrow, and each gets its ink" {
+  set_time_limit(3m)
+  layout = orchard.Layout(2)
+  var viewer = Viewer(2, breakthrough)
+  expect viewer.finds(layout.sky.light.point(3.5, 0), is_golden)
+  expect viewer.finds(layout.fence.point(0, -6), is_white)
+  expect viewer.finds(layout.trees[0].point(0, 15), color => color.r > color.g > color.b)
+  expect viewer.finds(layout.pond.point(5, 2.5), is_blue)
+  expect viewer.finds(layout.hives.point(0, -5.3), color => color.g < 110)
+  expect viewer.finds(layout.scarecrow.point(-3, -23), is_blue)
+
+  inked = [
+    layout.sky.light.point(0, 4.7),
+    layout.fence.point(14, -5),
+    layout.trees[0].point(0, -18.5),
+    layout.pond.point(0, 5),
+    layout.hives.point(0, -2.4),
+    layout.scarecrow.point(0, -25),
   ]
 
   expect not inked.any(at => viewer.finds(at, is_ink))

@@ -21,32 +21,44 @@ pub fn tally(picture: Picture, time: Time) -> Text {
 
 // What he makes of a clue.
 table guess(clue: Clue) -> Str {
-  :warmth     => "Warmth! That must be the sun."
-  :sloshing   => "Sloshing! That must be the sea."
-  :singing    => "Someone is singing. A fishing village!"
-  :flapping   => "Something flaps overhead. Sails!"
-  :grit       => "White grit. Sand, and surely a palm tree!"
-  :beam       => "A beam sweeps by. A lighthouse!"
-  :pale_light => "A pale light! That must be the moon."
-  :draft      => "An icy draft, straight off the peaks!"
-  :flakes     => "White flakes! Deep snow, and a cabin snug in it."
-  :whistle    => "Water, steam and a whistle. A steamer on a lake!"
-  :pine       => "The scent of pine. Trees!"
-  :carrot     => "A carrot. There's only one explanation."
+  :warmth       => "Warmth! That must be the sun."
+  :sloshing     => "Sloshing! That must be the sea."
+  :singing      => "Someone is singing. A fishing village!"
+  :flapping     => "Something flaps overhead. Sails!"
+  :grit         => "White grit. Sand, and surely a palm tree!"
+  :beam         => "A beam sweeps by. A lighthouse!"
+  :pale_light   => "A pale light! That must be the moon."
+  :draft        => "An icy draft, straight off the peaks!"
+  :flakes       => "White flakes! Deep snow, and a cabin snug in it."
+  :whistle      => "Water, steam and a whistle. A steamer on a lake!"
+  :pine         => "The scent of pine. Trees!"
+  :carrot       => "A carrot. There's only one explanation."
+  :golden_light => "A golden glow! Sunshine at last."
+  :fluff        => "Something soft and green. A meadow, with a fence to lean on!"
+  :apples       => "The scent of apples. Fruit trees!"
+  :trickle      => "A trickle of water. A duck pond!"
+  :hum          => "A steady hum. Bees!"
+  :straw        => "Straw! It's only a scarecrow."
 }
 
 // What the ink makes of it.
 table truth(clue: Clue) -> Str {
-  :warmth     => "The sun is a dryer door."
-  :sloshing   => "The surf is suds."
-  :singing    => "The village is soap on shelves."
-  :flapping   => "The sails are sheets."
-  :grit       => "The palm is a mop."
-  :beam       => "The lighthouse is a guard, holding a sock."
-  :pale_light => "The moon is a clock."
-  :draft      => "The mountains are mountains of washing."
-  :flakes     => "The cabin is a washing machine."
-  :whistle    => "The steamer is an iron."
-  :pine       => "The pines are coats, and pine fresh."
-  :carrot     => "The snowman is a guard, who has dropped his lunch."
+  :warmth       => "The sun is a dryer door."
+  :sloshing     => "The surf is suds."
+  :singing      => "The village is soap on shelves."
+  :flapping     => "The sails are sheets."
+  :grit         => "The palm is a mop."
+  :beam         => "The lighthouse is a guard, holding a sock."
+  :pale_light   => "The moon is a clock."
+  :draft        => "The mountains are mountains of washing."
+  :flakes       => "The cabin is a washing machine."
+  :whistle      => "The steamer is an iron."
+  :pine         => "The pines are coats, and pine fresh."
+  :carrot       => "The snowman is a guard, who has dropped his lunch."
+  :golden_light => "The sun is a light bulb."
+  :fluff        => "The grass was lint, and the fence is a radiator."
+  :apples       => "The trees are washing machines."
+  :trickle      => "The pond is a tub, and the duck is rubber."
+  :hum          => "The hives are towels."
+  :straw        => "The scarecrow is a guard. It's the same sock."
 }

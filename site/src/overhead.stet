@@ -19,7 +19,7 @@ pub fn Overhead.new(edit dice: Dice, tint: u32) -> Overhead {
 
 // The window holds the only real sky in the picture.
 pub fn Overhead.tint_sky(self, at: Vec2, color: Rgb) -> Rgb {
-  color.mix(srgb(0xb8ecff), soft_box(@window.local(at), vec2(8, 5), 3) * 0.7)
+  color.mix(srgb(0xb8ecff), soft_box(@window.local(at), vec2(8, 5), 4) * 0.45)
 }
 
 pub fn Overhead.add_clouds(self, edit hope: Hope) {
@@ -67,6 +67,7 @@ const letters: List<Str> = [
 ]
 
 fn draw_sign(edit hope: Hope, sign: Place) {
+  hope.pen.cover(sign.box(-18, -4, 18, 4))
   hope.pen.line(hung(sign.path("-14,-4 -18,-4 -18,4 18,4 18,-4 -14,-4 14,-4")))
   for k, letter in letters {
     hope.pen.line(sign.part(F32(k) * 4.65 - 15.4, -2.5).path(letter), nib: :bold)

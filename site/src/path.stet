@@ -77,7 +77,7 @@ pub fn traced(steps: Size, formula: fn(F32) -> Vec2) -> Path {
 }
 
 // This line, going straight on into another.
-pub fn Path.then(self, next: Path) -> Path { Path { points: @points + next.points } }
+pub fn Path.then(take self, next: Path) -> Path { Path { points: @points + next.points } }
 
 // The top left and bottom right corners of the box around the path.
 pub fn Path.bounds(self) -> (Vec2, Vec2) {

@@ -4,15 +4,17 @@ import ./harbor/harbor
 import ./ink { Dash, Pen }
 import ./laundry/floor
 import ./mountains/mountains
+import ./orchard/orchard
 import ./schedule { LineCount, Plan, hope_count }
 import ./stroke { Stroke }
 import ./underground/tunnel { Tunnel }
 import ./hope { Scene }
 
 // `arrival` is the caption as he's about to get there, and `next` is where he'll try afterward.
-pub table Dream | title: Str             | arrival: Str             | next: Str {
-  harbor        | "Almost the Seaside"   | "He can taste the salt." | "the mountains"
-  mountains     | "Almost the Mountains" | "He can see his breath." | "the sea"
+pub table Dream | title: Str             | arrival: Str              | next: Str {
+  harbor        | "Almost the Seaside"   | "He can taste the salt."  | "the mountains"
+  mountains     | "Almost the Mountains" | "He can see his breath."  | "an orchard"
+  orchard       | "Almost the Orchard"   | "He can taste the cider." | "the sea"
 }
 
 // No other module can write these fields, and nothing here changes a Picture once it's made.
@@ -32,6 +34,7 @@ pub fn Picture.new(seed: Int) -> Picture {
   Scene { hopes, guard } = match dream {
     :harbor => harbor.scene(seed)
     :mountains => mountains.scene(seed)
+    :orchard => orchard.scene(seed)
   }
 
   // He comes up just under the sock.

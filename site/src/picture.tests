@@ -21,3 +21,8 @@ test "a seed always composes the same picture, and another seed composes another
   expect first.strokes == again.strokes and first.ink == again.ink
   expect first.strokes != other.strokes and first.ink != other.ink
 }
+
+test "he dreams of the sea, the mountains and an orchard in turn" {
+  set_time_limit(2m)
+  expect [30, 31, 32].map(seed => Picture(seed).dream) == [:harbor, :mountains, :orchard]
+}

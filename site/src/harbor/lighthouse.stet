@@ -100,12 +100,7 @@ fn paint_lantern(edit hope: Hope, lantern: Place) {
 }
 
 fn draw_uniform(edit hope: Hope, tower: Place) {
-  for side in [F32(-1), 1] {
-    leg =
-      "0,-16.6 5.9,-16.6 6.8,-3.6 Q 11.4,-3 11.2,0.7 1,0.7 1.2,-3.4 6.8,-3.6 1.2,-3.4 0.9,-9 0,-12"
-    hope.pen.outline(Place { ..tower, facing: side }.path(leg))
-  }
-
+  guard.draw_trousers(edit hope.pen, tower)
   outstretched = "5.7,-19.4 5.3,-26.6 Q 9,-26 12.4,-27.2 12.4,-30 Q 8,-30.2 5.6,-31.9"
   behind_his_back = "-5.4,-31.9 Q -7.6,-31 -8.6,-23.6 -5.7,-19.6 -5.2,-27 -5.7,-19.4"
   hope.pen.cover(tower.box(-5.8, -20, 5.8, -16))

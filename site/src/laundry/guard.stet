@@ -64,3 +64,12 @@ pub fn draw_belt(edit pen: Pen, buckle: Place, half_width: F32) {
   ring = "0,0 Q -1.3,0 -1.3,-1.2 Q -1.3,-2.4 0,-2.4 Q 1.3,-2.4 1.3,-1.2 Q 1.3,0 0,0"
   pen.line(buckle.part(2.2 - half_width, 3.8).path("{ring} 0,3.6 1.1,3.6 0,3.6 0,2.6 1,2.6"))
 }
+
+// His legs, with the origin between his boots.
+pub fn draw_trousers(edit pen: Pen, feet: Place) {
+  for side in [F32(-1), 1] {
+    leg =
+      "0,-16.6 5.9,-16.6 6.8,-3.6 Q 11.4,-3 11.2,0.7 1,0.7 1.2,-3.4 6.8,-3.6 1.2,-3.4 0.9,-9 0,-12"
+    pen.outline(Place { ..feet, facing: side }.path(leg))
+  }
+}

@@ -22,6 +22,8 @@ pub fn Source.blobs(self, sign: Sign) -> List<Blob> {
     :gusts => @gusts()
     :steam => @steam() + @drips() + @sound()
     :carrot => @carrot()
+    :buzz => @buzz() + @sound()
+    :wisps => @wisps()
   }
 }
 
@@ -158,4 +160,25 @@ fn Source.carrot(self) -> List<Blob> {
   )
   leaves
     + List.filled_by(12, k => dot(tip + vec2(0.04, -0.28) * F32(k), 0.15 + F32(k) * 0.045, @color))
+}
+
+fn Source.buzz(self) -> List<Blob> {
+  [F32(-0.5), 0, 0.5].flat_map(lean => {
+    points = List.filled_by(8, k => {
+      shiver = (F32(k % 2) - 0.5) * (0.6 + sin(@seconds * 24) * 0.3)
+      @at + vec2(shiver, 1.4 + F32(k) * 0.45).rotate(direction(lean))
+    })
+
+    chain(points, 0.14, @color)
+  })
+}
+
+// Wisps tumble down, and some lie where they fell.
+fn Source.wisps(self) -> List<Blob> {
+  List.filled_by(12, k => {
+    age = if k < 6 { @age(k, 6, 2.6) } else { saturate(@seconds / 2.6 - random(k)) }
+    at = @at + vec2((random(k + 9) - 0.5) * 4 * age, age * (drop - 0.6))
+    half = direction(age * 3 + random(k) - 0.5) * 0.8
+    Blob(at - half, at + half, 0.15, @color)
+  })
 }

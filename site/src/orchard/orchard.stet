@@ -1,0 +1,23 @@
+// An orchard, which is the laundry's machine room.
+import ../hope { Hope, Scene }
+import ./hives
+import ./layout { Layout }
+import ./meadow
+import ./pond
+import ./scarecrow
+import ./sun
+import ./trees
+
+pub fn scene(seed: Int) -> Scene {
+  layout = Layout(seed)
+  hopes = [
+    Hope.from(:golden_light, seed, (edit hope) => sun.add(edit hope, layout)),
+    Hope.from(:fluff, seed, (edit hope) => meadow.add(edit hope, layout)),
+    Hope.from(:apples, seed, (edit hope) => trees.add(edit hope, layout)),
+    Hope.from(:trickle, seed, (edit hope) => pond.add(edit hope, layout.pond)),
+    Hope.from(:hum, seed, (edit hope) => hives.add(edit hope, layout.hives)),
+    Hope.from(:straw, seed, (edit hope) => scarecrow.add(edit hope, layout.scarecrow)),
+  ]
+
+  Scene { hopes, guard: layout.scarecrow }
+}

@@ -1,0 +1,41 @@
+// The orchard's sun, which is a bare light bulb.
+import math { pi }
+import shading { direction, mix, srgb, vec2 }
+import ../hope { Hope }
+import ../laundry/floor
+import ../painting { fine, ramp }
+import ../path { Path, Place, traced }
+import ../sky { circling, soft_box }
+import ./layout { Layout }
+
+pub fn add(edit hope: Hope, layout: Layout) {
+  sun = layout.sky.light
+  hope.paint.fill(
+    sun.circle(0, 0, 4.8),
+    fine,
+    at => ramp([0xffffe8, 0xffee70, 0xffc030], sun.local(at).length() / 4.6),
+    at => circling(sun.at, at),
+  )
+
+  layout.sky.paint(edit hope, (at, color) => {
+    cabinets = layout.trees.sum(tree => soft_box(tree.local(at) + vec2(0, 1.5), vec2(14, 17), 3))
+    layout.overhead.tint_sky(at, color).mix(srgb(0xfffae4), min(cabinets, 1) * 0.6)
+  })
+
+  floor.draw(edit hope.pen, layout.sky.horizon)
+  draw_bulb(edit hope, sun)
+  layout.overhead.add_clouds(edit hope)
+}
+
+fn draw_bulb(edit hope: Hope, bulb: Place) {
+  glass = traced(28, t => bulb.at + direction(mix(-0.3, 1.3, t) * pi) * 4.7)
+  socket = bulb.path(
+    "-1.8,-5.6 -1.8,-8.2 1.8,-8.2 1.8,-6.9 -1.8,-6.9 -1.8,-5.6 1.8,-5.6 1.8,-6.9 1.8,-5.6"
+  )
+  hope.pen.line(Path { points: [vec2(bulb.at.x, 1), bulb.point(0, -8.2)] })
+  hope.pen.line(socket.then(glass).then(socket))
+  hope.pen.line(
+    bulb.path("-0.7,-5.6 -0.7,-2.6 -2,1 -1,0 -0.4,1.4 0.4,0 1,1.4 2,0.4 0.7,-2.6 0.7,-5.6"),
+    nib: :thin,
+  )
+}
