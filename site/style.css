@@ -13,7 +13,7 @@ html, body { margin: 0; height: 100%; overflow: hidden; background: var(--earth)
 main { display: grid; grid-template: minmax(0, 1fr) auto / minmax(0, 1fr); height: 100dvh; color: var(--linen); background: var(--earth); }
 
 .stage { position: relative; background: var(--linen); }
-canvas { position: absolute; inset: 0; width: 100%; height: 100%; touch-action: none; }
+canvas { position: absolute; inset: 0; width: 100%; height: 100%; touch-action: none; cursor: crosshair; }
 
 hgroup { position: absolute; inset: 16% 1rem auto; text-align: center; pointer-events: none; transition: opacity 1s, visibility 1s; }
 hgroup.gone { opacity: 0; visibility: hidden; }
@@ -23,7 +23,8 @@ h1 { font-size: clamp(2rem, 7vw, 5.5rem); font-style: italic; font-weight: 400; 
 .controls { display: grid; grid-template-columns: minmax(0, 1fr) auto; align-items: center; gap: 0.1rem 1.5rem; padding: 0.3rem max(1rem, 50vw - 36rem) 0.6rem; }
 .controls p { margin: 0; }
 .caption { font-size: 1.3rem; font-style: italic; line-height: 1.4; }
-.tally { color: var(--faded); font-variant-numeric: tabular-nums; text-align: right; }
+.tally { color: var(--faded); font-variant-numeric: tabular-nums; line-height: 1.2; text-align: right; }
+.tally small { display: block; color: inherit; }
 
 .buttons { display: flex; align-items: center; justify-content: center; gap: 0.4rem; }
 .buttons input, .buttons .flip { color: var(--linen); background: transparent; border-color: #7a6248; }

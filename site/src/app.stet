@@ -44,7 +44,7 @@ task play {
     now = await Window.next_frame()
     player.advance(u16((now.round() - last_frame.round()).to_int_clamped(0, longest_frame_ms)))
     last_frame = now
-    stage.draw(canvas, player.picture, player.playhead.time)
+    stage.draw(canvas, player.picture, player.playhead.time, player.examined)
   }
 }
 
@@ -60,6 +60,11 @@ view Page() {
         role="img"
         aria-label="A prisoner digs a tunnel with a spoon, and each spoonful lands as a brushstroke in the picture above him."
         on.mount={@screen = element}
+        on.pointerdown={player.press(event)}
+        on.pointermove={player.move_pointer(event)}
+        on.pointerup={player.release(event)}
+        on.pointercancel={player.lose_pointer()}
+        on.pointerleave={if not event.touch { player.lose_pointer() }}
       ></canvas>
       <hgroup class.gone={player.playhead.time > 4500 and @has_gpu != false}>
         <h1>{player.picture.dream.title}</h1>

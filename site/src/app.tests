@@ -251,3 +251,40 @@ test "the orchard has a sun, a fence, trees, a pond, hives and a scarecrow, and 
   viewer.go_to(last_ink)
   expect inked.all(at => viewer.finds(at, is_ink))
 }
+
+// ## The pointer
+
+fn Viewer.point_at(self, at: Vec2) {
+  (x, y) = @pixel(at)
+  @tab.point_at(css("canvas"), x, y)
+  wait(500ms)
+}
+
+test "pointing lifts the ink nearby, and leads back to the clue" {
+  set_time_limit(3m)
+  layout = harbor.Layout(6)
+  (sun, viewer) = (layout.sky.light, Viewer(6, last_ink))
+  viewer.point_at(sun.point(-14, -4))
+  expect caption(viewer.tab) == "Warmth! That must be the sun. The sun is a dryer door."
+  expect not viewer.finds(sun.point(-14, -8), is_ink)
+  expect viewer.finds(layout.lighthouse.point(0, -26), is_ink)
+  expect viewer.finds(sun.point(-14, -4), color => color.r > 220 and color.b < 80)
+}
+
+test "dragging scrubs both ways, and a click plays or pauses" {
+  set_time_limit(2m)
+  tab = open_playing("/?seed=6")
+  tab.resize(800, 600)
+  tab.type("Time", "70000")
+  tab.point_at(css("canvas"), 400.0, 200.0)
+  tab.pointer_down()
+  tab.point_at(css("canvas"), 600.0, 200.0)
+  expect tab.value("Time") == "76000"
+  tab.point_at(css("canvas"), 300.0, 200.0)
+  tab.pointer_up()
+  expect tab.value("Time") == "67000" and tab.is_visible("Play")
+  tab.click(css("canvas"))
+  expect tab.is_visible("Pause")
+  tab.click(css("canvas"))
+  expect tab.is_visible("Play")
+}

@@ -35,6 +35,11 @@ pub fn panes(window: Vec2, tunnel: Tunnel, time: Time) -> List<Pane> {
   ]
 }
 
+pub fn point_under(pixel: Vec2, window: Vec2, tunnel: Tunnel, time: Time) -> Vec2? {
+  pane = try panes(window, tunnel, time).last_where(band => band.top <= pixel.y)
+  pane.camera.top_left + (pixel - vec2(0, pane.top)) * pane.pixel_size()
+}
+
 // How fine the paint has to be for the panes at rest. A passing zoom may blur it a little.
 pub fn detail(window: Vec2) -> F32 {
   (if window.y <= window.x { wide_shot(window).size.x } else { close_up_size.x }) / window.x

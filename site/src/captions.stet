@@ -1,7 +1,9 @@
 // The words under the picture.
+import shading { Vec2 }
 import ./clue { Clue }
 import ./picture { Picture }
-import ./schedule { Time, beat_at, hope_count }
+import ./schedule { Time, beat_at, breakthrough, hope_count }
+import ./trace { hope_at }
 
 pub fn narration(picture: Picture, time: Time) -> Text {
   beat = beat_at(time)
@@ -13,6 +15,12 @@ pub fn narration(picture: Picture, time: Time) -> Text {
     :sighing => "It's the prison laundry. He sighs."
     :leaving => "Still, he has always wanted to see {picture.dream.next}."
   }
+}
+
+// What's said of the paint at a point, if there is any.
+pub fn remark(picture: Picture, pointer: Vec2?, time: Time) -> Text? {
+  clue = picture.clues[try hope_at(picture, try pointer, time)]
+  if time > breakthrough { "{guess(clue)} {truth(clue)}" } else { guess(clue) }
 }
 
 pub fn tally(picture: Picture, time: Time) -> Text {

@@ -6,11 +6,21 @@ import ./schedule { breakthrough, ending, last_ink, meeting }
 
 pub view Controls() {
   live time = player.playhead.time
+  live remark = captions.remark(player.picture, player.examined, @time)
   live is_playing = player.playhead.motion == :playing
 
   <footer class="controls">
-    <p class="caption" role="status">{captions.narration(player.picture, @time)}</p>
-    <p class="tally">{captions.tally(player.picture, @time)}</p>
+    <p class="caption" role="status">{@remark else captions.narration(player.picture, @time)}</p>
+    <p class="tally">
+      <span>{captions.tally(player.picture, @time)}</span>
+      <small>
+        if @is_playing {
+          "Drag the picture to scrub"
+        } else {
+          "Point at the paint to find its clue"
+        }
+      </small>
+    </p>
     <Timeline/>
     <div class="buttons">
       <IconButton

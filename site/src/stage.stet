@@ -2,7 +2,7 @@
 import browser
 import gpu
 import graphics { Frame, RenderPass }
-import shading { Quad, Vec2, black, vec2 }
+import shading { Quad, Vec2, black, smoothstep, vec2 }
 import ./camera { Pane }
 import ./easel { Easel, linen_at }
 import ./ink { Dash, ink_color }
@@ -10,17 +10,21 @@ import ./painting { height }
 import ./picture { Picture }
 import ./schedule { Time, inked }
 import ./spoonful { throw_all }
+import ./trace
 import ./underground/blob { Blob }
 import ./underground/earth { Earth }
 import ./underground/fixtures
 import ./underground/prisoner
 import ./underground/tunnel { Tunnel }
 
+// The ink is lifted this far around the pointer, to show that the dream is still there.
+const lens_radius: F32 = 22
+
 // What the GPU keeps of the picture that has this seed.
 pub type Stage { seed: Int, easel: Easel, ink: gpu.Buffer<Dash>, last_shot: Shot? = none }
 
 // All that a frame depends on, besides the picture. While it stays the same, nothing is redrawn.
-type Shot { size: Vec2, time: Time }
+type Shot { size: Vec2, time: Time, pointer: Vec2? }
 
 pub fn Stage.new(picture: Picture) -> Stage {
   Stage {
@@ -30,33 +34,40 @@ pub fn Stage.new(picture: Picture) -> Stage {
   }
 }
 
-pub fn Stage.draw(edit self, canvas: HTMLCanvasElement, picture: Picture, time: Time) {
+pub fn Stage.draw(
+  edit self,
+  canvas: HTMLCanvasElement,
+  picture: Picture,
+  time: Time,
+  pointer: Vec2?,
+) {
   if picture.seed != @seed { self = Stage(picture) }
   graphics.resize_to_display(canvas)
-  shot = Shot { size: vec2(F32(canvas.width), F32(canvas.height)), time }
+  shot = Shot { size: vec2(F32(canvas.width), F32(canvas.height)), time, pointer }
   if replace(edit @last_shot, shot) == shot { return }
 
   @easel.show(picture.plan.landed(time), camera.detail(shot.size))
   Frame(canvas).render_to_screen(black, (edit pass) => {
     for pane in camera.panes(shot.size, picture.tunnel, time) {
-      @draw_pane(edit pass, pane, picture, time)
+      @draw_pane(edit pass, pane, picture, shot)
     }
   })
 }
 
-fn Stage.draw_pane(self, edit pass: RenderPass, pane: Pane, picture: Picture, time: Time) {
+fn Stage.draw_pane(self, edit pass: RenderPass, pane: Pane, picture: Picture, shot: Shot) {
   (columns, rows) = (pane.size.x.to_int_clamped(), pane.size.y.to_int_clamped())
   pass.set_viewport(0, pane.top.to_int_clamped(), columns, rows)
   pass.camera = pane.camera
-  pixel_size = pane.pixel_size()
+  (time, pixel_size) = (shot.time, pane.pixel_size())
 
   pass.fill(pixel => linen_at(pixel.position_2d(), pixel_size))
   @easel.draw(edit pass)
   draw_earth(edit pass, picture.tunnel, time)
   @easel.draw_flying(edit pass, picture.plan.thrown(time), F32(time), pixel_size)
-  @draw_ink(edit pass, F32(inked(picture.lines, time)), pixel_size)
+  @draw_ink(edit pass, F32(inked(picture.lines, time)), shot.pointer, pixel_size)
   clues = fixtures.blobs(picture.clues, picture.tunnel, time)
-  draw_blobs(edit pass, clues + prisoner.blobs(picture.tunnel, time), pixel_size)
+  trail = trace.blobs(picture, shot.pointer, time)
+  draw_blobs(edit pass, clues + prisoner.blobs(picture.tunnel, time) + trail, pixel_size)
 }
 
 fn draw_earth(edit pass: RenderPass, tunnel: Tunnel, time: Time) {
@@ -84,11 +95,16 @@ fn draw_blobs(edit pass: RenderPass, blobs: [Blob], pixel_size: F32) {
   )
 }
 
-fn Stage.draw_ink(self, edit pass: RenderPass, drawn: F32, pixel_size: F32) {
+fn Stage.draw_ink(self, edit pass: RenderPass, drawn: F32, pointer: Vec2?, pixel_size: F32) {
+  (lens, lift) = (pointer else Vec2.zero(), F32(if pointer is none { 0 } else { 1 }))
   pass.draw_quads(
     @ink,
     :alpha,
     dash => if dash.turn < drawn { dash.quad(pixel_size) } else { Quad.square(dash.from, 0) },
-    (pixel, dash) => ink_color.with_alpha(dash.coverage(pixel.position_2d(), pixel_size)),
+    (pixel, dash) => {
+      at = pixel.position_2d()
+      lifted = smoothstep(lens_radius, lens_radius - 3, (at - lens).length()) * lift
+      ink_color.with_alpha(dash.coverage(at, pixel_size) * (1 - lifted))
+    },
   )
 }

@@ -15,6 +15,12 @@ pub fn Stroke.quad(self) -> Quad {
   Quad { center: @at, across: @reach, down: side * (@radius * @room()) }
 }
 
+pub fn Stroke.covers(self, point: Vec2) -> Bool {
+  offset = point - @at
+  abs(offset.dot(@reach)) < @reach.length_squared()
+    and abs(offset.cross(@reach)) < @radius * @reach.length()
+}
+
 // `spot` runs from (-1, -1) to (1, 1) over the quad. The brush lands full and round, and its
 // bristles run dry one by one toward the tail.
 pub fn Stroke.color_at(self, spot: Vec2, pixel_size: F32) -> Rgba {

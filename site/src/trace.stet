@@ -1,0 +1,34 @@
+// What pointing at the picture shows: a trail from the stroke under the pointer back to its clue.
+import shading { Vec2, srgb, vec2 }
+import ./picture { Picture }
+import ./schedule { HopeNumber, Time, hope_count }
+import ./underground/blob { Blob, dot }
+import ./underground/fixtures { opening }
+
+// The hope whose paint is uppermost at a point, unless the canvas is bare there.
+pub fn hope_at(picture: Picture, at: Vec2, time: Time) -> HopeNumber? {
+  number =
+    try picture.strokes[..picture.plan.landed(time)].find_last_where(stroke => stroke.covers(at))
+  for hope in 0..hope_count {
+    if number < picture.plan.strokes_before(hope + 1) { return hope }
+  }
+
+  none
+}
+
+pub fn blobs(picture: Picture, pointer: Vec2?, time: Time) -> List<Blob> {
+  to = pointer else return []
+  hope = hope_at(picture, to, time) else return []
+  (from, color) = (opening(picture.tunnel, hope), srgb(picture.clues[hope].color))
+  crest = vec2(from.x, to.y)
+  steps = ((to - from).length() / 2.2).to_int_clamped(1, 200)
+  List.filled_by(steps + 1, step => {
+    t = F32(step) / F32(steps)
+    dot(
+      from.mix(crest, t).mix(crest.mix(to, t), t),
+      if step % steps == 0 { 0.95 } else { 0.5 },
+      color,
+      finish: :solid,
+    )
+  })
+}
