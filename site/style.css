@@ -22,7 +22,8 @@ h1 { font-size: clamp(2rem, 7vw, 5.5rem); font-style: italic; font-weight: 400; 
 
 .controls { display: grid; grid-template-columns: minmax(0, 1fr) auto; align-items: center; gap: 0.1rem 1.5rem; padding: 0.3rem max(1rem, 50vw - 36rem) 0.6rem; }
 .controls p { margin: 0; }
-.caption { font-size: 1.3rem; font-style: italic; line-height: 1.4; }
+/* The caption's height is fixed, so that a long one doesn't move the picture under the pointer. */
+.caption { height: 2.7rem; align-content: center; font-size: 1.25rem; font-style: italic; line-height: 1.1; }
 .tally { color: var(--faded); font-variant-numeric: tabular-nums; line-height: 1.2; text-align: right; }
 .tally small { display: block; color: inherit; }
 
@@ -45,5 +46,4 @@ h1 { font-size: clamp(2rem, 7vw, 5.5rem); font-style: italic; font-weight: 400; 
 @media (max-width: 40rem) {
   .controls { grid-template-columns: minmax(0, 1fr); gap: 0.4rem; }
   .caption, .tally { text-align: center; }
-  .caption { height: 2.8em; align-content: center; }
 }

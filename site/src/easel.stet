@@ -20,7 +20,7 @@ pub fn Easel.new(spoonfuls: [Spoonful]) -> Easel {
 }
 
 fn blank(rows: Int) -> Texture {
-  sampler = Sampler { repeats: false, mipmaps: false }
+  sampler = Sampler { repeats: false, most_mipmaps: 3 }
   graphics.create_texture_by_drawing(
     rows * 2,
     rows,

@@ -57,7 +57,7 @@ pub fn Layout.new(seed: Int) -> Layout {
     sky: Sky { colors: palette.sky, glow: palette.glow, horizon, light: sun, radius: 8.5 },
     overhead: Overhead(edit dice, palette.streak),
     fleet: Place { at: vec2(middles[1], horizon + dice.between(6, 8)), facing: dice.facing() },
-    village: Place { at: vec2(middles[2], horizon + 3), facing: dice.facing() },
+    village: Place { at: vec2(middles[2], horizon + 3), facing: sign(middles[2] - middles[0]) },
     lighthouse: Place {
       at: vec2(middles[4] + 5.5, 73),
       size: dice.between(0.95, 1.05),

@@ -10,6 +10,7 @@ const terrace_height: F32 = 10.2
 
 // The origin is in the middle of the quay, at the waterline.
 pub fn add(edit hope: Hope, village: Place) {
+  paint_headland(edit hope, village)
   paint_hill(edit hope, village)
   draw_shelves(edit hope, village)
   var wall = hope.dice.count(0, walls.size)
@@ -35,6 +36,19 @@ const bottle = "-2.4,0 -2.4,-5 -0.8,-7 -0.8,-8.4 0.8,-8.4 0.8,-7 -0.8,-7 0.8,-7 
 
 const jug = "-2.4,0 -2.4,-2.6 Q 0,0 2.4,-2.6 Q 0,-5.4 -2.4,-2.6 -2.4,-5 Q -2.2,-6.6 -0.8,-7"
   + " -0.8,-8.4 0.8,-8.4 0.8,-7 Q 3.6,-7.8 2.4,-5 0.8,-7 2.4,-5 2.4,0"
+
+// The coast runs off into the haze, on the side away from the sun.
+fn paint_headland(edit hope: Hope, village: Place) {
+  hope.paint.fill(
+    village.path("6,-2.4 6,-25 Q 14,-22 18,-15 Q 24,-14 29,-9 Q 38,-8 46,-2.4"),
+    Brush { size: 0.9, spill: 0.3, scatter: 2 },
+    at => ramp(
+      [0x6cb490, 0x88b8b4, 0xa8b4dc],
+      village.local(at).x / 36 - 0.2 + wander(at, 4, 3) * 0.2,
+    ),
+    at => 0.4 * village.facing + wander(at, 4, 4) * 0.4,
+  )
+}
 
 fn paint_hill(edit hope: Hope, village: Place) {
   hope.paint.fill(

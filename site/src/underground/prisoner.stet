@@ -16,7 +16,7 @@ pub fn blobs(course: Tunnel, time: Time) -> List<Blob> {
   (pose, at) = (pose_at(time), course.position(time))
   var parts = arm(pose, pose.other_hand) + leg(pose, -1) + leg(pose, 1)
   parts.push(Blob(pose.hip, pose.shoulder, 1.25, cloth, finish: :striped))
-  parts.append(head(pose) + spoon(pose) + arm(pose, pose.hand))
+  parts.append(spoon(pose) + arm(pose, pose.hand) + head(pose))
   body = flagstone(course, time) + parts.map(part => part.moved(at))
 
   // A heavy line around him keeps him from getting lost in the picture.

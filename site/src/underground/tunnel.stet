@@ -2,7 +2,7 @@
 // past each clue in turn, goes up a shaft, and leaves by another drain for the next canvas.
 import shading { Vec2, mix, saturate, sin, smoothstep, vec2 }
 import ../painting { height }
-import ../schedule { Time, beat_at, breakthrough, hope_count }
+import ../schedule { Time, beat_at, breakthrough, digging_ms, hope_count, last_spoonful }
 
 // How far it is from one picture to the next, along an endless roll of canvas.
 pub const canvas_pitch: F32 = 220
@@ -15,7 +15,7 @@ const first_stop: F32 = 11
 const arms_length: F32 = 3.2
 
 // Where his feet are when he's under the floor, and when he has come up through it.
-const under_floor = height + 12.4
+pub const under_floor = height + 12.4
 const through_floor = height + 2.6
 
 // How much of the last spell of digging is level, before the shaft.
@@ -29,7 +29,10 @@ pub fn Tunnel.stop(self, hope: Int) -> F32 { mix(first_stop, @exit, F32(hope) / 
 
 pub fn Tunnel.floor(self, x: F32) -> Vec2 {
   freedom = smoothstep(drain_mouth, 30, x) * smoothstep(@exit, @exit - 20, x)
-  vec2(x, drain_floor + (sin(x * 0.11 + @winding) + sin(x * 0.23 + @winding * 3) * 0.4) * freedom)
+  dip = (sin(x * 0.11 + @winding) + sin(x * 0.23 + @winding * 3) * 0.4) * freedom
+
+  // It ramps up to the shaft, so that he can reach the flagstones.
+  vec2(x, mix(drain_floor + dip, under_floor, smoothstep(12, 2, (x - @exit).abs())))
 }
 
 // The point under his hips.
@@ -41,11 +44,10 @@ pub fn Tunnel.position(self, time: Time) -> Vec2 {
     :noticing(hope) => @floor(@stop(hope))
     :digging(hope) if hope + 1 < hope_count => @floor(mix(@stop(hope), @stop(hope + 1), t * t))
     :digging(hope) if t < level_share => @floor(mix(@stop(hope), @exit, (t / level_share).powi(2)))
-    :digging(_) => vec2(@exit, mix(drain_floor, under_floor, smoothstep(level_share, 1, t)))
-    :pushing => vec2(@exit, under_floor)
+    :digging(_) | :pushing => vec2(@exit, under_floor)
     :staring => vec2(@exit, mix(under_floor, through_floor, smoothstep(0, 0.03, t)))
     :sighing => vec2(@exit, through_floor)
-    :leaving if t < 0.15 => vec2(@exit, mix(through_floor, drain_floor, smoothstep(0, 0.15, t)))
+    :leaving if t < 0.15 => vec2(@exit, mix(through_floor, under_floor, smoothstep(0, 0.15, t)))
     :leaving => @floor(mix(@exit, canvas_pitch + entrance, saturate((t - 0.2) / 0.8)))
   }
 }
@@ -60,6 +62,6 @@ pub fn Tunnel.cleared(self, time: Time) -> Vec2 {
     return vec2(min(max(at.x, first_stop) + arms_length, @exit), drain_floor)
   }
 
-  climbed = saturate((drain_floor - at.y) / (drain_floor - under_floor))
-  vec2(@exit, mix(drain_floor - radius, height + 3, climbed.sqrt()))
+  remaining = saturate(F32(last_spoonful - time) / (F32(digging_ms) * (1 - level_share)))
+  vec2(@exit, mix(height + 3, under_floor - radius, remaining))
 }
