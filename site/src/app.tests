@@ -47,7 +47,8 @@ test "the timeline and the arrow keys scrub" {
   tab = open_playing("/?seed=6")
   tab.type("Time", "5600")
   expect tab.is_visible("Spoonfuls: 1")
-  tab.press("right")
+  tab.resize(800, 600)
+  tab.press_in("Time", "right")
   expect tab.is_visible("Spoonfuls: 2") and tab.value("Time") == "6100"
 }
 
@@ -62,14 +63,49 @@ test "the seed comes from the address, the next tunnel or its field" {
   expect tab.value("Seed") == "12" and tab.is_visible("Spoonfuls: 0")
 }
 
+test "a seed that isn't a number is ignored" {
+  set_time_limit(2m)
+  tab = open_playing("/?seed=oops")
+  tab.type("Time", "5600")
+  for nonsense in ["abc", "-1", "99999999999", ""] {
+    tab.type("Seed", nonsense)
+    tab.press("enter")
+    expect tab.value("Time") == "5600" and caption(tab) == "Warmth! That must be the sun."
+  }
+}
+
+test "one button crosses the moment of truth in both directions" {
+  set_time_limit(2m)
+  tab = open_playing("/?seed=6")
+  tab.click("Break through")
+  wait(2s)
+  expect tab.value("Time") == "80000"
+  tab.click("Lift the ink")
+  wait(2s)
+  expect tab.value("Time") == "72000" and caption(tab) == "He can taste the salt. One last push…"
+}
+
+test "he sighs, and starts another tunnel by himself" {
+  set_time_limit(2m)
+  tab = open_playing("/?seed=6")
+  tab.type("Time", "88500")
+  expect caption(tab) == "It's the prison laundry. He sighs."
+  tab.click("Play")
+  wait(1s)
+  expect caption(tab) == "Still, he has always wanted to see the mountains."
+  tab.click("Hurry")
+  wait(2s)
+  expect tab.value("Seed") == "7" and tab.texts(css("h1")) == ["Almost the Mountains"]
+}
+
 // ## What the canvas shows
 
 // A tab that's paused at some time in a tunnel.
 type Viewer { tab: BrowserTab, window: Vec2, tunnel: Tunnel, time: Time = 0 }
 
-fn Viewer.new(seed: Int, time: Time) -> Viewer {
+fn Viewer.new(seed: Int, time: Time, window: (Int, Int) = (820, 600)) -> Viewer {
   tab = open_playing("/?seed={seed}")
-  tab.resize(820, 600)
+  tab.resize(window.0, window.1)
   box = tab.bounding_box(css("canvas"))
   var viewer = Viewer {
     tab,
@@ -287,4 +323,57 @@ test "dragging scrubs both ways, and a click plays or pauses" {
   expect tab.is_visible("Pause")
   tab.click(css("canvas"))
   expect tab.is_visible("Play")
+}
+
+// ## The rules, in pixels
+
+fn sample_point(k: Int) -> Vec2 { vec2(7 + F32(k % 10) * 16, 5 + F32(k / 10) * 12) }
+
+// The colors of a grid of points over the picture.
+fn Viewer.samples(self) -> List<TestColor> { List.filled_by(60, k => @color(sample_point(k))) }
+
+test "the ink leaves the paint as it was, and scrubbing back restores every color" {
+  set_time_limit(4m)
+  var viewer = Viewer(6, breakthrough)
+  dream = viewer.samples()
+  viewer.go_to(last_ink)
+  ink = Picture(6).ink
+  for k, color in viewer.samples() {
+    if color != dream[k] {
+      expect ink.any(dash => dash.coverage(sample_point(k), 0.7) > 0)
+    }
+  }
+
+  viewer.go_to(breakthrough)
+  expect viewer.samples() == dream
+}
+
+test "a moment looks the same whether he painted up to it, or it was scrubbed back to" {
+  set_time_limit(4m)
+  moment = meeting(2) + 1500
+  var viewer = Viewer(6, 9000)
+  for time in [12_000, 20_000, moment] { viewer.go_to(time) }
+  painted = viewer.samples()
+  viewer.go_to(breakthrough)
+  expect viewer.samples() != painted
+  viewer.go_to(moment)
+  expect viewer.samples() == painted
+}
+
+test "the picture comes back after the GPU is lost" {
+  set_time_limit(3m)
+  (viewer, sun) = (Viewer(6, meeting(1) + 1500), harbor.Layout(6).sky.light)
+  viewer.tab.lose_gpu(missing_for: 3s)
+  wait(6s)
+  expect is_golden(viewer.color(sun.point(5, 0)))
+}
+
+test "a phone shows a close-up of him under the picture" {
+  set_time_limit(3m)
+  viewer = Viewer(6, 8000, window: (390, 800))
+  face = cheek(Picture(6), 8000)
+  close_up = camera.panes(viewer.window, viewer.tunnel, 8000)[1]
+  pixel = (face - close_up.camera.top_left) / close_up.pixel_size()
+  expect is_skin(viewer.tab.color_at(css("canvas"), F64(pixel.x), F64(pixel.y + close_up.top)))
+  expect not viewer.tab.overflows_horizontally(css("html"))
 }
