@@ -51,7 +51,7 @@ fn acted(time: Time) -> Pose {
   beat = beat_at(time)
   (t, seconds) = (beat.progress(time), F32(time - beat.from) / 1000)
   match beat.act {
-    :arriving => crawling(seconds * 2)
+    :arriving => crawling(smoothstep(0, 1, t) * 4)
     :noticing(_) => noticing(t)
     :digging(hope) if hope + 1 < hope_count => digging(scoops(time - beat.from))
     :digging(_) => {
@@ -61,7 +61,7 @@ fn acted(time: Time) -> Pose {
     :pushing => pushing(seconds)
     :staring => staring(seconds)
     :sighing => sighing(t)
-    :leaving => standing.mix(crawling(seconds * 4), smoothstep(0.11, 0.18, t))
+    :leaving => standing.mix(crawling(smoothstep(0.15, 1, t) * 22), smoothstep(0.11, 0.18, t))
   }
 }
 

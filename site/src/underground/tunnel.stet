@@ -35,12 +35,13 @@ pub fn Tunnel.floor(self, x: F32) -> Vec2 {
   vec2(x, mix(drain_floor + dip, under_floor, smoothstep(12, 2, (x - @exit).abs())))
 }
 
-// The point under his hips.
+// The point under his hips. He comes to rest between two tunnels, which hides the moment that it
+// takes to compose the next picture.
 pub fn Tunnel.position(self, time: Time) -> Vec2 {
   beat = beat_at(time)
   t = beat.progress(time)
   match beat.act {
-    :arriving => @floor(mix(entrance, first_stop, t * (2 - t)))
+    :arriving => @floor(mix(entrance, first_stop, smoothstep(0, 1, t)))
     :noticing(hope) => @floor(@stop(hope))
     :digging(hope) if hope + 1 < hope_count => @floor(mix(@stop(hope), @stop(hope + 1), t * t))
     :digging(hope) if t < level_share => @floor(mix(@stop(hope), @exit, (t / level_share).powi(2)))
@@ -48,7 +49,7 @@ pub fn Tunnel.position(self, time: Time) -> Vec2 {
     :staring => vec2(@exit, mix(under_floor, through_floor, smoothstep(0, 0.03, t)))
     :sighing => vec2(@exit, through_floor)
     :leaving if t < 0.15 => vec2(@exit, mix(through_floor, under_floor, smoothstep(0, 0.15, t)))
-    :leaving => @floor(mix(@exit, canvas_pitch + entrance, saturate((t - 0.2) / 0.8)))
+    :leaving => @floor(mix(@exit, canvas_pitch + entrance, smoothstep(0.15, 1, t)))
   }
 }
 
