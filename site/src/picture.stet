@@ -28,6 +28,9 @@ pub type Picture {
   pub readonly ink: List<Dash>,
   pub readonly tunnel: Tunnel,
 }
+  // The schedule throws one spoonful for each stroke, and every hope has a clue.
+  claim @plan.strokes_before(hope_count) == @strokes.size
+  claim @clues.size == hope_count
 
 pub fn Picture.new(seed: Int) -> Picture {
   dream = Dream.all[seed.floor_mod(Dream.all.size)]
