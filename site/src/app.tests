@@ -238,7 +238,7 @@ test "a water pipe comes into sight as he nears it, and a rag flaps in the grate
 
 fn is_green(color: TestColor) -> Bool { Int(color.g) > Int(color.r) + 25 and color.g > color.b }
 
-test "the mountains have a moon, peaks, a cabin, a lake, pines and a snowman, and each gets its ink" {
+test "the mountains have a moon, peaks, a cabin, a lake, pines and a snowman, each with ink" {
   set_time_limit(3m)
   layout = mountains.Layout(7)
   var viewer = Viewer(7, breakthrough)
@@ -263,7 +263,7 @@ test "the mountains have a moon, peaks, a cabin, a lake, pines and a snowman, an
   expect inked.all(at => viewer.finds(at, is_ink))
 }
 
-test "the orchard has a sun, a fence, trees, a pond, hives and a scarecrow, and each gets its ink" {
+test "the orchard has a sun, a fence, trees, a pond, hives and a scarecrow, each with ink" {
   set_time_limit(3m)
   layout = orchard.Layout(2)
   var viewer = Viewer(2, breakthrough)

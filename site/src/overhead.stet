@@ -84,7 +84,8 @@ fn hung(path: Path) -> Path {
 
 fn add_uniforms(edit hope: Hope, line: Place, tint: u32) {
   hope.pen.line(hung(line.path("-23,-7.4 Q 0,-2.4 23,-7.4")), nib: :thin)
-  shirt = "-2,0 Q 0,2.4 2,0 4.4,0 8.6,3.2 6.8,5.2 4.4,3.6 4.6,10.6 -4.6,10.6 -4.4,3.6 -6.8,5.2 -8.6,3.2 -4.4,0 Z"
+  shirt = "-2,0 Q 0,2.4 2,0 4.4,0 8.6,3.2 6.8,5.2"
+    + " 4.4,3.6 4.6,10.6 -4.6,10.6 -4.4,3.6 -6.8,5.2 -8.6,3.2 -4.4,0 Z"
   trousers = "-3.8,1.3 -3.6,0 3.6,0 3.8,1.3 Z -5.4,11 -1.4,11 0,4.2 1.4,11 5.4,11 3.8,1.3"
   for (x, outline) in [(F32(-8), shirt), (F32(10), trousers)] {
     garment = line.part(x, -5.2, size: if x < 0 { 1 } else { 0.88 })

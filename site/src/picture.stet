@@ -1,6 +1,7 @@
 // The double picture that a seed composes.
 import ./clue { Clue }
 import ./harbor/harbor
+import ./hope { Scene }
 import ./ink { Dash, Pen }
 import ./laundry/floor
 import ./mountains/mountains
@@ -8,7 +9,6 @@ import ./orchard/orchard
 import ./schedule { LineCount, Plan, hope_count }
 import ./stroke { Stroke }
 import ./underground/tunnel { Tunnel }
-import ./hope { Scene }
 
 // `arrival` is the caption as he's about to get there, and `next` is where he'll try afterward.
 pub table Dream | title: Str             | arrival: Str              | next: Str {

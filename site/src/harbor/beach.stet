@@ -33,7 +33,8 @@ fn add_starfish(edit hope: Hope, star: Place) {
     hope.paint.dab(star.at.mix(tip, 0.4), (tip - star.at) * 0.6, 0.7, srgb(0xf9805a))
   }
 
-  fingers = "-1.5,0.6 Q -5,-0.8 -3.2,-1.5 -1.3,-0.8 Q -2.8,-3.8 -1,-3.4 -0.3,-1.4 Q -0.4,-4.6 0.8,-3.4 0.7,-1.3"
+  fingers = "-1.5,0.6 Q -5,-0.8 -3.2,-1.5 -1.3,-0.8"
+    + " Q -2.8,-3.8 -1,-3.4 -0.3,-1.4 Q -0.4,-4.6 0.8,-3.4 0.7,-1.3"
   rest = "Q 2,-4.2 2.7,-2.6 1.5,-0.7 Q 4.6,-1.2 3.4,0.4 1.1,0.9 1.1,2.6 -1.8,2.4 Z"
   hope.pen.outline(star.path("{fingers} {rest}"), nib: :thin)
 }

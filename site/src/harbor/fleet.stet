@@ -96,13 +96,16 @@ fn draw_clothesline(edit hope: Hope, boats: [Place]) {
 }
 
 fn draw_washing(edit hope: Hope, boat: Place) {
-  top = "-6.4,-26 -5.8,-25 -6,-27.8 -5.2,-27.8 -5.4,-25 -5.2,-25.8 Q 0,-24 5.2,-25.8 5.4,-25 5.2,-27.8 6,-27.8 5.8,-25 6.4,-26"
-  hem = "Q 5,-7 3.4,-8.4 Q 4.6,-13 4.2,-18 Q 4.6,-13 3.4,-8.4 Q 1.6,-9.6 0.4,-8.4 Q -1,-7.4 -2.4,-8.4 Q -1.2,-12 -1.4,-15 Q -1.2,-12 -2.4,-8.4"
+  top = "-6.4,-26 -5.8,-25 -6,-27.8 -5.2,-27.8 -5.4,-25 -5.2,-25.8"
+    + " Q 0,-24 5.2,-25.8 5.4,-25 5.2,-27.8 6,-27.8 5.8,-25 6.4,-26"
+  hem = "Q 5,-7 3.4,-8.4 Q 4.6,-13 4.2,-18 Q 4.6,-13 3.4,-8.4"
+    + " Q 1.6,-9.6 0.4,-8.4 Q -1,-7.4 -2.4,-8.4 Q -1.2,-12 -1.4,-15 Q -1.2,-12 -2.4,-8.4"
   hope.pen.outline(
     boat.path("{top} Q 9.4,-17 6.6,-7.6 {hem} Q -4,-8.8 -6.6,-7.2 Q -4,-16 -6.4,-26"),
     nib: :regular,
   )
-  shorts = "-3.4,-32.7 -3.2,-34 3.2,-34 3.8,-32.7 Z -4.6,-28.4 -0.6,-27.8 0.3,-30.2 1.2,-27.8 5.2,-28.4 3.8,-32.7"
+  shorts = "-3.4,-32.7 -3.2,-34 3.2,-34 3.8,-32.7 Z"
+    + " -4.6,-28.4 -0.6,-27.8 0.3,-30.2 1.2,-27.8 5.2,-28.4 3.8,-32.7"
   hope.pen.outline(boat.path(shorts), nib: :regular)
 
   handles =

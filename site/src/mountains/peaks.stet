@@ -88,6 +88,7 @@ fn draw_heap(edit hope: Hope, peak: Place) {
     peak.path("{trousers} Q -6.6,21 -6.8,24.6 -3.8,24.6 Q -3,19 -4.4,15"),
     nib: :regular,
   )
-  sock = "10,20.6 10,18.8 12.4,18.8 12.4,20.6 Z 10,24.6 Q 10,26 12,26 14.6,26 Q 16,24.4 12.4,23.6 12.4,20.6"
+  sock = "10,20.6 10,18.8 12.4,18.8 12.4,20.6 Z 10,24.6"
+    + " Q 10,26 12,26 14.6,26 Q 16,24.4 12.4,23.6 12.4,20.6"
   hope.pen.outline(peak.path(sock), nib: :regular)
 }

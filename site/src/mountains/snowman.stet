@@ -47,7 +47,8 @@ fn paint_trimmings(edit hope: Hope, snowman: Place, head: Place) {
 
 fn draw_uniform(edit hope: Hope, snowman: Place) {
   for side in [F32(-1), 1] {
-    leg = "0,-14 7.8,-14 Q 10.6,-7 6.4,-2.8 Q 10.6,-2.6 10.4,0.9 0.8,0.9 0.9,-2.8 6.4,-2.8 0.9,-2.8 0,-8"
+    leg = "0,-14 7.8,-14 Q 10.6,-7 6.4,-2.8"
+      + " Q 10.6,-2.6 10.4,0.9 0.8,0.9 0.9,-2.8 6.4,-2.8 0.9,-2.8 0,-8"
     hope.pen.outline(Place { ..snowman, facing: side }.path(leg))
   }
 

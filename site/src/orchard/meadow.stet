@@ -90,7 +90,8 @@ fn add_fence(edit hope: Hope, fence: Place) {
     )
     fins.extend(
       picket.path(
-        "-1,-3 -1,-12 Q 0,-14.4 1,-12 1,-10 1.7,-10 1,-10 1,-1 Q 0,1 -1,-1 -1,-3 -1,-1 Q 0,1 1,-1 1,-3"
+        "-1,-3 -1,-12 Q 0,-14.4 1,-12 1,-10 1.7,-10 1,-10 1,-1"
+          + " Q 0,1 -1,-1 -1,-3 -1,-1 Q 0,1 1,-1 1,-3"
       ).points
     )
   }

@@ -36,7 +36,8 @@ fn paint_body(edit hope: Hope, body: Place) {
 
   hope.paint.fill(
     body.path(
-      "-12,-30.2 0,-31 12,-30.2 12,-26 5.4,-26 6.6,-14.6 3,-16.4 0,-15 -3,-16.6 -6.6,-14.4 -5.4,-26 -12,-26"
+      "-12,-30.2 0,-31 12,-30.2 12,-26 5.4,-26 6.6,-14.6"
+        + " 3,-16.4 0,-15 -3,-16.6 -6.6,-14.4 -5.4,-26 -12,-26"
     ),
     medium,
     at => ramp([0x4474c8, 0x78acec], 0.5 + body.local(at).x / 16 + wander(at, 1.5, 6) * 0.4),
