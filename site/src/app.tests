@@ -288,6 +288,15 @@ test "the orchard has a sun, a fence, trees, a pond, hives and a scarecrow, each
   expect inked.all(at => viewer.finds(at, is_ink))
 }
 
+test "halfway through the ink, the dryer and the flagstone are there, but the guard isn't yet" {
+  set_time_limit(3m)
+  (layout, viewer) = (harbor.Layout(6), Viewer(6, (breakthrough + last_ink) / 2))
+  expect viewer.finds(layout.sky.light.point(-14, 0), is_ink)
+  expect not viewer.finds(layout.lighthouse.point(0, -26), is_ink)
+  flagstone = viewer.color(vec2(viewer.tunnel.exit - 10, 79.2))
+  expect 170 > flagstone.r > flagstone.b > 120
+}
+
 // ## The pointer
 
 fn Viewer.point_at(self, at: Vec2) {
