@@ -336,7 +336,7 @@ test "dragging scrubs both ways, and a click plays or pauses" {
 
 // ## The rules, in pixels
 
-fn sample_point(k: Int) -> Vec2 { vec2(7 + F32(k % 10) * 16, 5 + F32(k / 10) * 12) }
+fn sample_point(k: Int) -> Vec2 { vec2(7 + F32(k % 10) * 16, 5 + F32(k / 10) * 14) }
 
 // The colors of a grid of points over the picture.
 fn Viewer.samples(self) -> List<TestColor> { List.filled_by(60, k => @color(sample_point(k))) }
