@@ -63,8 +63,8 @@ view Page() {
         on.pointerdown={player.press(event)}
         on.pointermove={player.move_pointer(event)}
         on.pointerup={player.release(event)}
-        on.pointercancel={player.lose_pointer()}
-        on.pointerleave={if not event.touch { player.lose_pointer() }}
+        on.pointercancel={player.lose_pointer(event)}
+        on.pointerleave={if not event.touch { player.lose_pointer(event) }}
       ></canvas>
       <hgroup class.gone={player.playhead.time > 4500 and @has_gpu != false}>
         <h1>{player.picture.dream.title}</h1>

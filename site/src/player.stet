@@ -1,6 +1,7 @@
 // The page's state, and the commands that change it.
 import router
 import shading { Vec2, vec2 }
+import extra/gestures { Pointers }
 import ./camera
 import ./picture { Picture }
 import ./playhead { Playhead }
@@ -40,56 +41,48 @@ pub fn run(command: Command) {
 
 // ## The pointer
 
-// How far a drag across the whole canvas scrubs, and how many pixels a press may slip before it's
-// taken for a drag.
+// How far a drag across the whole canvas scrubs.
 const drag_ms = 24_000
-const slip = 6
-
-// Where the pointer went down, and the playhead as it was then.
-type Grip { x: F64, playhead: Playhead, is_dragging: Bool = false }
 
 // Where the pointer is on the canvas, and the canvas's size.
 type Hover { pixel: Vec2, window: Vec2 }
 
-var grip: Grip? = none
+var pointers = Pointers()
 var hover: Hover? = none
 
 // The point of the world that the viewer is examining. There's none while the story plays, so that
 // a resting mouse doesn't spoil it.
 pub live examined: Vec2? = match @hover {
-  some(Hover { pixel, window }) if @playhead.motion == :paused and @grip?.is_dragging != true =>
+  some(Hover { pixel, window }) if @playhead.motion == :paused =>
     camera.point_under(pixel, window, @picture.tunnel, @playhead.time)
   else => none
 }
 
 pub fn press(event: PointerEvent) {
-  if event.button != 0 { return }
-  @grip = Grip { x: event.x, playhead: @playhead }
-  @playhead.motion = :paused
-  move_pointer(event)
+  if event.button == 0 { @pointers.press(event) }
 }
 
 pub fn move_pointer(event: PointerEvent) {
-  @hover = Hover {
-    pixel: vec2(F32(event.x), F32(event.y)),
-    window: vec2(F32(event.width), F32(event.height)),
-  }
-
-  if edit @grip is some(held) and (held.is_dragging or (event.x - held.x).abs() > slip) {
-    held.is_dragging = true
-    @playhead.scrub_to(
-      held.playhead.time
-        + ((event.x - held.x) / event.width * drag_ms).to_int_clamped(-ending, ending)
-    )
-  }
+  if @pointers.count() == 0 { point(event) }
+  drag = @pointers.move(event) else return
+  @hover = none
+  step = (drag.dx / event.width * drag_ms).round().to_int_clamped(-ending, ending)
+  scrub_to(@playhead.time + step)
 }
 
-// A press always pauses, so a click plays again only if it was paused already. A tap never does,
-// since that's how a finger points.
+// A click plays or pauses. A finger can't hover, so a tap pauses and points.
 pub fn release(event: PointerEvent) {
-  held = @grip.take() else return
-  if held.is_dragging or event.touch { return }
-  if held.playhead.motion == :paused { @playhead.motion = :playing }
+  if not @pointers.lift(event) { return }
+  point(event)
+  if event.touch { @playhead.motion = :paused } else { @playhead.play_or_pause() }
 }
 
-pub fn lose_pointer() { (@grip, @hover) = (none, none) }
+pub fn lose_pointer(event: PointerEvent) {
+  @pointers.cancel(event)
+  @hover = none
+}
+
+fn point(event: PointerEvent) {
+  window = vec2(F32(event.width), F32(event.height))
+  @hover = Hover { pixel: vec2(F32(event.x), F32(event.y)), window }
+}
