@@ -123,9 +123,7 @@ proof fn digging_only_adds(count: u16, earlier: Int, later: Int) {
 
   if earlier > careful_ms {
     (less, more) = (min(earlier - careful_ms, rush_ms), min(later - careful_ms, rush_ms))
-    rest = count - min(Int(count), careful_spoonfuls)
     prove less * less <= more * more
-    prove rest * (less * less) <= rest * (more * more)
   }
 }
 
