@@ -5,7 +5,7 @@ import ./harbor/layout as harbor
 import ./mountains/layout as mountains
 import ./orchard/layout as orchard
 import ./picture { Picture }
-import ./schedule { Time, breakthrough, last_ink, meeting }
+import ./schedule { Time, breakthrough, ending, last_ink, meeting }
 import ./spoonful { throw_all }
 import ./underground/fixtures { opening }
 import ./underground/pose { pose_at }
@@ -105,6 +105,7 @@ type Viewer { tab: BrowserTab, window: Vec2, tunnel: Tunnel, time: Time = 0 }
 
 fn Viewer.new(seed: Int, time: Time, window: (Int, Int) = (820, 600)) -> Viewer {
   tab = open_playing("/?seed={seed}")
+  tab.press("k")
   tab.resize(window.0, window.1)
   box = tab.bounding_box(css("canvas"))
   var viewer = Viewer {
@@ -295,6 +296,13 @@ test "halfway through the ink, the dryer and the flagstone are there, but the gu
   expect not viewer.finds(layout.lighthouse.point(0, -26), is_ink)
   flagstone = viewer.color(vec2(viewer.tunnel.exit - 10, 79.2))
   expect 170 > flagstone.r > flagstone.b > 120
+}
+
+test "the drain that he leaves by ends where the next tunnel's does" {
+  set_time_limit(3m)
+  leaving = Viewer(6, ending).color(vec2(245, 92))
+  arriving = Viewer(7, 1).color(vec2(25, 92))
+  expect (Int(leaving.r) - Int(arriving.r)).abs() <= 2 and arriving.r > 75
 }
 
 // ## The pointer

@@ -12,10 +12,10 @@ import ./schedule { Time, inked }
 import ./spoonful { throw_all }
 import ./trace
 import ./underground/blob { Blob }
-import ./underground/earth { Earth }
+import ./underground/earth { Earth, seam }
 import ./underground/fixtures
 import ./underground/prisoner
-import ./underground/tunnel { Tunnel }
+import ./underground/tunnel { Tunnel, canvas_pitch }
 
 // The ink is lifted this far around the pointer, to show that the dream is still there.
 const lens_radius: F32 = 22
@@ -70,19 +70,21 @@ fn Stage.draw_pane(self, edit pass: RenderPass, pane: Pane, picture: Picture, sh
   draw_blobs(edit pass, clues + prisoner.blobs(picture.tunnel, time) + trail, pixel_size)
 }
 
+// Past the seam is the start of the next tunnel, so that nothing jumps when that one takes over.
 fn draw_earth(edit pass: RenderPass, tunnel: Tunnel, time: Time) {
-  earth = Earth {
-    course: tunnel,
-    cleared: tunnel.cleared(time),
-    light: tunnel.position(time) + vec2(2, -4),
-  }
-
+  (light, onward) = (tunnel.position(time) + vec2(2, -4), vec2(canvas_pitch, 0))
+  here = Earth { course: tunnel, cleared: tunnel.cleared(time), light }
+  next = Earth { course: tunnel, cleared: tunnel.cleared(0), light: light - onward }
   below = Quad.square(vec2(0, height + 1000), 1000)
   pass.draw_quads(
     gpu.Buffer.of([below]),
     :replace,
     quad => quad,
-    (pixel, _) => earth.color_at(pixel.position_2d()).opaque(),
+    (pixel, _) => {
+      at = pixel.position_2d()
+      (earth, spot) = if at.x > canvas_pitch + seam { (next, at - onward) } else { (here, at) }
+      earth.color_at(spot).opaque()
+    },
   )
 }
 

@@ -10,12 +10,15 @@ const stone = srgb(0x8d8174)
 const brick = srgb(0x7a4a38)
 const candlelight = srgb(0xe0a55c)
 
+// Where one picture's earth begins, and the last one's ends.
+pub const seam: F32 = -30
+
 // `cleared` is what Tunnel.cleared gives, and `light` is where the prisoner is.
 pub data Earth { course: Tunnel, cleared: Vec2, light: Vec2 }
 
 pub fn Earth.color_at(self, at: Vec2) -> Rgb {
   // The texture repeats from one picture to the next, and a pier of stone hides the seam.
-  spot = vec2(modulo(at.x + 30, canvas_pitch), at.y)
+  spot = vec2(modulo(at.x - seam, canvas_pitch), at.y)
   is_masonry = at.y < height + 1.6 or abs(spot.x - canvas_pitch / 2) > canvas_pitch / 2 - 5
   solid = if is_masonry { stone * courses(spot, vec2(5, 1.6)) * 0.7 } else { soil(spot) }
 
