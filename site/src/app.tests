@@ -98,12 +98,22 @@ test "he sighs, and starts another tunnel by himself" {
   expect tab.value("Seed") == "7" and tab.texts(css("h1")) == ["Almost the Mountains"]
 }
 
+test "after the last seed too, he goes where he said that he would" {
+  set_time_limit(2m)
+  tab = open_playing("/?seed=4294967295")
+  tab.type("Time", "94500")
+  expect caption(tab) == "Still, he has always wanted to see the mountains."
+  tab.click(each("Play", "Next tunnel"))
+  wait(2s)
+  expect tab.texts(css("h1")) == ["Almost the Mountains"] and tab.value("Seed") == "1"
+}
+
 // ## What the canvas shows
 
 // A tab that's paused at some time in a tunnel.
 type Viewer { tab: BrowserTab, window: Vec2, tunnel: Tunnel, time: Time = 0 }
 
-fn Viewer.new(seed: Int, time: Time, window: (Int, Int) = (820, 600)) -> Viewer {
+fn Viewer.new(seed: u32, time: Time, window: (Int, Int) = (820, 600)) -> Viewer {
   tab = open_playing("/?seed={seed}")
   tab.press("k")
   tab.resize(window.0, window.1)

@@ -1,6 +1,7 @@
 // The words under the picture.
 import shading { Vec2 }
 import ./clue { Clue }
+import ./dream { dream_of, next_seed }
 import ./picture { Picture }
 import ./schedule { Time, beat_at, breakthrough, hope_count }
 import ./trace { hope_at }
@@ -13,8 +14,15 @@ pub fn narration(picture: Picture, time: Time) -> Text {
     :pushing => "{picture.dream.arrival} One last push…"
     :staring => truth(picture.clues[(time - beat.from) * hope_count / (beat.to - beat.from)])
     :sighing => "It's the prison laundry. He sighs."
-    :leaving => "Still, he has always wanted to see {picture.dream.next}."
+    :leaving => "Still, he has always wanted to see {next_place(picture.seed)}."
   }
+}
+
+// Where he says that he'll go after this seed's tunnel.
+fn next_place(seed: u32) -> Str {
+  claim if Picture(next_seed(seed)) returns next { result == next.dream.place }
+
+  dream_of(next_seed(seed)).place
 }
 
 // What's said of the paint at a point, if there is any.

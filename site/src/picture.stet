@@ -1,5 +1,6 @@
 // The double picture that a seed composes.
 import ./clue { Clue }
+import ./dream { Dream, dream_of }
 import ./harbor/harbor
 import ./hope { Scene }
 import ./ink { Dash, Pen }
@@ -10,16 +11,9 @@ import ./schedule { LineCount, Plan, hope_count }
 import ./stroke { Stroke }
 import ./underground/tunnel { Tunnel }
 
-// `arrival` is the caption as he's about to get there, and `next` is where he'll try afterward.
-pub table Dream | title: Str             | arrival: Str              | next: Str {
-  harbor        | "Almost the Seaside"   | "He can taste the salt."  | "the mountains"
-  mountains     | "Almost the Mountains" | "He can see his breath."  | "an orchard"
-  orchard       | "Almost the Orchard"   | "He can taste the cider." | "the sea"
-}
-
 // No other module can write these fields, and nothing here changes a Picture once it's made.
 pub type Picture {
-  pub readonly seed: Int,
+  pub readonly seed: u32,
   pub readonly dream: Dream,
   pub readonly clues: List<Clue>,
   pub readonly plan: Plan,
@@ -32,8 +26,10 @@ pub type Picture {
   claim @plan.strokes_before(hope_count) == @strokes.size
   claim @clues.size == hope_count
 
-pub fn Picture.new(seed: Int) -> Picture {
-  dream = Dream.all[seed.floor_mod(Dream.all.size)]
+pub fn Picture.new(seed: u32) -> Picture {
+  claim result.seed == seed and result.dream == dream_of(seed)
+
+  dream = dream_of(seed)
   Scene { hopes, guard } = match dream {
     :harbor => harbor.scene(seed)
     :mountains => mountains.scene(seed)

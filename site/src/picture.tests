@@ -2,7 +2,7 @@ import ./painting { height, width }
 
 test "a picture is tens of thousands of strokes, and a few dozen lines" {
   set_time_limit(3m)
-  picture = Picture(each(0..9))
+  picture = Picture(u32(each(0..9)))
   expect 20_000 <= picture.strokes.size < 100_000 and 36 <= picture.lines <= 72
   expect picture.plan.strokes_before(hope_count) == picture.strokes.size
   expect Set.of(picture.clues).size == hope_count
@@ -24,5 +24,5 @@ test "a seed always composes the same picture, and another seed composes another
 
 test "he dreams of the sea, the mountains and an orchard in turn" {
   set_time_limit(2m)
-  expect [30, 31, 32].map(seed => Picture(seed).dream) == [:harbor, :mountains, :orchard]
+  expect [u32(30), 31, 32].map(seed => Picture(seed).dream) == [:harbor, :mountains, :orchard]
 }

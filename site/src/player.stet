@@ -35,7 +35,7 @@ pub fn run(command: Command) {
     :flip => @playhead.flip()
     :earlier => scrub_to(@playhead.time - nudge_ms)
     :later => scrub_to(@playhead.time + nudge_ms)
-    :next_tunnel => start(@seed +% 1)
+    :next_tunnel => @playhead.start_next()
   }
 }
 

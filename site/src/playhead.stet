@@ -1,4 +1,5 @@
 // Which tunnel is showing, how far it has got, and how it's moving.
+import ./dream { next_seed }
 import ./schedule { Time, breakthrough, ending, last_ink }
 
 const hurried_speed = 4
@@ -10,11 +11,16 @@ pub data Playhead { seed: u32, time: Time = 0, motion: Motion = :playing, is_hur
 
 // When one tunnel ends, the next seed's begins.
 pub fn Playhead.advance(edit self, elapsed_ms: u16) {
+  claim @seed == old @seed or (@seed == next_seed(old @seed) and @time == 0)
+
+  // While it plays, a tunnel never stalls or goes back, and so it can't lose any paint.
+  claim if old @motion == :playing and @seed == old @seed { @time >= old @time + elapsed_ms }
+
   match @motion {
     :paused => {}
     :playing => {
       later = @time + Int(elapsed_ms) * (if @is_hurried { hurried_speed } else { 1 })
-      if later > ending { @start(@seed +% 1) } else { @time = later }
+      if later > ending { @start_next() } else { @time = later }
     }
     :gliding(to) => {
       reach = Int(elapsed_ms) * gliding_speed
@@ -25,6 +31,12 @@ pub fn Playhead.advance(edit self, elapsed_ms: u16) {
 }
 
 pub fn Playhead.start(edit self, seed: u32) { (@seed, @time, @motion) = (seed, 0, :playing) }
+
+pub fn Playhead.start_next(edit self) {
+  claim @seed == next_seed(old @seed) and @time == 0 and @motion == :playing
+
+  @start(next_seed(@seed))
+}
 
 pub fn Playhead.scrub_to(edit self, time: Int) {
   (@time, @motion) = (time.clamp(0, ending), :paused)

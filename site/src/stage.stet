@@ -21,7 +21,7 @@ import ./underground/tunnel { Tunnel, canvas_pitch }
 const lens_radius: F32 = 22
 
 // What the GPU keeps of the picture that has this seed.
-pub type Stage { seed: Int, easel: Easel, ink: gpu.Buffer<Dash>, last_shot: Shot? = none }
+pub type Stage { seed: u32, easel: Easel, ink: gpu.Buffer<Dash>, last_shot: Shot? = none }
 
 // All that a frame depends on, besides the picture. While it stays the same, nothing is redrawn.
 type Shot { size: Vec2, time: Time, pointer: Vec2? }
