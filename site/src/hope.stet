@@ -11,6 +11,8 @@ pub type Hope { pub readonly clue: Clue, pub dice: Dice, pub paint: Painting, pu
 // A picture's hopes, in the order that he has them, and where its guard stands.
 pub data Scene { hopes: [Hope; hope_count], guard: Place }
 
+pub spec fn Scene.line_count(self) -> Int { @hopes.sum(hope => hope.pen.lines) }
+
 // This is the only way to make a Hope, so there's none without a clue.
 pub fn Hope.from(clue: Clue, seed: Int, imagine: fn(edit Hope)) -> Hope {
   paint = Painting(Dice(seed, 200 + Int(clue)))

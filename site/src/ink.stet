@@ -17,11 +17,17 @@ pub table Nib | radius: F32 {
 type Mark = line(Path, Nib) | cover(Path)
 
 // Draw with a pen from back to front.
-pub type Pen { marks: List<Mark> = [] }
+pub type Pen { marks: List<Mark> = [], pub readonly lines: Int = 0 }
+  claim @lines == @marks.count(mark => mark is :line(_, _))
 
 pub fn Pen.new() -> Pen { Pen {} }
 
-pub fn Pen.line(edit self, path: Path, nib: Nib = :regular) { @marks.push(:line(path, nib)) }
+pub fn Pen.line(edit self, path: Path, nib: Nib = :regular) {
+  claim @lines == old @lines + 1
+
+  @marks.push(:line(path, nib))
+  @lines += 1
+}
 
 pub fn Pen.cover(edit self, shape: Path) { @marks.push(:cover(shape)) }
 
@@ -32,9 +38,12 @@ pub fn Pen.outline(edit self, shape: Path, nib: Nib = :bold) {
 }
 
 // Adds another pen's drawing, in front of this one's.
-pub fn Pen.extend(edit self, nearer: Pen) { @marks.extend(nearer.marks) }
+pub fn Pen.extend(edit self, nearer: Pen) {
+  claim @lines == old @lines + nearer.lines
 
-pub fn Pen.line_count(self) -> Int { @marks.count(mark => mark is :line(_, _)) }
+  @marks.extend(nearer.marks)
+  @lines += nearer.lines
+}
 
 // A short piece of a line. It shows once more than `turn` thousandths of a line have been inked.
 pub data Dash { from: Vec2, to: Vec2, radius: F32, turn: F32 }

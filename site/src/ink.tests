@@ -9,7 +9,7 @@ test "something solid hides the lines behind it, but not those in front" {
   spots = [vec2(5, 2), vec2(15, 2), vec2(25, 2), vec2(15, 8)]
   expect spots.map(at => dashes.any(dash => dash.coverage(at, 0.1) > 0.5))
     == [true, false, true, true]
-  expect pen.line_count() == 2
+  expect pen.lines == 2
 }
 
 test "lines are inked one after another, each from its start" {

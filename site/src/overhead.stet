@@ -23,6 +23,8 @@ pub fn Overhead.tint_sky(self, at: Vec2, color: Rgb) -> Rgb {
 }
 
 pub fn Overhead.add_clouds(self, edit hope: Hope) {
+  claim hope.pen.lines == old hope.pen.lines + 12
+
   draw_window(edit hope, @window)
   paint_cumulus(edit hope, @sign, @tint)
   draw_sign(edit hope, @sign)
@@ -67,9 +69,13 @@ const letters: List<Str> = [
 ]
 
 fn draw_sign(edit hope: Hope, sign: Place) {
+  claim hope.pen.lines == old hope.pen.lines + 8
+
   hope.pen.cover(sign.box(-18, -4, 18, 4))
   hope.pen.line(hung(sign.path("-14,-4 -18,-4 -18,4 18,4 18,-4 -14,-4 14,-4")))
   for k, letter in letters {
+    invariant hope.pen.lines == old hope.pen.lines + 1 + k
+
     hope.pen.line(sign.part(F32(k) * 4.65 - 15.4, -2.5).path(letter), nib: :bold)
   }
 }
@@ -83,6 +89,8 @@ fn hung(path: Path) -> Path {
 }
 
 fn add_uniforms(edit hope: Hope, line: Place, tint: u32) {
+  claim hope.pen.lines == old hope.pen.lines + 3
+
   hope.pen.line(hung(line.path("-23,-7.4 Q 0,-2.4 23,-7.4")), nib: :thin)
   shirt = "-2,0 Q 0,2.4 2,0 4.4,0 8.6,3.2 6.8,5.2"
     + " 4.4,3.6 4.6,10.6 -4.6,10.6 -4.4,3.6 -6.8,5.2 -8.6,3.2 -4.4,0 Z"
@@ -111,6 +119,8 @@ fn paint_streaks(edit hope: Hope, garment: Place, tint: u32) {
 }
 
 pub fn Overhead.add_birds(self, edit hope: Hope) {
+  claim hope.pen.lines == old hope.pen.lines + 2
+
   for x in [F32(-6), 6] {
     bird = @birds.part(x, hope.dice.between(-2, 4), size: hope.dice.between(0.85, 1.1))
     for side in [F32(-1), 1] {

@@ -7,7 +7,7 @@ import ./ink { Dash, Pen }
 import ./laundry/floor
 import ./mountains/mountains
 import ./orchard/orchard
-import ./schedule { LineCount, Plan, hope_count }
+import ./schedule { Plan, hope_count, most_lines }
 import ./stroke { Stroke }
 import ./underground/tunnel { Tunnel }
 
@@ -18,13 +18,15 @@ pub type Picture {
   pub readonly clues: List<Clue>,
   pub readonly plan: Plan,
   pub readonly strokes: List<Stroke>,
-  pub readonly lines: LineCount,
+  pub readonly lines: Int,
   pub readonly ink: List<Dash>,
   pub readonly tunnel: Tunnel,
 }
   // The schedule throws one spoonful for each stroke, and every hope has a clue.
   claim @plan.strokes_before(hope_count) == @strokes.size
   claim @clues.size == hope_count
+  // The ink is a few dozen lines. Each figure claims its own number, and they add up to this.
+  claim 36 <= @lines <= most_lines
 
 pub fn Picture.new(seed: u32) -> Picture {
   claim result.seed == seed and result.dream == dream_of(seed)
@@ -40,6 +42,8 @@ pub fn Picture.new(seed: u32) -> Picture {
   tunnel = Tunnel { exit: guard.point(17, 0).x, winding: F32(seed % 1000) }
   var plan = Plan { spoonfuls: [0; hope_count] }, strokes = List<Stroke>(), pen = Pen()
   for number, hope in hopes {
+    invariant pen.lines == hopes[..number].sum(done => done.pen.lines)
+
     plan.spoonfuls[number] = u16(hope.paint.strokes.size)
     strokes.extend(hope.paint.strokes)
     pen.extend(hope.pen)
@@ -52,7 +56,7 @@ pub fn Picture.new(seed: u32) -> Picture {
     clues: hopes.map(hope => hope.clue),
     plan,
     strokes,
-    lines: pen.line_count(),
+    lines: pen.lines,
     ink: pen.dashes(),
     tunnel,
   }

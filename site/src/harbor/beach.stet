@@ -7,6 +7,8 @@ import ../path { Path, Place, traced }
 import ./layout { Layout }
 
 pub fn add(edit hope: Hope, layout: Layout) {
+  claim hope.pen.lines == old hope.pen.lines + 4
+
   paint_sand(edit hope, layout)
   x = if layout.palm.at.x < 50 { hope.dice.between(62, 85) } else { hope.dice.between(12, 38) }
   add_starfish(edit hope, Place { at: vec2(x, 76), facing: hope.dice.facing() })

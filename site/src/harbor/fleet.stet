@@ -16,12 +16,16 @@ const topsail = "-3.2,-34 3.2,-34 Q 5.4,-31 5,-27.6 Q 0.6,-29.6 -4.6,-27.6 Q -3,
 
 // A boat's origin is at its waterline, under the mast.
 pub fn add(edit hope: Hope, fleet: Place) {
+  claim hope.pen.lines == old hope.pen.lines + 13
+
   boats = [F32(-16.8), 0, 16.8].map(
     x => fleet.part(x - 1, hope.dice.spread(2), size: hope.dice.between(0.86, 1.04))
   )
   draw_clothesline(edit hope, boats)
   (first_trim, striped) = (hope.dice.count(1, trims.size), hope.dice.count(0, 2))
   for number, boat in boats {
+    invariant hope.pen.lines == old hope.pen.lines + 1 + 4 * number
+
     trim = srgb(trims[(first_trim + number) % trims.size])
     paint_hull(edit hope, boat, trim)
     paint_sails(edit hope, boat, trim, is_ticking: number == striped)
@@ -96,6 +100,8 @@ fn draw_clothesline(edit hope: Hope, boats: [Place]) {
 }
 
 fn draw_washing(edit hope: Hope, boat: Place) {
+  claim hope.pen.lines == old hope.pen.lines + 4
+
   top = "-6.4,-26 -5.8,-25 -6,-27.8 -5.2,-27.8 -5.4,-25 -5.2,-25.8"
     + " Q 0,-24 5.2,-25.8 5.4,-25 5.2,-27.8 6,-27.8 5.8,-25 6.4,-26"
   hem = "Q 5,-7 3.4,-8.4 Q 4.6,-13 4.2,-18 Q 4.6,-13 3.4,-8.4"

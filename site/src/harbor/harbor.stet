@@ -9,6 +9,8 @@ import ./sun
 import ./village
 
 pub fn scene(seed: Int) -> Scene {
+  claim result.line_count() == 66
+
   layout = Layout(seed)
   hopes = [
     Hope.from(:warmth, seed, (edit hope) => sun.add(edit hope, layout)),

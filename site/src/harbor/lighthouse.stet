@@ -7,6 +7,8 @@ import ../painting { fine, medium, ramp, wander }
 import ../path { Place }
 
 pub fn add(edit hope: Hope, tower: Place) {
+  claim hope.pen.lines == old hope.pen.lines + 14
+
   lantern = tower.part(0, -36.5, size: 1.15)
   paint_beams(edit hope, lantern)
   paint_tower(edit hope, tower)
@@ -100,6 +102,8 @@ fn paint_lantern(edit hope: Hope, lantern: Place) {
 }
 
 fn draw_uniform(edit hope: Hope, tower: Place) {
+  claim hope.pen.lines == old hope.pen.lines + 6
+
   guard.draw_trousers(edit hope.pen, tower)
   outstretched = "5.7,-19.4 5.3,-26.6 Q 9,-26 12.4,-27.2 12.4,-30 Q 8,-30.2 5.6,-31.9"
   behind_his_back = "-5.4,-31.9 Q -7.6,-31 -8.6,-23.6 -5.7,-19.6 -5.2,-27 -5.7,-19.4"

@@ -9,9 +9,13 @@ import ./layout { Layout }
 const foam: [u32; _] = [0xf2fffa, 0x8fdcdc, 0xe2f3fa, 0xffffff, 0xfffdf4]
 
 pub fn add(edit hope: Hope, layout: Layout) {
+  claim hope.pen.lines == old hope.pen.lines + 7
+
   paint_water(edit hope, layout)
   paint_glitter(edit hope, layout)
   for k in 0..2 {
+    invariant hope.pen.lines == old hope.pen.lines + k
+
     left = 6 + F32(k) * 62 + hope.dice.between(0, 30)
     right = left + hope.dice.between(20, 30)
     add_breaker(edit hope, layout, Breaker { left, right, offshore: 4.5, size: 2.1 })
@@ -19,6 +23,8 @@ pub fn add(edit hope: Hope, layout: Layout) {
 
   add_breaker(edit hope, layout, Breaker { left: 2, right: width - 2, offshore: -0.8, size: 3.8 })
   for k in 0..4 {
+    invariant hope.pen.lines == old hope.pen.lines + 3 + k
+
     x = 6 + F32(k) * 36 + hope.dice.between(0, 18)
     suds.draw_bubbles(edit hope, vec2(x, layout.shore(x) - 2), 6)
   }
@@ -75,6 +81,8 @@ fn Breaker.height(self, x: F32, tide: F32) -> F32 {
 }
 
 fn add_breaker(edit hope: Hope, layout: Layout, breaker: Breaker) {
+  claim hope.pen.lines == old hope.pen.lines + 1
+
   Breaker { left, right, offshore, .. } = breaker
   foot = traced(80, t => vec2(mix(left, right, t), layout.shore(mix(left, right, t)) - offshore))
   crest = foot.points.map(at => at - vec2(0, breaker.height(at.x, layout.tide)))

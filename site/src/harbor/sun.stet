@@ -8,6 +8,8 @@ import ../sky { circling, soft_box }
 import ./layout { Layout }
 
 pub fn add(edit hope: Hope, layout: Layout) {
+  claim hope.pen.lines == old hope.pen.lines + 22
+
   paint(edit hope, layout)
   floor.draw(edit hope.pen, layout.sky.horizon)
   machine.draw(edit hope.pen, layout.sky.light)

@@ -10,6 +10,8 @@ const terrace_height: F32 = 10.2
 
 // The origin is in the middle of the quay, at the waterline.
 pub fn add(edit hope: Hope, village: Place) {
+  claim hope.pen.lines == old hope.pen.lines + 4
+
   paint_headland(edit hope, village)
   paint_hill(edit hope, village)
   draw_shelves(edit hope, village)

@@ -8,6 +8,8 @@ const left: F32 = 0.8
 const right: F32 = width - left
 
 pub fn draw(edit pen: Pen, horizon: F32) {
+  claim pen.lines == old pen.lines + 5
+
   room = origin.box(left, 0.8, right, height).then(origin.box(left, 0.8, right, horizon))
   pen.line(room, nib: :bold)
   pen.line(receding_joints(horizon), nib: :thin)
@@ -18,6 +20,8 @@ pub fn draw(edit pen: Pen, horizon: F32) {
 }
 
 pub fn draw_cracks(edit pen: Pen, x: F32) {
+  claim pen.lines == old pen.lines + 1
+
   leftward = "-4,0 -6,-1.2 -9.5,-1 -6,-1.2 -4.6,-2.6 -6.6,-4.4 -4.6,-2.6 -2,-3.4"
   rightward = "2,-3.2 4.4,-2.4 6,-4.2 4.4,-2.4 5.6,-1.2 9,-1.8 5.6,-1.2 4,0"
   pen.outline(origin.part(x, height).path("{leftward} {rightward}"), nib: :regular)

@@ -17,6 +17,8 @@ pub fn arrange(edit dice: Dice, widths: [F32]) -> List<F32> {
 
 // The middle of his face is at the origin, and he scowls down toward +x.
 pub fn draw_head(edit pen: Pen, head: Place) {
+  claim pen.lines == old pen.lines + 6
+
   left_cheek = "-3.8,-3.2 -3.8,-1 Q -5.4,-1.6 -5,0 Q -4.8,1 -3.8,1 Q -3.8,4.6 0,4.6"
   right_cheek = "Q 3.8,4.6 3.8,1 Q 4.8,1 5,0 Q 5.4,-1.6 3.8,-1 3.8,-3.2"
   pen.outline(head.path("{left_cheek} {right_cheek}"), nib: :regular)
@@ -37,6 +39,8 @@ pub fn draw_head(edit pen: Pen, head: Place) {
 // The sock hangs from his fist, at the origin. The paint is only a striped streamer that the wind
 // has bent, and it's the ink that gives it a heel.
 pub fn add_sock(edit hope: Hope, fist: Place) {
+  claim hope.pen.lines == old hope.pen.lines + 2
+
   hope.paint.fill(
     fist.path("-1.9,0.8 2,0.8 Q 1,8.6 7.4,11 Q -2.2,11 -1.9,0.8"),
     fine,
@@ -67,6 +71,8 @@ pub fn draw_belt(edit pen: Pen, buckle: Place, half_width: F32) {
 
 // His legs, with the origin between his boots.
 pub fn draw_trousers(edit pen: Pen, feet: Place) {
+  claim pen.lines == old pen.lines + 2
+
   for side in [F32(-1), 1] {
     leg =
       "0,-16.6 5.9,-16.6 6.8,-3.6 Q 11.4,-3 11.2,0.7 1,0.7 1.2,-3.4 6.8,-3.6 1.2,-3.4 0.9,-9 0,-12"

@@ -5,6 +5,8 @@ import ../ink { Pen }
 import ../path { Path, Place, traced }
 
 pub fn draw(edit pen: Pen, door: Place) {
+  claim pen.lines == old pen.lines + 4
+
   pen.cover(door.box(-14, -18.5, 14, 15))
   cabinet =
     "-14,-12.6 14,-12.6 14,15 12,15 12,16.3 9,16.3 9,15 -9,15 -9,16.3 -12,16.3 -12,15 -14,15"

@@ -6,6 +6,8 @@ import ../path { Path, origin, traced }
 
 // Goes clockwise around a heap of lather, in bumps of about this size.
 pub fn draw_heap(edit hope: Hope, heap: Path, size: F32) {
+  claim hope.pen.lines == old hope.pen.lines + 1
+
   var points: List<Vec2> = [heap.points[0]], from = heap.points[0], span = size
   for to in heap.subdivided(0.3) {
     if (to - from).length() < span { continue }
@@ -21,8 +23,12 @@ pub fn draw_heap(edit hope: Hope, heap: Path, size: F32) {
 
 // A cluster of bubbles. Each touches the last, so the pen never lifts.
 pub fn draw_bubbles(edit hope: Hope, at: Vec2, count: Int) {
+  claim hope.pen.lines == old hope.pen.lines + 1
+
   var points = List<Vec2>(), contact = at, heading: F32 = 0
   for number in 0..count {
+    invariant hope.pen.lines == old hope.pen.lines
+
     radius = hope.dice.between(0.6, 1) * (if number % 2 == 0 { 0.95 } else { 1.9 })
     center = contact + direction(heading) * radius
     start = heading + pi

@@ -10,6 +10,8 @@ import ../sky { circling }
 import ./layout { Layout, Palette }
 
 pub fn add(edit hope: Hope, layout: Layout) {
+  claim hope.pen.lines == old hope.pen.lines + 7
+
   hope.paint.fill(
     origin.box(1.5, layout.sky.horizon + 1.3, width - 1.5, height),
     Brush { size: 1.1, length: 4.2, spill: 0.7, scatter: 1.2, variety: 0.06 },

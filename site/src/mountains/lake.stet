@@ -8,6 +8,8 @@ import ../path { Path, Place, traced }
 const board = "-21,-4 8,-4 Q 22,-3.6 24,0 Q 22,3.6 8,4 -23,4 Q -24.4,0 -21,-4"
 
 pub fn add(edit hope: Hope, lake: Place) {
+  claim hope.pen.lines == old hope.pen.lines + 6
+
   shore = lake.path(board).subdivided(2).map(at => at + vec2(0, wander(at, 4, 4) * 1.1))
   hope.paint.fill(
     Path { points: shore },

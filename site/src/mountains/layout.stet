@@ -46,6 +46,8 @@ pub data Layout {
 pub const peak_height: F32 = 30
 
 pub fn Layout.new(seed: Int) -> Layout {
+  claim result.peaks.size == 3
+
   var dice = Dice(seed, 0)
   (palette, horizon) = (dice.pick([dusk, dawn, aurora]), dice.between(47, 49))
   far = dice.arrange([44, 44, 44, 16], 2, width - 2)

@@ -9,6 +9,8 @@ import ../sky { circling }
 import ./layout { Layout }
 
 pub fn add(edit hope: Hope, layout: Layout) {
+  claim hope.pen.lines == old hope.pen.lines + 20
+
   moon = layout.sky.light
   hope.paint.fill(
     moon.circle(0, 0, 6.2),

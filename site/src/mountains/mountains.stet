@@ -9,6 +9,8 @@ import ./pines
 import ./snowman
 
 pub fn scene(seed: Int) -> Scene {
+  claim result.line_count() == 71
+
   layout = Layout(seed)
   hopes = [
     Hope.from(:pale_light, seed, (edit hope) => moon.add(edit hope, layout)),

@@ -8,8 +8,12 @@ import ./layout { Layout, Palette, peak_height }
 const snow_line: F32 = 20
 
 pub fn add(edit hope: Hope, layout: Layout) {
+  claim hope.pen.lines == old hope.pen.lines + 5 * layout.peaks.size + 2
+
   paint_far_range(edit hope, layout)
-  for peak in layout.peaks {
+  for number, peak in layout.peaks {
+    invariant hope.pen.lines == old hope.pen.lines + 5 * number
+
     paint_peak(edit hope, peak, layout.palette)
     draw_cart(edit hope, peak)
     draw_heap(edit hope, peak)

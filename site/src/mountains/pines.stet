@@ -9,6 +9,8 @@ const rail_height: F32 = 26
 
 // The origin is on the ground, under the middle tree.
 pub fn add(edit hope: Hope, grove: Place) {
+  claim hope.pen.lines == old hope.pen.lines + 7
+
   feet = "-20.4,3 -18.4,1.4 -16.4,3 -18.4,1.4"
   hope.pen.line(
     grove.path("{feet} -18.4,-{rail_height} 18.4,-{rail_height} 18.4,1.4 16.4,3 18.4,1.4 20.4,3"),

@@ -7,6 +7,8 @@ import ../path { Place }
 import ../sky { circling }
 
 pub fn add(edit hope: Hope, snowman: Place) {
+  claim hope.pen.lines == old hope.pen.lines + 14
+
   head = snowman.part(0, -32.5, size: 1.15)
   hope.paint.block(snowman.oval(-2, 0, 11, 1.5), srgb(0x8c9adc))
   hope.paint.follow(snowman.path("6,-25 14.6,-27"), 0.4, srgb(0x9a6c48))
@@ -46,6 +48,8 @@ fn paint_trimmings(edit hope: Hope, snowman: Place, head: Place) {
 }
 
 fn draw_uniform(edit hope: Hope, snowman: Place) {
+  claim hope.pen.lines == old hope.pen.lines + 6
+
   for side in [F32(-1), 1] {
     leg = "0,-14 7.8,-14 Q 10.6,-7 6.4,-2.8"
       + " Q 10.6,-2.6 10.4,0.9 0.8,0.9 0.9,-2.8 6.4,-2.8 0.9,-2.8 0,-8"

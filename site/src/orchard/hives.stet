@@ -9,6 +9,8 @@ const wood = srgb(0xb88458)
 
 // The origin is on the ground, under the middle of the bench.
 pub fn add(edit hope: Hope, bench: Place) {
+  claim hope.pen.lines == old hope.pen.lines + 4
+
   for timber in ["-17.5,-3.2 17.5,-3.2", "-14,-3 -14,0.6", "14,-3 14,0.6"] {
     hope.paint.follow(bench.path(timber), 0.8, wood)
   }

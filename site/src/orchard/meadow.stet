@@ -9,6 +9,8 @@ import ./layout { Layout }
 const petals: [u32; _] = [0xf04a38, 0xfffcf0, 0xffd83c, 0x8c88ec]
 
 pub fn add(edit hope: Hope, layout: Layout) {
+  claim hope.pen.lines == old hope.pen.lines + 2
+
   paint_hills(edit hope, layout)
   paint_grass(edit hope, layout)
   for _ in 0..44 { paint_flowers(edit hope, layout.sky.horizon) }

@@ -9,6 +9,8 @@ import ./sun
 import ./trees
 
 pub fn scene(seed: Int) -> Scene {
+  claim result.line_count() == 71
+
   layout = Layout(seed)
   hopes = [
     Hope.from(:golden_light, seed, (edit hope) => sun.add(edit hope, layout)),

@@ -8,6 +8,8 @@ import ../painting { Brush, ramp, wander }
 import ../path { Path, Place }
 
 pub fn add(edit hope: Hope, pond: Place) {
+  claim hope.pen.lines == old hope.pen.lines + 10
+
   bank = pond.oval(0, 0, 21, 5.2).points.map(at => at + vec2(0, wander(at, 5, 5) * 1.5))
   hope.paint.fill(
     Path { points: bank },
@@ -54,6 +56,8 @@ fn paint_reeds(edit hope: Hope, pond: Place) {
 }
 
 fn draw_tub(edit hope: Hope, tub: Place) {
+  claim hope.pen.lines == old hope.pen.lines + 6
+
   hope.pen.outline(tub.path("-19.5,0 -17.4,9.4 Q 0,16.6 17.4,9.4 19.5,0"))
   hope.pen.outline(tub.oval(0, 0, 19.5, 5))
   hope.pen.line(tub.path("-18.5,4.6 Q 0,12.6 18.5,4.6 18.2,6 Q 0,14 -18.2,6"))

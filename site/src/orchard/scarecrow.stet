@@ -8,6 +8,8 @@ import ../path { Place }
 import ../sky { circling }
 
 pub fn add(edit hope: Hope, scarecrow: Place) {
+  claim hope.pen.lines == old hope.pen.lines + 15
+
   head = scarecrow.part(0, -35.5, size: 1.15)
   paint_body(edit hope, scarecrow)
   paint_head(edit hope, head)
@@ -79,6 +81,8 @@ fn paint_head(edit hope: Hope, head: Place) {
 }
 
 fn draw_uniform(edit hope: Hope, body: Place) {
+  claim hope.pen.lines == old hope.pen.lines + 7
+
   guard.draw_trousers(edit hope.pen, body)
   outstretched = "5.7,-19.4 5.3,-26 Q 9,-25.6 12.4,-27 12.4,-30 4,-31"
   pointing = "-4,-31 -12,-30.2 -12,-26.4 -5.3,-26 -5.7,-19.4"

@@ -9,6 +9,8 @@ import ../sky { circling, soft_box }
 import ./layout { Layout }
 
 pub fn add(edit hope: Hope, layout: Layout) {
+  claim hope.pen.lines == old hope.pen.lines + 20
+
   sun = layout.sky.light
   hope.paint.fill(
     sun.circle(0, 0, 4.8),

@@ -9,7 +9,11 @@ import ../sky { circling }
 import ./layout { Layout, Palette }
 
 pub fn add(edit hope: Hope, layout: Layout) {
+  claim hope.pen.lines == old hope.pen.lines + 20
+
   for k, fruit in [u32(0xec3c34), 0x9048b8, 0xd8385c] {
+    invariant hope.pen.lines == old hope.pen.lines + 6 * k
+
     tree = layout.trees[k]
     paint_trunk(edit hope, tree, layout.palette)
     paint_crown(edit hope, tree, layout.palette)
@@ -63,6 +67,8 @@ fn paint_fruit(edit hope: Hope, tree: Place, color: u32) {
 }
 
 fn draw_washer(edit hope: Hope, door: Place) {
+  claim hope.pen.lines == old hope.pen.lines + 6
+
   machine.draw(edit hope.pen, door)
   machine.draw_tumbling(edit hope.pen, door)
   heel = "-2,18.6 Q 0,19 -0.2,21.6 Q 0,19 -2,18.6 Q -2.6,21.6 -0.2,21.6"
