@@ -7,7 +7,7 @@ import ./ink { Dash, Pen }
 import ./laundry/floor
 import ./mountains/mountains
 import ./orchard/orchard
-import ./schedule { Plan, hope_count, most_lines }
+import ./schedule { HopeNumber, Plan, hope_count, most_lines }
 import ./stroke { Stroke }
 import ./underground/tunnel { Tunnel }
 
@@ -32,17 +32,42 @@ pub fn Picture.new(seed: u32) -> Picture {
   claim result.seed == seed and result.dream == dream_of(seed)
 
   dream = dream_of(seed)
-  Scene { hopes, guard } = match dream {
+  scene = match dream {
     :harbor => harbor.scene(seed)
     :mountains => mountains.scene(seed)
     :orchard => orchard.scene(seed)
   }
+
+  assemble(seed, dream, scene)
+}
+
+// The strokes that a plan throws between one hope's clue and the next.
+spec fn share(strokes: [Stroke], plan: Plan, hope: HopeNumber) -> [Stroke] {
+  strokes[plan.strokes_before(hope)..plan.strokes_before(hope + 1)]
+}
+
+fn assemble(seed: u32, dream: Dream, scene: Scene) -> Picture {
+  // The cracks where he breaks through are one line more.
+  proved require 36 <= scene.line_count() + 1 <= most_lines
+  claim result.seed == seed and result.dream == dream
+
+  // A clue's share is all that was painted for that clue, in order, and nothing else.
+  claim every number, hope in scene.hopes {
+    result.clues[number] == hope.clue
+      and identical(share(result.strokes, result.plan, number), hope.paint.strokes[..])
+  }
+
+  Scene { hopes, guard } = scene
 
   // He comes up just under the sock.
   tunnel = Tunnel { exit: guard.point(17, 0).x, winding: F32(seed % 1000) }
   var plan = Plan { spoonfuls: [0; hope_count] }, strokes = List<Stroke>(), pen = Pen()
   for number, hope in hopes {
     invariant pen.lines == hopes[..number].sum(done => done.pen.lines)
+    invariant plan.strokes_before(number) == strokes.size
+    invariant every done in 0..number {
+      identical(share(strokes, plan, done), hopes[done].paint.strokes[..])
+    }
 
     plan.spoonfuls[number] = u16(hope.paint.strokes.size)
     strokes.extend(hope.paint.strokes)

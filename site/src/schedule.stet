@@ -155,4 +155,10 @@ pub proof fn no_hope_comes_before_its_clue(plan: Plan, hope: HopeNumber, time: T
 pub proof fn only_digging_throws_paint(plan: Plan, time: Time) {
   require plan.thrown(time + 1) != plan.thrown(time)
   claim beat_at(time).act is :digging(_)
+
+  // What he throws is from the share of the hope that he's digging for.
+  claim if beat_at(time).act is :digging(hope) {
+    plan.strokes_before(hope) <= plan.thrown(time)
+      and plan.thrown(time + 1) <= plan.strokes_before(hope + 1)
+  }
 }

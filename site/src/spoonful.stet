@@ -1,6 +1,6 @@
 // A spoonful of earth, which turns into paint as it flies and lands as one stroke.
 import shading { Vec2, mix, smoothstep, srgb, vec2 }
-import ./schedule { Plan, flight_ms, last_spoonful }
+import ./schedule { Plan, flight_ms, hope_count, last_spoonful }
 import ./stroke { Stroke }
 import ./underground/pose { pose_at }
 import ./underground/tunnel { Tunnel }
@@ -12,6 +12,9 @@ pub data Spoonful { stroke: Stroke, from: Vec2, thrown_at: F32, size: F32 }
 
 // Finds when each stroke is thrown, and where the spoon is then.
 pub fn throw_all(strokes: [Stroke], plan: Plan, tunnel: Tunnel) -> List<Spoonful> {
+  claim if plan.strokes_before(hope_count) == strokes.size { result.size == strokes.size }
+  claim every number, spoonful in result { identical(spoonful.stroke, strokes[number]) }
+
   var spoonfuls = List<Spoonful>(), last_throw = 0
   for time in 0..=last_spoonful {
     thrown = plan.thrown(time)

@@ -7,6 +7,18 @@ import ./underground/fixtures { opening }
 
 // The hope whose paint is uppermost at a point, unless the canvas is bare there.
 pub fn hope_at(picture: Picture, at: Vec2, time: Time) -> HopeNumber? {
+  spec landed = picture.plan.landed(time)
+  claim (result is none) == every k in 0..landed { not picture.strokes[k].covers(at) }
+  claim if result is some(hope) {
+    any top in picture.plan.strokes_before(hope)..min(
+      picture.plan.strokes_before(hope + 1),
+      landed,
+    ) {
+      picture.strokes[top].covers(at)
+        and every k in top + 1..landed { not picture.strokes[k].covers(at) }
+    }
+  }
+
   number =
     try picture.strokes[..picture.plan.landed(time)].find_last_where(stroke => stroke.covers(at))
   for hope in 0..hope_count {
