@@ -101,13 +101,20 @@ fn Plan.thrown_for(self, hope: HopeNumber, time: Int) -> Int {
 
 // How many spoonfuls have left the spoon.
 pub fn Plan.thrown(self, time: Int) -> Int {
+  require time >= -flight_ms
+  claim never panics
+
   var total = 0
   for hope in 0..hope_count { total += @thrown_for(hope, time) }
   total
 }
 
 // How many spoonfuls have landed as strokes.
-pub fn Plan.landed(self, time: Time) -> Int { @thrown(time - flight_ms) }
+pub fn Plan.landed(self, time: Time) -> Int {
+  claim never panics
+
+  @thrown(time - flight_ms)
+}
 
 // How much of the ink has been drawn, in thousandths of a line.
 pub fn inked(lines: LineCount, time: Time) -> Int {
