@@ -1,5 +1,6 @@
 import ./harbor/layout { Layout }
 import ./schedule { breakthrough, meeting }
+import ./underground/pose { pose_at }
 
 test "each part of the harbor traces back to its own clue, once it has been painted" {
   set_time_limit(2m)
@@ -19,4 +20,21 @@ test "each part of the harbor traces back to its own clue, once it has been pain
   }
 
   expect hope_at(picture, vec2(80, 95), breakthrough) is none
+}
+
+test "a trail runs in the clue's color, from where he met it to the pointer" {
+  set_time_limit(2m)
+  picture = Picture(u32(each(0..3)))
+  for hope, clue in picture.clues {
+    // Nothing covers a hope's last stroke until he starts on the next.
+    pointer = picture.strokes[picture.plan.strokes_before(hope + 1) - 1].at
+    trail = blobs(picture, pointer, meeting(hope) + 12_000)
+    face = picture.tunnel.position(meeting(hope)) + pose_at(meeting(hope) + 1000).head
+    expect (trail[0].from - face).length() < 5.5
+    expect (trail[trail.size - 1].from - pointer).length() < 0.01
+    expect trail.all(blob => blob.color == srgb(clue.color))
+  }
+
+  expect blobs(picture, vec2(80, 40), 0).is_empty()
+    and blobs(picture, none, breakthrough).is_empty()
 }
