@@ -1,8 +1,8 @@
 import ./painting { height, width }
+import ./schedule { breakthrough, inked, last_ink }
+import ./seeds { sample_seeds }
 
-test "a picture is tens of thousands of strokes, and a few dozen lines" {
-  set_time_limit(3m)
-  picture = Picture(u32(each(0..9)))
+fn expect_whole(picture: Picture) {
   expect 20_000 <= picture.strokes.size < 100_000 and 36 <= picture.lines <= 72
   expect picture.plan.strokes_before(hope_count) == picture.strokes.size
   expect Set.of(picture.clues).size == hope_count
@@ -13,11 +13,29 @@ test "a picture is tens of thousands of strokes, and a few dozen lines" {
   }
 
   expect picture.ink.all(dash => dash.from.is_finite() and dash.to.is_finite())
+
+  // Every dash belongs to one of the counted lines, so it comes after the breakthrough, and in
+  // time.
+  (before, after) = (inked(picture.lines, breakthrough), inked(picture.lines, last_ink))
+  expect picture.ink.all(dash => F32(before) <= dash.turn < F32(after))
+  lines_showing = Set.of(picture.ink.map(dash => (dash.turn / 1000).floor().to_int_clamped()))
+  expect lines_showing.size >= 36
+}
+
+test "a picture is tens of thousands of strokes, and a few dozen lines" {
+  set_time_limit(3m)
+  expect_whole(Picture(each(sample_seeds() + [6, 7, 8])))
+}
+
+test "any seed that the page accepts composes a whole picture" (seed: u32) {
+  set_time_limit(3m)
+  expect_whole(Picture(seed))
 }
 
 test "a seed always composes the same picture, and another seed composes another" {
   set_time_limit(2m)
-  (first, again, other) = (Picture(6), Picture(6), Picture(12))
+  seed = u32(each(6..9))
+  (first, again, other) = (Picture(seed), Picture(seed), Picture(seed + 6))
   expect first.strokes == again.strokes and first.ink == again.ink
   expect first.strokes != other.strokes and first.ink != other.ink
 }
