@@ -9,21 +9,9 @@ import ./schedule { Time, breakthrough, ending, last_ink, meeting }
 import ./spoonful { throw_all }
 import ./underground/fixtures { opening }
 import ./underground/pose { pose_at }
-import ./underground/tunnel { Tunnel }
+import ./viewer { Viewer, caption, is_ink, open_playing }
 
 with test_tabs
-
-// These tests only read the page's words, so the GPU needn't draw.
-fn open_playing(address: Str) -> BrowserTab {
-  tab = open_blank_tab()
-  tab.add_gpu()
-  tab.set_frame_rate(4)
-  tab.visit(address)
-  tab.set_gpu_drawing(false)
-  tab
-}
-
-fn caption(tab: BrowserTab) -> Text { tab.texts(css(".caption")).join("") }
 
 test "a browser without a GPU is told so" {
   set_time_limit(2m)
@@ -109,52 +97,6 @@ test "after the last seed too, he goes where he said that he would" {
 }
 
 // ## What the canvas shows
-
-// A tab that's paused at some time in a tunnel.
-type Viewer { tab: BrowserTab, window: Vec2, tunnel: Tunnel, time: Time = 0 }
-
-fn Viewer.new(seed: u32, time: Time, window: (Int, Int) = (820, 600)) -> Viewer {
-  tab = open_playing("/?seed={seed}")
-  tab.press("k")
-  tab.resize(window.0, window.1)
-  box = tab.bounding_box(css("canvas"))
-  var viewer = Viewer {
-    tab,
-    window: vec2(F32(box.width), F32(box.height)),
-    tunnel: Picture(seed).tunnel,
-  }
-
-  viewer.go_to(time)
-  viewer
-}
-
-fn Viewer.go_to(edit self, time: Time) {
-  @time = time
-  @tab.set_gpu_drawing(true)
-  @tab.type("Time", "{time}")
-  wait(500ms)
-}
-
-// Where a point of the world is on the canvas.
-fn Viewer.pixel(self, at: Vec2) -> (F64, F64) {
-  shown = camera.panes(@window, @tunnel, @time)[0].camera
-  pixel = (at - shown.top_left) / shown.size * @window
-  (F64(pixel.x), F64(pixel.y))
-}
-
-fn Viewer.color(self, at: Vec2) -> TestColor {
-  (x, y) = @pixel(at)
-  @tab.color_at(css("canvas"), x, y)
-}
-
-// Whether there's such a color at a point, or just beside it.
-fn Viewer.finds(self, at: Vec2, is_wanted: fn(TestColor) -> Bool) -> Bool {
-  [vec2(0, 0), vec2(0.2, 0), vec2(-0.2, 0), vec2(0, 0.2), vec2(0, -0.2)].any(
-    step => is_wanted(@color(at + step))
-  )
-}
-
-fn is_ink(color: TestColor) -> Bool { color.r < 50 and color.g < 45 and 25 < color.b < 60 }
 
 fn is_linen(color: TestColor) -> Bool {
   225 < color.r < 250 and 215 < color.g < 238 and 193 < color.b < 214
@@ -317,12 +259,6 @@ test "the drain that he leaves by ends where the next tunnel's does" {
 
 // ## The pointer
 
-fn Viewer.point_at(self, at: Vec2) {
-  (x, y) = @pixel(at)
-  @tab.point_at(css("canvas"), x, y)
-  wait(500ms)
-}
-
 test "pointing lifts the ink nearby, and leads back to the clue" {
   set_time_limit(3m)
   layout = harbor.Layout(6)
@@ -352,40 +288,7 @@ test "dragging scrubs both ways, and a click plays or pauses" {
   expect tab.is_visible("Play")
 }
 
-// ## The rules, in pixels
-
-fn sample_point(k: Int) -> Vec2 { vec2(7 + F32(k % 10) * 16, 5 + F32(k / 10) * 14) }
-
-// The colors of a grid of points over the picture.
-fn Viewer.samples(self) -> List<TestColor> { List.filled_by(60, k => @color(sample_point(k))) }
-
-test "the ink leaves the paint as it was, and scrubbing back restores every color" {
-  set_time_limit(4m)
-  var viewer = Viewer(6, breakthrough)
-  dream = viewer.samples()
-  viewer.go_to(last_ink)
-  ink = Picture(6).ink
-  for k, color in viewer.samples() {
-    if color != dream[k] {
-      expect ink.any(dash => dash.coverage(sample_point(k), 0.7) > 0)
-    }
-  }
-
-  viewer.go_to(breakthrough)
-  expect viewer.samples() == dream
-}
-
-test "a moment looks the same whether he painted up to it, or it was scrubbed back to" {
-  set_time_limit(4m)
-  moment = meeting(2) + 1500
-  var viewer = Viewer(6, 9000)
-  for time in [12_000, 20_000, moment] { viewer.go_to(time) }
-  painted = viewer.samples()
-  viewer.go_to(breakthrough)
-  expect viewer.samples() != painted
-  viewer.go_to(moment)
-  expect viewer.samples() == painted
-}
+// ## Other devices
 
 test "the picture comes back after the GPU is lost" {
   set_time_limit(3m)

@@ -1,0 +1,71 @@
+// Helpers for the tests that open the page.
+import shading { Vec2, vec2 }
+import test_tabs { BrowserTab, TestColor, css, open_blank_tab, wait }
+import ./camera
+import ./picture { Picture }
+import ./schedule { Time }
+import ./underground/tunnel { Tunnel }
+
+// For tests that only read the page's words, so the GPU needn't draw.
+pub fn open_playing(address: Str) -> BrowserTab {
+  tab = open_blank_tab()
+  tab.add_gpu()
+  tab.set_frame_rate(4)
+  tab.visit(address)
+  tab.set_gpu_drawing(false)
+  tab
+}
+
+pub fn caption(tab: BrowserTab) -> Text { tab.texts(css(".caption")).join("") }
+
+// A tab that's paused at some time in a tunnel.
+pub data Viewer { tab: BrowserTab, window: Vec2, tunnel: Tunnel, time: Time = 0 }
+
+pub fn Viewer.new(seed: u32, time: Time, window: (Int, Int) = (820, 600)) -> Viewer {
+  tab = open_playing("/?seed={seed}")
+  tab.press("k")
+  tab.resize(window.0, window.1)
+  box = tab.bounding_box(css("canvas"))
+  var viewer = Viewer {
+    tab,
+    window: vec2(F32(box.width), F32(box.height)),
+    tunnel: Picture(seed).tunnel,
+  }
+
+  viewer.go_to(time)
+  viewer
+}
+
+pub fn Viewer.go_to(edit self, time: Time) {
+  @time = time
+  @tab.set_gpu_drawing(true)
+  @tab.type("Time", "{time}")
+  wait(500ms)
+}
+
+// Where a point of the world is on the canvas.
+pub fn Viewer.pixel(self, at: Vec2) -> (F64, F64) {
+  shown = camera.panes(@window, @tunnel, @time)[0].camera
+  pixel = (at - shown.top_left) / shown.size * @window
+  (F64(pixel.x), F64(pixel.y))
+}
+
+pub fn Viewer.color(self, at: Vec2) -> TestColor {
+  (x, y) = @pixel(at)
+  @tab.color_at(css("canvas"), x, y)
+}
+
+// Whether there's such a color at a point, or just beside it.
+pub fn Viewer.finds(self, at: Vec2, is_wanted: fn(TestColor) -> Bool) -> Bool {
+  [vec2(0, 0), vec2(0.2, 0), vec2(-0.2, 0), vec2(0, 0.2), vec2(0, -0.2)].any(
+    step => is_wanted(@color(at + step))
+  )
+}
+
+pub fn is_ink(color: TestColor) -> Bool { color.r < 50 and color.g < 45 and 25 < color.b < 60 }
+
+pub fn Viewer.point_at(self, at: Vec2) {
+  (x, y) = @pixel(at)
+  @tab.point_at(css("canvas"), x, y)
+  wait(500ms)
+}
