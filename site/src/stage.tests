@@ -1,8 +1,11 @@
 // No colored stroke ever moves or changes, as the canvas's own pixels show.
-import shading { Vec2, vec2 }
-import test_tabs { TestColor, wait }
+import shading { Rgb, Vec2, floor, saturate, vec2 }
+import test_tabs { TestColor, css, wait }
+import ./camera
+import ./easel { linen_at }
 import ./picture { Picture }
-import ./schedule { Time, breakthrough, hope_count, last_ink, meeting }
+import ./schedule { Act, Time, beat_at, breakthrough, hope_count, last_ink, meeting }
+import ./stroke { Stroke }
 import ./trace
 import ./underground/blob { Blob }
 import ./underground/prisoner
@@ -123,4 +126,74 @@ test "a new seed on an open page looks just as it does on a fresh one" {
   second = samples(viewer)
   expect changes(first, second).size > grid.size * 9 / 10
   expect changes(second, samples(Viewer(seed, last_ink))) == []
+}
+
+// ## While the camera moves
+// Two frames then have no pixels in common, so each is compared with a plain model of the paint.
+
+// In a window of the tests' size, the easel keeps the paint in squares as wide as this.
+const texel: F32 = 0.2
+
+fn laid_on(under: Rgb, strokes: [Stroke], at: Vec2) -> Rgb {
+  var color = under
+  for stroke in strokes {
+    (quad, offset) = (stroke.quad(), at - stroke.at)
+    along = offset.dot(quad.across) / quad.across.length_squared()
+    across = offset.dot(quad.down) / quad.down.length_squared()
+    if along.abs() > 1 or across.abs() > 1 { continue }
+    paint = stroke.color_at(vec2(along, across), texel)
+    color = color.mix(paint.rgb().map(saturate), paint.a)
+  }
+
+  color
+}
+
+// Blends the four texels around a point.
+fn modeled(picture: Picture, at: Vec2) -> Rgb {
+  near = picture.strokes.filter(stroke => (stroke.at - at).max_abs_component() < 8)
+  (corner, linen) = (((at / texel - 0.5).map(floor) + 0.5) * texel, linen_at(at, texel))
+  colors = [vec2(0, 0), vec2(1, 0), vec2(0, 1), vec2(1, 1)].map(
+    step => laid_on(linen, near, corner + step * texel)
+  )
+  part = (at - corner) / texel
+  colors[0].mix(colors[1], part.x).mix(colors[2].mix(colors[3], part.x), part.y)
+}
+
+// How far each pixel of bare paint is from the model, out of 255 in its worst channel.
+fn errors(viewer: Viewer, picture: Picture) -> List<F32> {
+  // The canvas has a whole number of pixels, though its box on the page may not.
+  size = viewer.window.map(length => length.round())
+  grid.filter_map(near => {
+    (x, y) = viewer.pixel(near)
+    middle = vec2(F32(x), F32(y)).map(floor) + 0.5
+    if not (0 < middle.x < size.x and 0 < middle.y < size.y) { return none }
+    at = try camera.point_under(middle, size, viewer.tunnel, viewer.time)
+    if is_hidden(picture, viewer.time, at) { return none }
+    spot = middle / size * viewer.window
+    seen = viewer.tab.color_at(css("canvas"), F64(spot.x), F64(spot.y))
+    wanted = modeled(picture, at).to_srgb() * 255
+    [F32(seen.r) - wanted.r, F32(seen.g) - wanted.g, F32(seen.b) - wanted.b]
+      .map(error => error.abs())
+      .max()
+  })
+}
+
+test "as he sighs and leaves, the canvas still shows just the strokes that he threw" {
+  set_time_limit(8m)
+  picture = Picture(each(seeds))
+  var viewer = Viewer(picture.seed, breakthrough)
+  for (time, act) in [
+    (72_000, Act.pushing),
+    (85_700, :sighing),
+    (88_000, :sighing),
+    (90_000, :leaving),
+  ] {
+    expect beat_at(time).act == act
+    viewer.go_to(time)
+    found = errors(viewer, picture)
+    expect found.size > 100 and found.sum() / F32(found.size) < 1
+
+    // The GPU rounds each stroke's corners, which can show at a sharp edge.
+    expect found.all(error => error < 20)
+  }
 }
