@@ -9,7 +9,7 @@ pub view Controls() {
   live remark = captions.remark(player.picture, player.examined, @time)
   live is_playing = player.playhead.motion == :playing
 
-  <footer class="controls">
+  <footer class="controls" on.pointerdown={player.stop_pointing()}>
     <p class="caption" role="status">{@remark else captions.narration(player.picture, @time)}</p>
     <p class="tally">
       <span>{captions.tally(player.picture, @time)}</span>

@@ -82,6 +82,9 @@ pub fn lose_pointer(event: PointerEvent) {
   @hover = none
 }
 
+// A mouse leaves the canvas on its way to a control, but a finger's last tap would stay there.
+pub fn stop_pointing() { @hover = none }
+
 fn point(event: PointerEvent) {
   window = vec2(F32(event.width), F32(event.height))
   @hover = Hover { pixel: vec2(F32(event.x), F32(event.y)), window }

@@ -7,9 +7,10 @@ import ./schedule { Time }
 import ./underground/tunnel { Tunnel }
 
 // For tests that only read the page's words, so the GPU needn't draw.
-pub fn open_playing(address: Str) -> BrowserTab {
+pub fn open_playing(address: Str, has_touch: Bool = false) -> BrowserTab {
   tab = open_blank_tab()
   tab.add_gpu()
+  if has_touch { tab.add_touch_screen() }
   tab.set_frame_rate(4)
   tab.visit(address)
   tab.set_gpu_drawing(false)
@@ -21,8 +22,8 @@ pub fn caption(tab: BrowserTab) -> Text { tab.texts(css(".caption")).join("") }
 // A tab that's paused at some time in a tunnel.
 pub data Viewer { tab: BrowserTab, window: Vec2, tunnel: Tunnel, time: Time = 0 }
 
-pub fn Viewer.new(seed: u32, time: Time, window: (Int, Int) = (820, 600)) -> Viewer {
-  tab = open_playing("/?seed={seed}")
+pub fn Viewer.new(seed: u32, time: Time, window: (Int, Int) = (820, 600), has_touch: Bool = false) -> Viewer {
+  tab = open_playing("/?seed={seed}", has_touch: has_touch)
   tab.press("k")
   tab.resize(window.0, window.1)
   box = tab.bounding_box(css("canvas"))
