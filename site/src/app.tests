@@ -1,4 +1,4 @@
-import shading { Vec2, vec2 }
+import shading { Vec2, srgb, vec2 }
 import test_tabs { BrowserTab, TestColor, css, open_blank_tab, open_tab, wait }
 import ./camera
 import ./harbor/layout as harbor
@@ -7,8 +7,10 @@ import ./orchard/layout as orchard
 import ./picture { Picture }
 import ./schedule { Time, breakthrough, ending, last_ink, meeting }
 import ./spoonful { throw_all }
+import ./underground/blob { Blob }
 import ./underground/fixtures { opening }
 import ./underground/pose { pose_at }
+import ./underground/signs { Source }
 import ./viewer { Viewer, caption, is_ink, open_playing }
 
 with test_tabs
@@ -38,6 +40,20 @@ test "the timeline and the arrow keys scrub" {
   tab.resize(800, 600)
   tab.press_in("Time", "right")
   expect tab.is_visible("Spoonfuls: 2") and tab.value("Time") == "6100"
+}
+
+test "the other keys scrub back, cross the moment of truth, hurry and skip" {
+  set_time_limit(2m)
+  tab = open_playing("/?seed=6")
+  tab.press("i")
+  wait(2s)
+  expect tab.value("Time") == "80000"
+  tab.press("left")
+  expect tab.value("Time") == "79500"
+  tab.press("h")
+  expect tab.attribute("Hurry", "aria-pressed") == "true"
+  tab.press("n")
+  expect tab.value("Seed") == "7"
 }
 
 test "the seed comes from the address, the next tunnel or its field" {
@@ -187,6 +203,30 @@ test "a water pipe comes into sight as he nears it, and a rag flaps in the grate
   expect not is_blue(viewer.color(pipe)) and viewer.color(rag).b < 100
   viewer.go_to(meeting(3) + 2000)
   expect is_blue(viewer.color(pipe)) and viewer.color(rag).b > 180
+}
+
+// Whether the canvas has a blob's own color in its middle.
+fn shows(viewer: Viewer, blob: Blob) -> Bool {
+  wanted = blob.color.to_srgb() * 255
+  viewer.finds(blob.from.mix(blob.to, 0.5), color => {
+    [F32(color.r) - wanted.r, F32(color.g) - wanted.g, F32(color.b) - wanted.b].all(
+      error => error.abs() < 40
+    )
+  })
+}
+
+test "every clue is on the canvas as he notices it, and wasn't before" {
+  set_time_limit(8m)
+  picture = Picture(u32(each(6..9)))
+  var viewer = Viewer(picture.seed, 1)
+  for hope, clue in picture.clues {
+    source = Source { at: opening(picture.tunnel, hope), color: srgb(clue.color), seconds: 1.5 }
+    sign = source.blobs(clue.sign).filter(blob => blob.to.y > source.at.y)
+    if hope == 1 { viewer.go_to(6000) }  // The camera has pulled back by then.
+    expect not sign.any(blob => shows(viewer, blob))
+    viewer.go_to(meeting(hope) + 1500)
+    expect sign.any(blob => shows(viewer, blob))
+  }
 }
 
 fn is_green(color: TestColor) -> Bool { Int(color.g) > Int(color.r) + 25 and color.g > color.b }
