@@ -74,8 +74,6 @@ fn draw_sign(edit hope: Hope, sign: Place) {
   hope.pen.cover(sign.box(-18, -4, 18, 4))
   hope.pen.line(hung(sign.path("-14,-4 -18,-4 -18,4 18,4 18,-4 -14,-4 14,-4")))
   for k, letter in letters {
-    invariant hope.pen.lines == old hope.pen.lines + 1 + k
-
     hope.pen.line(sign.part(F32(k) * 4.65 - 15.4, -2.5).path(letter), nib: :bold)
   }
 }

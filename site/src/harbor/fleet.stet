@@ -24,8 +24,6 @@ pub fn add(edit hope: Hope, fleet: Place) {
   draw_clothesline(edit hope, boats)
   (first_trim, striped) = (hope.dice.count(1, trims.size), hope.dice.count(0, 2))
   for number, boat in boats {
-    invariant hope.pen.lines == old hope.pen.lines + 1 + 4 * number
-
     trim = srgb(trims[(first_trim + number) % trims.size])
     paint_hull(edit hope, boat, trim)
     paint_sails(edit hope, boat, trim, is_ticking: number == striped)

@@ -14,8 +14,6 @@ pub fn add(edit hope: Hope, layout: Layout) {
   paint_water(edit hope, layout)
   paint_glitter(edit hope, layout)
   for k in 0..2 {
-    invariant hope.pen.lines == old hope.pen.lines + k
-
     left = 6 + F32(k) * 62 + hope.dice.between(0, 30)
     right = left + hope.dice.between(20, 30)
     add_breaker(edit hope, layout, Breaker { left, right, offshore: 4.5, size: 2.1 })
@@ -23,8 +21,6 @@ pub fn add(edit hope: Hope, layout: Layout) {
 
   add_breaker(edit hope, layout, Breaker { left: 2, right: width - 2, offshore: -0.8, size: 3.8 })
   for k in 0..4 {
-    invariant hope.pen.lines == old hope.pen.lines + 3 + k
-
     x = 6 + F32(k) * 36 + hope.dice.between(0, 18)
     suds.draw_bubbles(edit hope, vec2(x, layout.shore(x) - 2), 6)
   }

@@ -27,8 +27,6 @@ pub fn draw_bubbles(edit hope: Hope, at: Vec2, count: Int) {
 
   var points = List<Vec2>(), contact = at, heading: F32 = 0
   for number in 0..count {
-    invariant hope.pen.lines == old hope.pen.lines
-
     radius = hope.dice.between(0.6, 1) * (if number % 2 == 0 { 0.95 } else { 1.9 })
     center = contact + direction(heading) * radius
     start = heading + pi

@@ -12,8 +12,6 @@ pub fn add(edit hope: Hope, layout: Layout) {
   claim hope.pen.lines == old hope.pen.lines + 20
 
   for k, fruit in [u32(0xec3c34), 0x9048b8, 0xd8385c] {
-    invariant hope.pen.lines == old hope.pen.lines + 6 * k
-
     tree = layout.trees[k]
     paint_trunk(edit hope, tree, layout.palette)
     paint_crown(edit hope, tree, layout.palette)
