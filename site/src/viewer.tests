@@ -22,7 +22,12 @@ pub fn caption(tab: BrowserTab) -> Text { tab.texts(css(".caption")).join("") }
 // A tab that's paused at some time in a tunnel.
 pub data Viewer { tab: BrowserTab, window: Vec2, tunnel: Tunnel, time: Time = 0 }
 
-pub fn Viewer.new(seed: u32, time: Time, window: (Int, Int) = (820, 600), has_touch: Bool = false) -> Viewer {
+pub fn Viewer.new(
+  seed: u32,
+  time: Time,
+  window: (Int, Int) = (820, 600),
+  has_touch: Bool = false,
+) -> Viewer {
   tab = open_playing("/?seed={seed}", has_touch: has_touch)
   tab.press("k")
   tab.resize(window.0, window.1)
