@@ -1,4 +1,4 @@
-// Touch input, on a phone.
+// Touch input on a phone, and when pointing starts and stops.
 import shading { Vec2, vec2 }
 import test_tabs { BrowserTab, css, wait }
 import ./camera
@@ -114,4 +114,22 @@ test "a tap stops pointing once the finger has gone on to a control" {
       expect caption(tab) == last_push
     }
   }
+}
+
+// ## The keyboard
+
+test "after a click has paused it, the I key shows the whole laundry" {
+  set_time_limit(3m)
+  (viewer, sun) = (Viewer(6, 70_000), Layout(6).sky.light)
+  viewer.tab.set_gpu_drawing(false)
+  viewer.tab.press("k")
+  viewer.point_at(sun.point(-14, -4))
+  viewer.tab.pointer_down()
+  viewer.tab.pointer_up()
+  viewer.tab.press("i")
+  wait(750ms)
+  viewer.tab.set_gpu_drawing(true)
+  wait(1s)
+  expect viewer.finds(sun.point(-14, -8), is_ink)
+  expect caption(viewer.tab) == "The sails are sheets."
 }
