@@ -2,7 +2,9 @@
 import shading { Vec2, vec2 }
 import test_tabs { BrowserTab, css, wait }
 import ./camera
+import ./captions { narration }
 import ./harbor/layout { Layout }
+import ./picture { Picture }
 import ./schedule { Time, last_ink }
 import ./viewer { Viewer, caption, is_ink }
 
@@ -132,4 +134,42 @@ test "after a click has paused it, the I key shows the whole laundry" {
   wait(1s)
   expect viewer.finds(sun.point(-14, -8), is_ink)
   expect caption(viewer.tab) == "The sails are sheets."
+}
+
+fn is_narrating(tab: BrowserTab) -> Bool {
+  (some(shown), some(time)) =
+    (tab.value("Seed").to_int(), tab.value("Time").to_int()) else panic("they're numbers")
+  caption(tab) == narration(Picture(u32(shown)), time)
+}
+
+type Move = earlier | later | flip | play_and_pause | button | timeline | next_tunnel
+
+test "pointing ends when anything moves the story on" {
+  set_time_limit(8m)
+  is_finger = each(true, false)
+  viewer = Viewer(6, 70_000, has_touch: is_finger)
+  tab = viewer.tab
+  tab.set_gpu_drawing(false)
+  for move in Move.all {
+    tab.type("Time", "70000")
+    sky = vec2(10 + F32(Int(move)) * 20, 18)
+    if is_finger { tap(viewer, sky) } else { viewer.point_at(sky) }
+    expect not is_narrating(tab)
+
+    match move {
+      :earlier => tab.press("left")
+      :later => tab.press("right")
+      :flip => tab.press("i")
+      :play_and_pause => for _ in 0..2 { tab.press("k") }
+      :button => tab.press_in("Break through", "enter")
+      :timeline => tab.type("Time", "71000")
+      :next_tunnel => {
+        tab.press("n")
+        tab.type("Time", "70000")
+      }
+    }
+
+    wait(2s)
+    expect is_narrating(tab)
+  }
 }
