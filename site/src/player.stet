@@ -44,19 +44,10 @@ pub fn run(command: Command) {
 // How far a drag across the whole canvas scrubs.
 const drag_ms = 24_000
 
-// Where the pointer is on the canvas, and the canvas's size.
-type Hover { pixel: Vec2, window: Vec2 }
-
 var pointers = Pointers()
-var hover: Hover? = none
 
-// The point of the world that the viewer is examining. There's none while the story plays, so that
-// a resting mouse doesn't spoil it.
-pub live examined: Vec2? = match @hover {
-  some(Hover { pixel, window }) if @playhead.motion == :paused =>
-    camera.point_under(pixel, window, @picture.tunnel, @playhead.time)
-  else => none
-}
+// The point of the world that the viewer is examining.
+pub live examined: Vec2? = if @playhead.motion is :pointing(at) { at } else { none }
 
 pub fn press(event: PointerEvent) {
   if event.button == 0 { @pointers.press(event) }
@@ -65,7 +56,6 @@ pub fn press(event: PointerEvent) {
 pub fn move_pointer(event: PointerEvent) {
   if @pointers.count() == 0 { point(event) }
   drag = @pointers.move(event) else return
-  @hover = none
   step = (drag.dx / event.width * drag_ms).round().to_int_clamped(-ending, ending)
   scrub_to(@playhead.time + step)
 }
@@ -73,19 +63,20 @@ pub fn move_pointer(event: PointerEvent) {
 // A click plays or pauses. A finger can't hover, so a tap pauses and points.
 pub fn release(event: PointerEvent) {
   if not @pointers.lift(event) { return }
-  point(event)
   if event.touch { @playhead.motion = :paused } else { @playhead.play_or_pause() }
+  point(event)
 }
 
 pub fn lose_pointer(event: PointerEvent) {
   @pointers.cancel(event)
-  @hover = none
+  stop_pointing()
 }
 
 // A mouse leaves the canvas on its way to a control, but a finger's last tap would stay there.
-pub fn stop_pointing() { @hover = none }
+pub fn stop_pointing() { @playhead.point_at(none) }
 
 fn point(event: PointerEvent) {
   window = vec2(F32(event.width), F32(event.height))
-  @hover = Hover { pixel: vec2(F32(event.x), F32(event.y)), window }
+  pixel = vec2(F32(event.x), F32(event.y))
+  @playhead.point_at(camera.point_under(pixel, window, @picture.tunnel, @playhead.time))
 }

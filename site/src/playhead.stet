@@ -1,11 +1,13 @@
 // Which tunnel is showing, how far it has got, and how it's moving.
+import shading { Vec2 }
 import ./dream { next_seed }
 import ./schedule { Time, breakthrough, ending, last_ink }
 
 const hurried_speed = 4
 const gliding_speed = 7
 
-pub type Motion = playing | paused | gliding(to: Time)
+// Pointing at a spot in the world is a way of being paused, so whatever moves the story on ends it.
+pub type Motion = playing | paused | pointing(at: Vec2) | gliding(to: Time)
 
 pub data Playhead { seed: u32, time: Time = 0, motion: Motion = :playing, is_hurried: Bool = false }
 
@@ -17,7 +19,7 @@ pub fn Playhead.advance(edit self, elapsed_ms: u16) {
   claim if old @motion == :playing and @seed == old @seed { @time >= old @time + elapsed_ms }
 
   match @motion {
-    :paused => {}
+    :paused | :pointing(_) => {}
     :playing => {
       later = @time + Int(elapsed_ms) * (if @is_hurried { hurried_speed } else { 1 })
       if later > ending { @start_next() } else { @time = later }
@@ -44,6 +46,12 @@ pub fn Playhead.scrub_to(edit self, time: Int) {
 
 pub fn Playhead.play_or_pause(edit self) {
   @motion = if @motion == :playing { :paused } else { :playing }
+}
+
+// This does nothing while the story moves, so that a passing mouse doesn't spoil it.
+pub fn Playhead.point_at(edit self, spot: Vec2?) {
+  if @motion is :playing | :gliding(_) { return }
+  @motion = if spot is some(at) { :pointing(at) } else { :paused }
 }
 
 // Whether it's past the breakthrough, or on its way there.
