@@ -173,3 +173,16 @@ test "pointing ends when anything moves the story on" {
     expect is_narrating(tab)
   }
 }
+
+test "Shift and an arrow pause and point, which lifts the ink in the middle of the picture" {
+  set_time_limit(3m)
+  (viewer, cabinet) = (Viewer(6, last_ink), Layout(6).sky.light.point(-14, -4))
+  expect viewer.finds(cabinet, is_ink)
+  viewer.tab.press("k")
+  viewer.tab.press("shift+up")
+  wait(500ms)
+  expect viewer.tab.is_visible("Play") and not viewer.finds(cabinet, is_ink)
+  viewer.tab.press("escape")
+  wait(500ms)
+  expect viewer.finds(cabinet, is_ink) and is_narrating(viewer.tab)
+}
