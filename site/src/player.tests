@@ -186,3 +186,37 @@ test "Shift and an arrow pause and point, which lifts the ink in the middle of t
   wait(500ms)
   expect viewer.finds(cabinet, is_ink) and is_narrating(viewer.tab)
 }
+
+test "the keys reach each corner and figure, and find what the mouse does there" {
+  set_time_limit(8m)
+  (viewer, layout) = (Viewer(6, last_ink), Layout(6))
+  viewer.tab.set_gpu_drawing(false)
+  corners: List<Vec2> = [vec2(4, 4), vec2(156, 4), vec2(4, 78), vec2(156, 78)]
+  figures = [
+    layout.sky.light.point(0, 20),
+    layout.village.point(0, -15),
+    layout.fleet.point(0, -18),
+    layout.lighthouse.point(0, -36),
+  ]
+
+  var found = Set<Text>()
+  for spot in corners + figures {
+    steps = ((spot - vec2(80, 40)) / 2).map(count => count.round())
+    viewer.point_at(vec2(80, 40) + steps * 2)
+    by_mouse = caption(viewer.tab)
+    viewer.tab.hover("Seed")
+    for (key, count) in [
+      ("right", steps.x),
+      ("left", -steps.x),
+      ("down", steps.y),
+      ("up", -steps.y),
+    ] {
+      for _ in 0..count.to_int_clamped(0, 99) { viewer.tab.press("shift+{key}") }
+    }
+
+    expect caption(viewer.tab) == by_mouse and viewer.tab.value("Time") == "80000"
+    found.add(by_mouse)
+  }
+
+  expect found.size == 6
+}
