@@ -43,6 +43,10 @@ h1 { font-size: clamp(2rem, 7vw, 5.5rem); font-style: italic; font-weight: 400; 
   .mark:not(.ink) { font-size: 0; }
 }
 
+@media (hover: none), (max-width: 40rem) {
+  .tally .keys { display: none; }
+}
+
 @media (max-width: 40rem) {
   .controls { grid-template-columns: minmax(0, 1fr); gap: 0.4rem; }
   .caption, .tally { text-align: center; }

@@ -1,6 +1,7 @@
 // The page: it finds a GPU, moves the playhead, and draws a frame whenever the browser wants one.
 import browser
 import gpu
+import shading { vec2 }
 import widgets/shortcuts
 import widgets/tooltips { Tooltips }
 import ./controls { Controls }
@@ -17,6 +18,11 @@ const commands: List<shortcuts.Command<Command>> = [
   shortcuts.Command { id: :earlier, label: "Scrub back", keys: "left" },
   shortcuts.Command { id: :later, label: "Scrub forward", keys: "right" },
   shortcuts.Command { id: :next_tunnel, label: "Next tunnel", keys: "n" },
+  shortcuts.Command { id: :point(vec2(-1, 0)), label: "Point left", keys: "shift+left" },
+  shortcuts.Command { id: :point(vec2(1, 0)), label: "Point right", keys: "shift+right" },
+  shortcuts.Command { id: :point(vec2(0, -1)), label: "Point up", keys: "shift+up" },
+  shortcuts.Command { id: :point(vec2(0, 1)), label: "Point down", keys: "shift+down" },
+  shortcuts.Command { id: :stop_pointing, label: "Stop pointing", keys: "escape" },
 ]
 
 var screen: HTMLCanvasElement? = none

@@ -18,6 +18,7 @@ pub view Controls() {
           "Drag the picture to scrub"
         } else {
           "Point at the paint to find its clue"
+          <span class="keys">" (Shift + arrows)"</span>
         }
       </small>
     </p>

@@ -9,7 +9,15 @@ import ./schedule { ending }
 
 const nudge_ms = 500
 
-pub type Command = play_or_pause | hurry | flip | earlier | later | next_tunnel
+pub type Command =
+  | play_or_pause
+  | hurry
+  | flip
+  | earlier
+  | later
+  | next_tunnel
+  | point(toward: Vec2)
+  | stop_pointing
 
 pub var playhead = Playhead { seed: first_seed() }
 
@@ -36,6 +44,8 @@ pub fn run(command: Command) {
     :earlier => scrub_to(@playhead.time - nudge_ms)
     :later => scrub_to(@playhead.time + nudge_ms)
     :next_tunnel => @playhead.start_next()
+    :point(toward) => @playhead.point_toward(toward)
+    :stop_pointing => stop_pointing()
   }
 }
 

@@ -1,12 +1,12 @@
 // Touch input on a phone, and when pointing starts and stops.
 import shading { Vec2, vec2 }
-import test_tabs { BrowserTab, css, wait }
+import test_tabs { BrowserTab, css, role, wait }
 import ./camera
 import ./captions { narration }
 import ./harbor/layout { Layout }
 import ./picture { Picture }
 import ./schedule { Time, last_ink }
-import ./viewer { Viewer, caption, is_ink }
+import ./viewer { Viewer, caption, is_ink, open_playing }
 
 with test_tabs
 
@@ -219,4 +219,24 @@ test "the keys reach each corner and figure, and find what the mouse does there"
   }
 
   expect found.size == 6
+}
+
+test "on the bare canvas, a dot shows where the keys point" {
+  set_time_limit(3m)
+  viewer = Viewer(6, 6000)
+  bare = viewer.color(vec2(78, 40))
+  viewer.tab.press("shift+left")
+  wait(500ms)
+  expect viewer.color(vec2(78, 40)).b > bare.b + 20
+}
+
+test "Escape still closes a tooltip" {
+  set_time_limit(3m)
+  tab = open_playing("/?seed=6")
+  tab.hover("Break through")
+  wait(2s)
+  expect tab.count(role(:tooltip)) == 1
+  tab.press("escape")
+  wait(1s)
+  expect tab.count(role(:tooltip)) == 0
 }

@@ -1,10 +1,12 @@
 // Which tunnel is showing, how far it has got, and how it's moving.
-import shading { Vec2 }
+import shading { Vec2, vec2 }
 import ./dream { next_seed }
+import ./painting { height, width }
 import ./schedule { Time, breakthrough, ending, last_ink }
 
 const hurried_speed = 4
 const gliding_speed = 7
+const pointer_step: F32 = 2
 
 // Pointing at a spot in the world is a way of being paused, so whatever moves the story on ends it.
 pub type Motion = playing | paused | pointing(at: Vec2) | gliding(to: Time)
@@ -52,6 +54,13 @@ pub fn Playhead.play_or_pause(edit self) {
 pub fn Playhead.point_at(edit self, spot: Vec2?) {
   if @motion is :playing | :gliding(_) { return }
   @motion = if spot is some(at) { :pointing(at) } else { :paused }
+}
+
+// Pauses and points by keyboard, starting from the middle of the picture and never leaving it.
+pub fn Playhead.point_toward(edit self, heading: Vec2) {
+  corner = vec2(width, height)
+  from = if @motion is :pointing(at) { at } else { corner / 2 }
+  @motion = :pointing((from + heading * pointer_step).max(Vec2.zero()).min(corner))
 }
 
 // Whether it's past the breakthrough, or on its way there.

@@ -25,3 +25,11 @@ test "a flip from anywhere comes to rest on the other side of the ink" (time: Ti
   expect playhead.time == (if time <= breakthrough { last_ink } else { breakthrough })
   expect playhead.motion == :paused
 }
+
+test "pointing by keyboard stops at the edges of the picture" {
+  var playhead = Playhead { seed: 7 }
+  for (heading, corner) in [(vec2(1, 1), vec2(160, 80)), (vec2(-1, -1), vec2(0, 0))] {
+    for _ in 0..100 { playhead.point_toward(heading) }
+    expect playhead.motion == :pointing(corner)
+  }
+}

@@ -66,7 +66,7 @@ fn Stage.draw_pane(self, edit pass: RenderPass, pane: Pane, picture: Picture, sh
   @easel.draw_flying(edit pass, picture.plan.thrown(time), F32(time), pixel_size)
   @draw_ink(edit pass, F32(inked(picture.lines, time)), shot.pointer, pixel_size)
   clues = fixtures.blobs(picture.clues, picture.tunnel, time)
-  trail = trace.blobs(picture, shot.pointer, time)
+  trail = trace.cursor(shot.pointer) + trace.blobs(picture, shot.pointer, time)
   draw_blobs(edit pass, clues + prisoner.blobs(picture.tunnel, time) + trail, pixel_size)
 }
 

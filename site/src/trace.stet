@@ -1,5 +1,5 @@
 // What pointing at the picture shows: a trail from the stroke under the pointer back to its clue.
-import shading { Vec2, srgb, vec2 }
+import shading { Vec2, srgb, vec2, white }
 import ./picture { Picture }
 import ./schedule { HopeNumber, Time, hope_count }
 import ./underground/blob { Blob, dot }
@@ -26,6 +26,11 @@ pub fn hope_at(picture: Picture, at: Vec2, time: Time) -> HopeNumber? {
   }
 
   none
+}
+
+// The keyboard has no cursor of its own, so this shows where it points when there's no trail.
+pub fn cursor(pointer: Vec2?) -> List<Blob> {
+  if pointer is some(at) { [dot(at, 0.7, white, finish: :solid)] } else { [] }
 }
 
 pub fn blobs(picture: Picture, pointer: Vec2?, time: Time) -> List<Blob> {
