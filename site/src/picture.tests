@@ -44,3 +44,9 @@ test "he dreams of the sea, the mountains and an orchard in turn" {
   set_time_limit(2m)
   expect [u32(30), 31, 32].map(seed => Picture(seed).dream) == [:harbor, :mountains, :orchard]
 }
+
+test "no spoonful lands wholly under the floor, where it would vanish" {
+  set_time_limit(2m)
+  strokes = Picture(u32(each(6..9))).strokes
+  expect strokes.count(stroke => stroke.at.y - stroke.reach.y.abs() - stroke.radius > height) == 0
+}
