@@ -34,6 +34,8 @@ table Coat | size: F32 | coverage: F32 {
 
 // Strokes can only be added, since `add` is the one function that writes them.
 pub type Painting { pub readonly strokes: List<Stroke> = [], pub dice: Dice }
+  // Every spoonful lands in the picture, since the middle of its stroke is on the canvas.
+  claim every stroke in @strokes { 0 < stroke.at.x < width and 0 < stroke.at.y < height }
 
 pub fn Painting.new(take dice: Dice) -> Painting { Painting { dice } }
 

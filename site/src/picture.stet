@@ -7,6 +7,7 @@ import ./ink { Dash, Pen }
 import ./laundry/floor
 import ./mountains/mountains
 import ./orchard/orchard
+import ./painting { height, width }
 import ./schedule { HopeNumber, Plan, hope_count, most_lines }
 import ./stroke { Stroke }
 import ./underground/tunnel { Tunnel }
@@ -25,6 +26,8 @@ pub type Picture {
   // The schedule throws one spoonful for each stroke, and every hope has a clue.
   claim @plan.strokes_before(hope_count) == @strokes.size
   claim @clues.size == hope_count
+  // Every spoonful lands in the picture.
+  claim every stroke in @strokes { 0 < stroke.at.x < width and 0 < stroke.at.y < height }
   // The ink is a few dozen lines. Each figure claims its own number, and they add up to this.
   claim 36 <= @lines <= most_lines
 

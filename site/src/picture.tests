@@ -9,7 +9,7 @@ fn expect_whole(picture: Picture) {
     and picture.plan.spoonfuls.all(count => count > 500)
   for stroke in picture.strokes {
     expect stroke.reach.is_finite() and stroke.radius > 0 and stroke.color.r >= 0
-    expect -5 < stroke.at.x < width + 5 and -5 < stroke.at.y < height + 5
+    expect 0 < stroke.at.x < width and 0 < stroke.at.y < height
   }
 
   expect picture.ink.all(dash => dash.from.is_finite() and dash.to.is_finite())
