@@ -39,16 +39,28 @@ pub type Painting { pub readonly strokes: List<Stroke> = [], pub dice: Dice }
 
 pub fn Painting.new(take dice: Dice) -> Painting { Painting { dice } }
 
+pub fn is_on_canvas(at: Vec2) -> Bool { 0 < at.x < width and 0 < at.y < height }
+
 fn Painting.add(edit self, stroke: Stroke) {
+  proved require is_on_canvas(stroke.at)
   claim @strokes.size == old @strokes.size + 1
   claim every k, before in old @strokes { identical(@strokes[k], before) }
 
   @strokes.push(stroke)
 }
 
-// Paints a single stroke, unless it would be off the side of the picture.
-pub fn Painting.dab(edit self, at: Vec2, reach: Vec2, radius: F32, color: Rgb, variety: F32 = 0.1) {
-  if not (0.5 < at.x < width - 0.5) { return }
+// Paints a single stroke, unless it would be off the picture. One that's aimed under the floor is
+// raised instead, so that the paint comes right down to the edge.
+pub fn Painting.dab(
+  edit self,
+  aim: Vec2,
+  reach: Vec2,
+  radius: F32,
+  color: Rgb,
+  variety: F32 = 0.1,
+) {
+  at = vec2(aim.x, min(aim.y, height - finest_radius))
+  if not (is_on_canvas(at) and 0.5 < at.x < width - 0.5) { return }
   tint = rgb(@dice.spread(variety), @dice.spread(variety * 0.6), @dice.spread(variety))
   mixed = color * (tint + 1 + @dice.spread(variety * 0.6))
   (bend, grain) = (@dice.spread(0.8), @dice.between(0, 90))
