@@ -38,3 +38,11 @@ test "a trail runs in the clue's color, from where he met it to the pointer" {
   expect blobs(picture, vec2(80, 40), 0).is_empty()
     and blobs(picture, none, breakthrough).is_empty()
 }
+
+test "there's no hope in the stone floor, or past where the first stroke ran dry" {
+  set_time_limit(2m)
+  picture = Picture(6)
+  first = picture.strokes[0]
+  (at, time) = each((vec2(80, 80.3), breakthrough), (first.at + first.reach * 0.98, 6700))
+  expect hope_at(picture, at, time) is none
+}
