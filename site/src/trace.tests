@@ -1,5 +1,6 @@
 import ./harbor/layout { Layout }
 import ./schedule { breakthrough, meeting }
+import ./stroke { Stroke }
 import ./underground/pose { pose_at }
 
 test "each part of the harbor traces back to its own clue, once it has been painted" {
@@ -45,4 +46,51 @@ test "there's no hope in the stone floor, or past where the first stroke ran dry
   first = picture.strokes[0]
   (at, time) = each((vec2(80, 80.3), breakthrough), (first.at + first.reach * 0.98, 6700))
   expect hope_at(picture, at, time) is none
+}
+
+// ## A plain model of what the viewer sees
+
+fn drawn_opacity(stroke: Stroke, at: Vec2) -> F32 {
+  offset = at - stroke.at
+  if offset.max_abs_component() > 8 { return 0 }
+  quad = stroke.quad()
+  along = offset.dot(quad.across) / quad.across.length_squared()
+  across = offset.dot(quad.down) / quad.down.length_squared()
+  if along.abs() > 1 or across.abs() > 1 { 0 } else { stroke.color_at(vec2(along, across), 0.02).a }
+}
+
+// How much of the color at a point comes from each hope. The rest is bare.
+fn shares(picture: Picture, at: Vec2, time: Time) -> List<F32> {
+  var parts = List.filled(hope_count, F32(0))
+  if not (0 < at.x < 160 and 0 < at.y < 80) { return parts }
+  landed = picture.plan.landed(time)
+  for hope in 0..hope_count {
+    for k in picture.plan.strokes_before(hope)..min(picture.plan.strokes_before(hope + 1), landed) {
+      opacity = drawn_opacity(picture.strokes[k], at)
+      if opacity == 0 { continue }
+      for edit part in parts { part *= 1 - opacity }
+      parts[hope] += opacity
+    }
+  }
+
+  parts
+}
+
+test "pointing names the hope whose paint shows there, and none where it's bare" {
+  set_time_limit(5m)
+  (picture, time) = (Picture(u32(each(6..9))), each(8500, breakthrough))
+  var painted = 0, bare = 0
+  for k in 0..1000 {
+    at = vec2(F32(k % 40) * 4.11 - 0.15, F32(k / 40) * 3.33 + 0.4)
+    parts = shares(picture, at, time)
+    if parts.find_where(part => part > 0.9) is some(hope) {
+      expect hope_at(picture, at, time) == hope
+      painted += 1
+    } else if parts.sum() < 0.1 {
+      expect hope_at(picture, at, time) is none
+      bare += 1
+    }
+  }
+
+  expect painted > 0 and bare > 0 and painted + bare > 900
 }
