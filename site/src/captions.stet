@@ -4,7 +4,7 @@ import ./clue { Clue }
 import ./dream { dream_of, next_seed }
 import ./picture { Picture }
 import ./schedule { Time, beat_at, breakthrough, hope_count }
-import ./trace { hope_at }
+import ./trace { hope_near }
 
 pub fn narration(picture: Picture, time: Time) -> Text {
   beat = beat_at(time)
@@ -27,7 +27,7 @@ fn next_place(seed: u32) -> Str {
 
 // What's said of the paint at a point, if there is any.
 pub fn remark(picture: Picture, pointer: Vec2?, time: Time) -> Text? {
-  clue = picture.clues[try hope_at(picture, try pointer, time)]
+  clue = picture.clues[try hope_near(picture, try pointer, time)]
   if time > breakthrough { "{guess(clue)} {truth(clue)}" } else { guess(clue) }
 }
 

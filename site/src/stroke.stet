@@ -7,6 +7,9 @@ pub data Stroke { at: Vec2, reach: Vec2, radius: F32, color: Rgb, bend: F32 = 0,
 
 const toward_light = vec2(-0.45, -0.9)
 
+// A pixel that's this small hardly blurs a stroke's edge.
+const sharp_pixel: F32 = 0.02
+
 // Half of the quad's width, in radii.
 fn Stroke.room(self) -> F32 { 1.2 + abs(@bend) / 2 }
 
@@ -15,10 +18,14 @@ pub fn Stroke.quad(self) -> Quad {
   Quad { center: @at, across: @reach, down: side * (@radius * @room()) }
 }
 
+// Whether its paint is thick enough at a point to hide most of what's under it.
 pub fn Stroke.covers(self, point: Vec2) -> Bool {
   offset = point - @at
-  abs(offset.dot(@reach)) < @reach.length_squared()
-    and abs(offset.cross(@reach)) < @radius * @reach.length()
+  along = offset.dot(@reach) / @reach.length_squared()
+  if abs(along) > 1 { return false }
+  down = @quad().down
+  across = offset.dot(down) / down.length_squared()
+  abs(across) <= 1 and @color_at(vec2(along, across), sharp_pixel).a > 0.5
 }
 
 // `spot` runs from (-1, -1) to (1, 1) over the quad. The brush lands full and round, and its

@@ -48,6 +48,17 @@ test "there's no hope in the stone floor, or past where the first stroke ran dry
   expect hope_at(picture, at, time) is none
 }
 
+test "pointing forgives a near miss, and no more" {
+  set_time_limit(2m)
+  picture = Picture(6)
+  first = picture.strokes[0]
+  side = first.reach.normalize_or_zero().perpendicular()
+  (near, far) =
+    (first.at + side * (first.radius * 1.5), first.at + side * (first.radius * 1.5 + 0.6))
+  expect hope_at(picture, near, 6700) is none and hope_near(picture, near, 6700) == 0
+  expect hope_near(picture, far, 6700) is none
+}
+
 // ## A plain model of what the viewer sees
 
 fn drawn_opacity(stroke: Stroke, at: Vec2) -> F32 {
