@@ -347,3 +347,9 @@ test "a phone shows a close-up of him under the picture" {
   expect is_skin(viewer.tab.color_at(css("canvas"), F64(pixel.x), F64(pixel.y + close_up.top)))
   expect not viewer.tab.overflows_horizontally(css("html"))
 }
+
+test "on a phone that's on its side, he has left the old picture behind by the end" {
+  set_time_limit(3m)
+  tab = Viewer(6, ending, window: (844, 300)).tab
+  expect is_linen(tab.color_at(css("canvas"), 10.0, 30.0))
+}
