@@ -2,12 +2,15 @@
 import shading { Camera2d, Vec2, smoothstep, vec2 }
 import ./painting { width }
 import ./schedule { Time, beat_at, first_scoop }
-import ./underground/tunnel { Tunnel }
+import ./underground/tunnel { Tunnel, canvas_pitch }
 
 // The picture and the earth under it, with a little bare canvas around them.
 const whole_scene = Camera2d { top_left: vec2(-2, -1.5), size: vec2(width + 4, 101) }
 const bottom = whole_scene.top_left.y + whole_scene.size.y
 const close_up_size = vec2(44, 36)
+
+// A close-up shows no more than this behind him, so that he leaves the old picture out of sight.
+const most_behind: F32 = 52
 
 // A band of the window, from the row `top` down, and what it shows.
 pub data Pane { top: F32, size: Vec2, camera: Camera2d }
@@ -29,8 +32,10 @@ pub fn panes(window: Vec2, tunnel: Tunnel, time: Time) -> List<Pane> {
 
   upper = vec2(window.x, (window.x * whole_scene.size.y / whole_scene.size.x).round())
   lower = vec2(window.x, window.y - upper.y)
+  var overview = wide_shot(upper)
+  overview.top_left.x += canvas_pitch * onward(time)
   [
-    Pane { top: 0, size: upper, camera: wide_shot(upper) },
+    Pane { top: 0, size: upper, camera: overview },
     Pane { top: upper.y, size: lower, camera: close_up(lower, x) },
   ]
 }
@@ -55,6 +60,12 @@ fn closeness(time: Time) -> F32 {
   }
 }
 
+// How far the view of the whole picture has followed him to the next canvas, from 0 to 1.
+fn onward(time: Time) -> F32 {
+  beat = beat_at(time)
+  if beat.act == :leaving { smoothstep(0.15, 1, beat.progress(time)) } else { 0 }
+}
+
 fn wide_shot(window: Vec2) -> Camera2d {
   size = fitted(whole_scene.size, window)
   Camera2d { top_left: whole_scene.top_left - (size - whole_scene.size) / 2, size }
@@ -62,7 +73,7 @@ fn wide_shot(window: Vec2) -> Camera2d {
 
 fn close_up(window: Vec2, x: F32) -> Camera2d {
   size = fitted(close_up_size, window)
-  Camera2d { top_left: vec2(x + 4 - size.x / 2, bottom - size.y), size }
+  Camera2d { top_left: vec2(x - min(size.x / 2 - 4, most_behind), bottom - size.y), size }
 }
 
 // The smallest view that has the window's shape, and holds this much of the world.

@@ -1,5 +1,4 @@
 import ./schedule { ending }
-import ./underground/tunnel as tunnels { canvas_pitch }
 
 test "in any window, every pane is in proportion, and the last has the prisoner in it" (
   wide: u16,

@@ -1,7 +1,9 @@
 // The shader for the strip of earth along the bottom of the canvas.
 import shading { Rgb, Vec2, abs, exp, floor, fract, modulo, noise, smoothstep, srgb, vec2 }
 import ../painting { height }
-import ./tunnel { Tunnel, canvas_pitch, drain_floor, drain_mouth, radius, under_floor }
+import ./tunnel {
+  Tunnel, canvas_pitch, drain_floor, drain_mouth, far_drain_mouth, radius, under_floor,
+}
 
 const clay = srgb(0x7d5232)
 const loam = srgb(0x4a2f20)
@@ -42,7 +44,7 @@ pub fn Earth.color_at(self, at: Vec2) -> Rgb {
 // How far a point is inside what he has dug.
 fn Earth.hollow(self, at: Vec2) -> F32 {
   middle =
-    @course.floor(at.x.clamp(drain_mouth + 2, min(@cleared.x, @course.exit + 12))) - vec2(0, radius)
+    @course.floor(at.x.clamp(drain_mouth + 2, min(@cleared.x, far_drain_mouth))) - vec2(0, radius)
   level = radius - (at - middle).length()
   is_floor_whole = @cleared.y > height and at.y < height + 1.6
   if @cleared.y >= drain_floor - radius or is_floor_whole { return level }
@@ -52,7 +54,7 @@ fn Earth.hollow(self, at: Vec2) -> F32 {
 
 // How far a point is inside the old drains.
 fn Earth.drain(self, at: Vec2) -> F32 {
-  min(3.8 - abs(at.y - drain_floor + 3.8), max(drain_mouth - at.x, at.x - @course.exit - 12) * 8)
+  min(3.8 - abs(at.y - drain_floor + 3.8), max(drain_mouth - at.x, at.x - far_drain_mouth) * 8)
 }
 
 fn soil(at: Vec2) -> Rgb {

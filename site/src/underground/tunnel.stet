@@ -9,6 +9,7 @@ pub const canvas_pitch: F32 = 220
 
 pub const radius: F32 = 4
 pub const drain_mouth: F32 = 7
+pub const far_drain_mouth: F32 = 144
 pub const drain_floor: F32 = 96.6
 const entrance: F32 = -4
 const first_stop: F32 = 11
@@ -28,7 +29,8 @@ pub data Tunnel { exit: F32, winding: F32 }
 pub fn Tunnel.stop(self, hope: Int) -> F32 { mix(first_stop, @exit, F32(hope) / F32(hope_count)) }
 
 pub fn Tunnel.floor(self, x: F32) -> Vec2 {
-  freedom = smoothstep(drain_mouth, 30, x) * smoothstep(@exit, @exit - 20, x)
+  // Every tunnel starts alike, since its start is in sight before its picture is composed.
+  freedom = smoothstep(first_stop + arms_length, 30, x) * smoothstep(@exit, @exit - 20, x)
   dip = (sin(x * 0.11 + @winding) + sin(x * 0.23 + @winding * 3) * 0.4) * freedom
 
   // It ramps up to the shaft, so that he can reach the flagstones.
