@@ -10,7 +10,9 @@ pub view Controls() {
   live is_playing = player.playhead.motion == :playing
 
   <footer class="controls" on.pointerdown={player.stop_pointing()}>
-    <p class="caption" role="status">{@remark else captions.narration(player.picture, @time)}</p>
+    <p class="caption" role="status">
+      <span>{@remark else captions.narration(player.picture, @time)}</span>
+    </p>
     <p class="tally">
       <span>{captions.tally(player.picture, @time)}</span>
       <small>
