@@ -384,3 +384,12 @@ test "on a small phone, the seed and the caption can be read" {
   tab.resize(320, 640)
   expect cramped(tab) == []
 }
+
+test "the longest seed and the longest caption fit at any width" {
+  set_time_limit(5m)
+  tab = open_wordiest(4_294_967_294)
+  for columns in 321..1100 by 16 {
+    tab.resize(columns, 640)
+    expect cramped(tab).map(part => "{part} at {columns}") == []
+  }
+}
