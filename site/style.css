@@ -23,13 +23,13 @@ h1 { font-size: clamp(2rem, 7vw, 5.5rem); font-style: italic; font-weight: 400; 
 .controls { display: grid; grid-template-columns: minmax(0, 1fr) auto; align-items: center; gap: 0.1rem 1.5rem; padding: 0.3rem max(1rem, 50vw - 36rem) 0.6rem; }
 .controls p { margin: 0; }
 /* The caption's height is fixed, so that a long one doesn't move the picture under the pointer. */
-.caption { height: 2.7rem; align-content: center; font-size: 1.25rem; font-style: italic; line-height: 1.1; }
+.caption { height: 2.9rem; align-content: center; font-size: 1.25rem; font-style: italic; line-height: 1.1; }
 .tally { color: var(--faded); font-variant-numeric: tabular-nums; line-height: 1.2; text-align: right; }
 .tally small { display: block; color: inherit; }
 
-.buttons { display: flex; align-items: center; justify-content: center; gap: 0.4rem; }
+.buttons { display: flex; flex-wrap: wrap; align-items: center; justify-content: center; gap: 0.4rem; }
 .buttons input, .buttons .flip { color: var(--linen); background: transparent; border-color: #7a6248; }
-.buttons input { width: 4.6rem; text-align: center; }
+.buttons input { box-sizing: content-box; min-height: 0; padding: 0.2rem 0.3rem; text-align: center; }
 .buttons .flip { min-width: 8rem; }
 .buttons [aria-pressed="true"] { color: var(--earth); background: var(--linen); }
 
@@ -43,11 +43,16 @@ h1 { font-size: clamp(2rem, 7vw, 5.5rem); font-style: italic; font-weight: 400; 
   .mark:not(.ink) { font-size: 0; }
 }
 
-@media (hover: none), (max-width: 40rem) {
+@media (max-width: 50rem) {
+  .caption { height: 3.5rem; }
+}
+
+@media (hover: none), (max-width: 44rem) {
   .tally .keys { display: none; }
 }
 
-@media (max-width: 40rem) {
+@media (max-width: 44rem) {
   .controls { grid-template-columns: minmax(0, 1fr); gap: 0.4rem; }
   .caption, .tally { text-align: center; }
+  .buttons .flip { min-width: 7rem; }
 }

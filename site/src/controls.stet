@@ -8,6 +8,7 @@ pub view Controls() {
   live time = player.playhead.time
   live remark = captions.remark(player.picture, player.examined, @time)
   live is_playing = player.playhead.motion == :playing
+  live seed_digits = "{player.seed}".size
 
   <footer class="controls" on.pointerdown={player.stop_pointing()}>
     <p class="caption" role="status">
@@ -52,6 +53,7 @@ pub view Controls() {
         inputmode="numeric"
         aria-label="Seed"
         data-tip="Each seed is a different picture"
+        style.width="{max(@seed_digits, 4) + 1}ch"
         value={player.seed}
         on.change={player.start(value)}
       />
