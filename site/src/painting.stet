@@ -43,7 +43,7 @@ pub fn is_on_canvas(at: Vec2) -> Bool { 0 < at.x < width and 0 < at.y < height }
 
 fn Painting.add(edit self, stroke: Stroke) {
   proved require is_on_canvas(stroke.at)
-  claim @strokes.size == old @strokes.size + 1
+  claim @strokes.size == old @strokes.size + 1 and identical(@strokes[old @strokes.size], stroke)
   claim every k, before in old @strokes { identical(@strokes[k], before) }
 
   @strokes.push(stroke)

@@ -20,6 +20,12 @@ pub fn Playhead.advance(edit self, elapsed_ms: u16) {
   // While it plays, a tunnel never stalls or goes back, and so it can't lose any paint.
   claim if old @motion == :playing and @seed == old @seed { @time >= old @time + elapsed_ms }
 
+  // It gives way just when it has played to its end, so nobody misses the laundry or the sigh.
+  spec speed = if old @is_hurried { hurried_speed } else { 1 }
+  claim (@seed != old @seed)
+    == (old @motion == :playing and old @time + elapsed_ms * speed > ending)
+  claim if old @motion is :paused | :pointing(_) { identical(self, old self) }
+
   match @motion {
     :paused | :pointing(_) => {}
     :playing => {

@@ -96,6 +96,9 @@ fn dug(count: u16, elapsed: Int) -> Int {
 }
 
 fn Plan.thrown_for(self, hope: HopeNumber, time: Int) -> Int {
+  require time >= -flight_ms
+  claim never panics
+
   dug(@spoonfuls[hope], time - first_scoop(hope))
 }
 
@@ -144,6 +147,29 @@ pub proof fn no_stroke_is_taken_back(plan: Plan, earlier: Time, later: Time) {
     delay = flight_ms + first_scoop(hope)
     digging_only_adds(plan.spoonfuls[hope], earlier - delay, later - delay)
   }
+}
+
+// Nothing lands before it's thrown, so no paint shows until he has noticed its clue.
+pub proof fn no_stroke_lands_unthrown(plan: Plan, time: Time) {
+  claim plan.landed(time) <= plan.thrown(time)
+
+  prove every hope in 0..hope_count {
+    plan.thrown_for(hope, time - flight_ms) <= plan.thrown_for(hope, time)
+  } by {
+    elapsed = time - first_scoop(hope)
+    digging_only_adds(plan.spoonfuls[hope], elapsed - flight_ms, elapsed)
+  }
+}
+
+// A hope never comes all at once: a millisecond has a thousandth of it at most, rounded up.
+pub proof fn paint_comes_gradually(plan: Plan, hope: HopeNumber, time: Time) {
+  claim plan.thrown_for(hope, time + 1) - plan.thrown_for(hope, time)
+    <= (plan.spoonfuls[hope] + 999) / 1000
+}
+
+pub proof fn no_ink_is_taken_back(lines: LineCount, earlier: Time, later: Time) {
+  require earlier <= later
+  claim inked(lines, earlier) <= inked(lines, later)
 }
 
 // From the moment that he breaks through, the paint is complete. So only the ink is left to change.

@@ -2,7 +2,7 @@ import ./picture { Picture }
 
 test "every stroke is one spoonful, which flies from the spoon and lands on schedule" {
   set_time_limit(2m)
-  picture = Picture(6)
+  picture = Picture(u32(each(6..9)))
   spoonfuls = throw_all(picture.strokes, picture.plan, picture.tunnel)
   expect spoonfuls.map(spoonful => spoonful.stroke) == picture.strokes
   for number, spoonful in spoonfuls {
