@@ -22,9 +22,11 @@ pub fn panes(window: Vec2, tunnel: Tunnel, time: Time) -> List<Pane> {
   x = tunnel.position(time).x
   if window.y <= window.x {
     (far, near, t) = (wide_shot(window), close_up(window, x), closeness(time))
+
+    // Unlike `mix`, this is exact at both ends.
     camera = Camera2d {
-      top_left: far.top_left.mix(near.top_left, t),
-      size: far.size.mix(near.size, t),
+      top_left: far.top_left * (1 - t) + near.top_left * t,
+      size: far.size * (1 - t) + near.size * t,
     }
 
     return [Pane { top: 0, size: window, camera }]
