@@ -50,3 +50,29 @@ test "no spoonful lands wholly under the floor, where it would vanish" {
   strokes = Picture(u32(each(6..9))).strokes
   expect strokes.count(stroke => stroke.at.y - stroke.reach.y.abs() - stroke.radius > height) == 0
 }
+
+fn fingerprint(numbers: [F32]) -> u32 {
+  var hash: u32 = 0
+  for number in numbers { hash = hash *% 16_777_619 +% number.bits() }
+  hash
+}
+
+// One for the paint, and one for the finished ink.
+fn fingerprints(seed: u32) -> (u32, u32) {
+  picture = Picture(seed)
+  paint = picture.strokes.flat_map(stroke => {
+    Stroke { at, reach, radius, color, bend, grain, .. } = stroke
+    [at.x, at.y, reach.x, reach.y, radius, color.r, color.g, color.b, bend, grain]
+  })
+
+  ink = picture.ink.flat_map(dash => [dash.from.x, dash.from.y, dash.to.x, dash.to.y, dash.radius])
+  (fingerprint(paint), fingerprint(ink))
+}
+
+test "a seed keeps its paint and its finished ink, to the bit, from one version to the next" {
+  set_time_limit(2m)
+  expect fingerprints(30) == (3_275_233_963, 1_771_957_625)
+  expect fingerprints(31) == (2_328_082_050, 1_427_445_691)
+  expect fingerprints(32) == (3_166_559_147, 3_011_197_171)
+  expect fingerprints(4_294_967_295) == (3_405_230_687, 2_637_132_592)
+}
