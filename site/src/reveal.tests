@@ -1,9 +1,18 @@
 // The ink and the captions keep in step, from the breakthrough to the sigh.
 import ./captions { narration }
 import ./harbor/harbor
-import ./ink { Dash }
+import ./harbor/layout as harbor_layout
+import ./hope { Hope, Scene }
+import ./ink { Dash, Pen }
+import ./laundry/floor
+import ./mountains/layout as mountains_layout
+import ./mountains/mountains
+import ./orchard/layout as orchard_layout
+import ./orchard/orchard
+import ./overhead { Overhead }
 import ./picture { Picture }
 import ./schedule { Time, inked }
+import ./seeds { sample_seeds }
 
 fn is_drawn(picture: Picture, dash: Dash, time: Time) -> Bool {
   dash.turn < F32(inked(picture.lines, time))
@@ -14,4 +23,72 @@ test "the guard isn't drawn under the caption about the sails" {
   (picture, guard) = (Picture(30), harbor.scene(30).hopes[5].pen.dashes().map(dash => dash.from))
   expect narration(picture, 79_000) == "The sails are sheets."
   expect picture.ink.count(dash => is_drawn(picture, dash, 79_000) and guard.has(dash.from)) == 0
+}
+
+// ## A plain model of the turns, which goes by who drew a dash and where it is
+
+fn composed(seed: u32) -> (Scene, Overhead) {
+  match seed % 3 {
+    0 => (harbor.scene(seed), harbor_layout.Layout(seed).overhead)
+    1 => (mountains.scene(seed), mountains_layout.Layout(seed).overhead)
+    else => (orchard.scene(seed), orchard_layout.Layout(seed).overhead)
+  }
+}
+
+fn ends(dash: Dash) -> (u32, u32, u32, u32) {
+  (dash.from.x.bits(), dash.from.y.bits(), dash.to.x.bits(), dash.to.y.bits())
+}
+
+// The ink of each of the six figures, and then the sign's.
+fn ink_by_turn(picture: Picture) -> List<List<Dash>> {
+  (scene, overhead) = composed(picture.seed)
+  var turn_of = Map<(u32, u32, u32, u32), Int>()
+  for number, hope in scene.hopes {
+    for dash in hope.pen.dashes() { turn_of[ends(dash)] = number }
+  }
+
+  var cracks = Pen()
+  floor.draw_cracks(edit cracks, picture.tunnel.exit)
+  for dash in cracks.dashes() { turn_of[ends(dash)] = 0 }
+
+  // The window and the uniforms hang beside the sign, which is 36 wide.
+  clouds = Hope.from(picture.clues[0], picture.seed, (edit hope) => overhead.add_clouds(edit hope))
+  for dash in clouds.pen.dashes() {
+    turn_of[ends(dash)] = if (dash.from.x - overhead.sign.at.x).abs() < 19 { 6 } else { 0 }
+  }
+
+  var turns = List.filled(7, List<Dash>())
+  for dash in picture.ink {
+    turns[turn_of.get(ends(dash)) else panic("nobody drew this dash")].push(dash)
+  }
+
+  turns
+}
+
+fn expect_in_step(picture: Picture) {
+  var said = List<Text>()
+  for turn, ink in ink_by_turn(picture) {
+    (first, last) = (72_001 + turn * 2000, min(74_000 + turn * 2000, 85_000))
+    drawn = [first - 1, (first + last) / 2, last].map(
+      time => ink.count(dash => is_drawn(picture, dash, time))
+    )
+    expect 0 == drawn[0] < drawn[1] < drawn[2] == ink.size
+
+    caption = narration(picture, first)
+    for time in first..=last { expect narration(picture, time) == caption }
+    said.push(caption)
+  }
+
+  // captions.tests has the six truths, in their order.
+  expect Set.of(said).size == 7 and said[6] == "It's the prison laundry."
+}
+
+test "all of a figure's ink is drawn in its own turn, under one caption, and the sign's is last" {
+  set_time_limit(3m)
+  expect_in_step(Picture(each(sample_seeds() + [30, 31, 32])))
+}
+
+test "any other seed's reveal keeps in step too" (seed: u32) {
+  set_time_limit(3m)
+  expect_in_step(Picture(seed))
 }
