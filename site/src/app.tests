@@ -47,9 +47,9 @@ test "the other keys scrub back, cross the moment of truth, hurry and skip" {
   tab = open_playing("/?seed=6")
   tab.press("i")
   wait(2s)
-  expect tab.value("Time") == "80000"
+  expect tab.value("Time") == "85000"
   tab.press("left")
-  expect tab.value("Time") == "79500"
+  expect tab.value("Time") == "84500"
   tab.press("h")
   expect tab.attribute("Hurry", "aria-pressed") == "true"
   tab.press("n")
@@ -83,7 +83,7 @@ test "one button crosses the moment of truth in both directions" {
   tab = open_playing("/?seed=6")
   tab.click("Break through")
   wait(2s)
-  expect tab.value("Time") == "80000"
+  expect tab.value("Time") == "85000"
   tab.click("Lift the ink")
   wait(2s)
   expect tab.value("Time") == "72000" and caption(tab) == "He can taste the salt. One last push…"
@@ -92,7 +92,7 @@ test "one button crosses the moment of truth in both directions" {
 test "he sighs, and starts another tunnel by himself" {
   set_time_limit(2m)
   tab = open_playing("/?seed=6")
-  tab.type("Time", "88500")
+  tab.type("Time", "91500")
   expect caption(tab) == "It's the prison laundry. He sighs."
   tab.click("Play")
   wait(1s)
@@ -105,7 +105,7 @@ test "he sighs, and starts another tunnel by himself" {
 test "after the last seed too, he goes where he said that he would" {
   set_time_limit(2m)
   tab = open_playing("/?seed=4294967295")
-  tab.type("Time", "94500")
+  tab.type("Time", "97500")
   expect caption(tab) == "Still, he has always wanted to see the mountains."
   tab.click(each("Play", "Next tunnel"))
   wait(2s)
@@ -288,6 +288,64 @@ test "halfway through the ink, the dryer and the flagstone are there, but the gu
   expect not viewer.finds(layout.lighthouse.point(0, -26), is_ink)
   flagstone = viewer.color(vec2(viewer.tunnel.exit - 10, 79.2))
   expect 170 > flagstone.r > flagstone.b > 120
+}
+
+test "in the sails' turn, the earlier figures have their ink and the later ones have none" {
+  set_time_limit(3m)
+  layout = harbor.Layout(30)
+  (dryer, shelves) = (layout.sky.light.point(-14, 0), layout.village.point(0, -32.4))
+  (mop, glove) = (layout.palm.point(4.2, 0), vec2(19.9, 78))
+  later = [mop, glove, layout.lighthouse.point(0, -26), layout.overhead.sign.point(-18, 0)]
+  var viewer = Viewer(30, 79_000, window: (1400, 950))  // The glove's thin line needs the pixels.
+  expect caption(viewer.tab) == "The sails are sheets."
+  expect viewer.finds(dryer, is_ink) and viewer.finds(shelves, is_ink)
+  expect not later.any(at => viewer.finds(at, is_ink))
+  viewer.go_to(85_000)
+  expect later.all(at => viewer.finds(at, is_ink))
+}
+
+test "the hangers are inked with the mountains, before the cabin's turn" {
+  set_time_limit(3m)
+  layout = mountains.Layout(31)
+  hanger = vec2(layout.overhead.birds.at.x + 6, 2.5)
+  var viewer = Viewer(31, 76_000)
+  expect caption(viewer.tab) == "The mountains are mountains of washing."
+  expect [layout.sky.light.at, layout.peaks[0].point(-4, 4.6), hanger].all(
+    at => viewer.finds(at, is_ink)
+  )
+  expect not viewer.finds(layout.cabin.point(-14, 0), is_ink)
+  viewer.go_to(76_001)
+  expect caption(viewer.tab) == "The cabin is a washing machine."
+}
+
+test "the sign comes last, and the I key rests on it, or else before any ink" {
+  set_time_limit(4m)
+  layout = orchard.Layout(32)
+  (bulb, tie) = (layout.sky.light.point(0, 4.7), layout.scarecrow.point(0, -25))
+  spots = [bulb, tie, layout.overhead.sign.point(-18, 0), layout.overhead.sign.point(15.5, -2.2)]
+  var viewer = Viewer(32, 84_000)
+  expect caption(viewer.tab) == "The scarecrow is a guard. It's the same sock."
+  expect spots.map(at => viewer.finds(at, is_ink)) == [true, true, false, false]
+
+  viewer.go_to(72_000)
+  for (time, words) in [
+    (85_000, "It's the prison laundry."),
+    (72_000, "He can taste the cider. One last push…"),
+  ] {
+    viewer.tab.press("i")
+    wait(1999ms)
+    expect viewer.tab.value("Time") == "{time}" and caption(viewer.tab) == words
+    expect spots.all(at => viewer.finds(at, is_ink) == (time == 85_000))
+  }
+}
+
+test "the timeline's Ink mark spans the whole reveal" {
+  set_time_limit(2m)
+  tab = open_playing("/?seed=30")
+  (whole, mark) = (tab.bounding_box(css(".timeline")), tab.bounding_box(css(".mark.ink")))
+  expect tab.attribute("Time", "max") == "98000"
+  expect ((mark.x - whole.x) / whole.width * 98_000).is_near(72_000, 20)
+  expect (mark.width / whole.width * 98_000).is_near(13_000, 20)
 }
 
 test "the drain that he leaves by ends where the next tunnel's does" {

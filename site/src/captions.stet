@@ -3,16 +3,16 @@ import shading { Vec2 }
 import ./clue { Clue }
 import ./dream { dream_of, next_seed }
 import ./picture { Picture }
-import ./schedule { Time, beat_at, breakthrough, hope_count }
+import ./schedule { Time, beat_at, breakthrough, sign_turn, turn_at }
 import ./trace { hope_near }
 
 pub fn narration(picture: Picture, time: Time) -> Text {
-  beat = beat_at(time)
-  match beat.act {
+  match beat_at(time).act {
     :arriving => "One prisoner, one spoon, and a good feeling about this tunnel."
     :noticing(hope) | :digging(hope) => guess(picture.clues[hope])
     :pushing => "{picture.dream.arrival} One last push…"
-    :staring => truth(picture.clues[(time - beat.from) * hope_count / (beat.to - beat.from)])
+    :staring if turn_at(time) is some(turn) and turn != sign_turn => truth(picture.clues[turn])
+    :staring => "It's the prison laundry."
     :sighing => "It's the prison laundry. He sighs."
     :leaving => "Still, he has always wanted to see {next_place(picture.seed)}."
   }

@@ -175,10 +175,10 @@ test "as he stares, each figure is unmasked in turn" {
   set_time_limit(3m)
   picture = Picture(u32(each(0..3)))
   var said = List<Text>()
-  for time in breakthrough + 1..breakthrough + 13_000 {
+  for time in breakthrough + 1..88_000 {
     caption = narration(picture, time)
     if said.last() != caption { said.push(caption) }
   }
 
-  expect said == puns(picture.seed).map(pun => pun.found)
+  expect said == puns(picture.seed).map(pun => pun.found) + ["It's the prison laundry."]
 }

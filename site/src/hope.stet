@@ -1,6 +1,7 @@
 // One part of the picture, which he paints because of one clue, and the ink that will undo it.
 import ./clue { Clue }
 import ./dice { Dice }
+import ./figure { Part }
 import ./ink { Pen }
 import ./painting { Painting }
 import ./path { Place }
@@ -19,4 +20,11 @@ pub fn Hope.from(clue: Clue, seed: Int, imagine: fn(edit Hope)) -> Hope {
   var hope = Hope { clue, dice: Dice(seed, 100 + Int(clue)), paint, pen: Pen() }
   imagine(edit hope)
   hope
+}
+
+// All that `imagine` adds belongs to this lesser figure, and not to the hope's main one.
+pub fn Hope.add_part(edit self, part: Part, imagine: fn(edit Hope)) {
+  @pen.part = part
+  imagine(edit self)
+  @pen.part = :main
 }

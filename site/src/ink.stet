@@ -1,8 +1,10 @@
 // The dark lines that arrive at the end. They have no color of their own, and can't touch the
 // paint.
 import shading { Quad, Rgba, Vec2, noise, saturate, smoothstep, srgb, vec2 }
+import ./figure { Figure, Part }
 import ./painting { wander }
 import ./path { Path }
+import ./schedule { HopeNumber, InkTime, Turn, ink_time, turn_at }
 
 const dash_length: F32 = 0.45
 pub const ink_color = srgb(0x17121f)
@@ -14,18 +16,18 @@ pub table Nib | radius: F32 {
 }
 
 // A `cover` isn't drawn. It's the outline of something solid, which hides the lines before it.
-type Mark = line(Path, Nib) | cover(Path)
+type Mark = line(Path, Nib, Figure) | cover(Path)
 
-// Draw with a pen from back to front.
-pub type Pen { marks: List<Mark> = [], pub readonly lines: Int = 0 }
-  claim @lines == @marks.count(mark => mark is :line(_, _))
+// Draw with a pen from back to front. `part` is what it's drawing now.
+pub type Pen { marks: List<Mark> = [], pub readonly lines: Int = 0, pub part: Part = :main }
+  claim @lines == @marks.count(mark => mark is :line(_, _, _))
 
 pub fn Pen.new() -> Pen { Pen {} }
 
 pub fn Pen.line(edit self, path: Path, nib: Nib = :regular) {
   claim @lines == old @lines + 1
 
-  @marks.push(:line(path, nib))
+  @marks.push(:line(path, nib, Figure { hope: 0, part: @part }))
   @lines += 1
 }
 
@@ -37,30 +39,42 @@ pub fn Pen.outline(edit self, shape: Path, nib: Nib = :bold) {
   @line(shape, nib: nib)
 }
 
-// Adds another pen's drawing, in front of this one's.
-pub fn Pen.extend(edit self, nearer: Pen) {
+// Adds a hope's drawing in front of this one. A line is the first hope's until it's added like
+// this.
+pub fn Pen.extend(edit self, nearer: Pen, hope: HopeNumber) {
   claim @lines == old @lines + nearer.lines
 
-  @marks.extend(nearer.marks)
+  for mark in nearer.marks {
+    @marks.push(match mark {
+      :line(path, nib, figure) => :line(path, nib, Figure { ..figure, hope })
+      :cover(_) => mark
+    })
+  }
+
   @lines += nearer.lines
 }
 
-// A short piece of a line. It shows once more than `turn` thousandths of a line have been inked.
-pub data Dash { from: Vec2, to: Vec2, radius: F32, turn: F32 }
+// A short piece of a line. It shows from the time that it's `due`.
+pub data Dash { from: Vec2, to: Vec2, radius: F32, due: InkTime }
 
+// The order of the marks decides what hides what, whichever turns they're inked in.
 pub fn Pen.dashes(self) -> List<Dash> {
-  var all = List<Dash>(), lines = 0
-  for mark in @marks {
+  var all = List<Dash>()
+  for k, mark in @marks {
     match mark {
-      :line(path, nib) => {
-        all.append(dashes_of(path, nib, lines))
-        lines += 1
+      :line(path, nib, figure) => {
+        turn = figure.turn()
+        all.append(dashes_of(path, nib, turn, lines_in(@marks[..k], turn), lines_in(@marks, turn)))
       }
       :cover(shape) => hide(edit all, shape)
     }
   }
 
   all
+}
+
+fn lines_in(marks: [Mark], turn: Turn) -> Int {
+  marks.count(mark => mark is :line(_, _, figure) and figure.turn() == turn)
 }
 
 fn hide(edit dashes: List<Dash>, shape: Path) {
@@ -72,15 +86,17 @@ fn hide(edit dashes: List<Dash>, shape: Path) {
 }
 
 // The hand shakes a little, and its pressure comes and goes. Both depend only on the place, so a
-// line that doubles back on itself stays one line.
-fn dashes_of(path: Path, nib: Nib, number: Int) -> List<Dash> {
+// line that doubles back on itself stays one line. It has this `number` among its turn's `lines`.
+fn dashes_of(path: Path, nib: Nib, turn: Turn, number: Int, lines: Int) -> List<Dash> {
+  claim every dash in result { turn_at(dash.due) == turn }
+
   points = path.subdivided(dash_length)
     .map(at => at + vec2(wander(at, 4, 4), wander(at + 50, 4, 4)) * 0.13)
   List.filled_by(points.size - 1, k => {
     pressure = 1 + wander(points[k] + 90, 3.5, 3.5) * 0.3
     lift = 0.6 + 0.4 * saturate(F32(min(k, points.size - 2 - k)) / 3)
-    turn = (F32(number) + F32(k) / F32(points.size)) * 1000
-    Dash { from: points[k], to: points[k + 1], radius: nib.radius * pressure * lift, turn }
+    due = ink_time(turn, number * points.size + k, lines * points.size)
+    Dash { from: points[k], to: points[k + 1], radius: nib.radius * pressure * lift, due }
   })
 }
 

@@ -18,6 +18,6 @@ test "lines are inked one after another, each from its start" {
   pen.line(origin.path("30,8 0,8"))
   for dash in pen.dashes() {
     expected = if dash.from.y < 5 { dash.from.x / 30 } else { 2 - dash.from.x / 30 }
-    expect dash.turn.is_near(expected * 1000, 30)
+    expect F32(dash.due).is_near(72_001 + expected * 1000, 30)
   }
 }

@@ -26,8 +26,11 @@ pub fn Overhead.add_clouds(self, edit hope: Hope) {
   claim hope.pen.lines == old hope.pen.lines + 12
 
   draw_window(edit hope, @window)
-  paint_cumulus(edit hope, @sign, @tint)
-  draw_sign(edit hope, @sign)
+  hope.add_part(:cloud, (edit cloud) => {
+    paint_cumulus(edit cloud, @sign, @tint)
+    draw_sign(edit cloud, @sign)
+  })
+
   add_uniforms(edit hope, @uniforms, @tint)
 }
 

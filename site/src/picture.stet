@@ -74,9 +74,10 @@ fn assemble(seed: u32, dream: Dream, scene: Scene) -> Picture {
 
     plan.spoonfuls[number] = u16(hope.paint.strokes.size)
     strokes.extend(hope.paint.strokes)
-    pen.extend(hope.pen)
+    pen.extend(hope.pen, number)
   }
 
+  // These are in front of everything, but are inked in the first turn.
   floor.draw_cracks(edit pen, tunnel.exit)
   Picture {
     seed,

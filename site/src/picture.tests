@@ -1,5 +1,5 @@
 import ./painting { height, width }
-import ./schedule { breakthrough, inked, last_ink }
+import ./schedule { breakthrough, is_inked, last_ink }
 import ./seeds { sample_seeds }
 
 fn expect_whole(picture: Picture) {
@@ -14,12 +14,9 @@ fn expect_whole(picture: Picture) {
 
   expect picture.ink.all(dash => dash.from.is_finite() and dash.to.is_finite())
 
-  // Every dash belongs to one of the counted lines, so it comes after the breakthrough, and in
-  // time.
-  (before, after) = (inked(picture.lines, breakthrough), inked(picture.lines, last_ink))
-  expect picture.ink.all(dash => F32(before) <= dash.turn < F32(after))
-  lines_showing = Set.of(picture.ink.map(dash => (dash.turn / 1000).floor().to_int_clamped()))
-  expect lines_showing.size >= 36
+  expect picture.ink.all(
+    dash => not is_inked(dash.due, breakthrough) and is_inked(dash.due, last_ink)
+  )
 }
 
 test "a picture is tens of thousands of strokes, and a few dozen lines" {

@@ -100,7 +100,7 @@ test "a tap stops pointing once the finger has gone on to a control" {
     :break_through => {
       tab.tap("Break through")
       wait(2s)
-      expect caption(tab) == "The sails are sheets."
+      expect caption(tab) == "It's the prison laundry."
     }
     :play_and_pause => {
       tab.tap("Play")
@@ -133,7 +133,7 @@ test "after a click has paused it, the I key shows the whole laundry" {
   viewer.tab.set_gpu_drawing(true)
   wait(1s)
   expect viewer.finds(sun.point(-14, -8), is_ink)
-  expect caption(viewer.tab) == "The sails are sheets."
+  expect caption(viewer.tab) == "It's the prison laundry."
 }
 
 fn is_narrating(tab: BrowserTab) -> Bool {
@@ -214,7 +214,7 @@ test "the keys reach each corner and figure, and find what the mouse does there"
       for _ in 0..count.to_int_clamped(0, 99) { viewer.tab.press("shift+{key}") }
     }
 
-    expect caption(viewer.tab) == by_mouse and viewer.tab.value("Time") == "80000"
+    expect caption(viewer.tab) == by_mouse and viewer.tab.value("Time") == "85000"
     found.add(by_mouse)
   }
 

@@ -5,7 +5,7 @@ import ./painting { height, width }
 import ./schedule { Time, breakthrough, ending, last_ink }
 
 const hurried_speed = 4
-const gliding_speed = 7
+const gliding_speed = 8
 const pointer_step: F32 = 2
 
 // Pointing at a spot in the world is a way of being paused, so whatever moves the story on ends it.

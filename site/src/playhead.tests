@@ -18,10 +18,12 @@ test "scrubbing stops at the end of a tunnel, and playing goes on to the next" {
   expect playhead == Playhead { seed: 8 }
 }
 
-test "a flip from anywhere comes to rest on the other side of the ink" (time: Time) {
+test "a flip from anywhere comes to rest on the other side of the ink, in under two seconds" (
+  time: Time,
+) {
   var playhead = Playhead { seed: 7, time }
   playhead.flip()
-  for _ in 0..20 { playhead.advance(100) }
+  for _ in 0..19 { playhead.advance(100) }
   expect playhead.time == (if time <= breakthrough { last_ink } else { breakthrough })
   expect playhead.motion == :paused
 }

@@ -11,18 +11,14 @@ import ./orchard/layout as orchard_layout
 import ./orchard/orchard
 import ./overhead { Overhead }
 import ./picture { Picture }
-import ./schedule { Time, inked }
+import ./schedule { is_inked }
 import ./seeds { sample_seeds }
-
-fn is_drawn(picture: Picture, dash: Dash, time: Time) -> Bool {
-  dash.turn < F32(inked(picture.lines, time))
-}
 
 test "the guard isn't drawn under the caption about the sails" {
   set_time_limit(2m)
   (picture, guard) = (Picture(30), harbor.scene(30).hopes[5].pen.dashes().map(dash => dash.from))
   expect narration(picture, 79_000) == "The sails are sheets."
-  expect picture.ink.count(dash => is_drawn(picture, dash, 79_000) and guard.has(dash.from)) == 0
+  expect picture.ink.count(dash => is_inked(dash.due, 79_000) and guard.has(dash.from)) == 0
 }
 
 // ## A plain model of the turns, which goes by who drew a dash and where it is
@@ -40,8 +36,7 @@ fn ends(dash: Dash) -> (u32, u32, u32, u32) {
 }
 
 // The ink of each of the six figures, and then the sign's.
-fn ink_by_turn(picture: Picture) -> List<List<Dash>> {
-  (scene, overhead) = composed(picture.seed)
+fn ink_by_turn(picture: Picture, scene: Scene, overhead: Overhead) -> List<List<Dash>> {
   var turn_of = Map<(u32, u32, u32, u32), Int>()
   for number, hope in scene.hopes {
     for dash in hope.pen.dashes() { turn_of[ends(dash)] = number }
@@ -65,14 +60,29 @@ fn ink_by_turn(picture: Picture) -> List<List<Dash>> {
   turns
 }
 
+// A turn's lines have equal shares of its time. A millisecond that two of them share isn't counted.
+fn lines_showing(ink: [Dash], lines: Int, first: Int, last: Int) -> Int {
+  length = last - first + 1
+  shares =
+    ink.map(dash => (Int(dash.due) - first) * lines).filter(at => at % length + lines <= length)
+  Set.of(shares.map(at => at / length)).size
+}
+
 fn expect_in_step(picture: Picture) {
-  var said = List<Text>()
-  for turn, ink in ink_by_turn(picture) {
+  (scene, overhead) = composed(picture.seed)
+
+  // The first turn loses the sign's eight lines, and gains the cracks.
+  var lines = scene.hopes.map(hope => hope.pen.lines) + [8]
+  lines[0] += 1 - 8
+
+  var said = List<Text>(), showing = 0
+  for turn, ink in ink_by_turn(picture, scene, overhead) {
     (first, last) = (72_001 + turn * 2000, min(74_000 + turn * 2000, 85_000))
     drawn = [first - 1, (first + last) / 2, last].map(
-      time => ink.count(dash => is_drawn(picture, dash, time))
+      time => ink.count(dash => is_inked(dash.due, i32(time)))
     )
     expect 0 == drawn[0] < drawn[1] < drawn[2] == ink.size
+    showing += lines_showing(ink, lines[turn], first, last)
 
     caption = narration(picture, first)
     for time in first..=last { expect narration(picture, time) == caption }
@@ -81,6 +91,7 @@ fn expect_in_step(picture: Picture) {
 
   // captions.tests has the six truths, in their order.
   expect Set.of(said).size == 7 and said[6] == "It's the prison laundry."
+  expect 36 <= showing <= picture.lines
 }
 
 test "all of a figure's ink is drawn in its own turn, under one caption, and the sign's is last" {

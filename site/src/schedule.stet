@@ -18,18 +18,25 @@ pub const careful_ms = careful_spoonfuls * scoop_ms
 const rush_ms = digging_ms - careful_ms
 
 pub const flight_ms = 1000
-const inking_ms = 8000
+
+// Once he's through, each hope has a turn at being inked, and then the sign has a shorter one.
+pub const sign_turn = hope_count
+const turn_ms = 2000
+const sign_ms = 1000
 
 pub const last_spoonful = arriving_ms + hope_count * hope_ms
 pub const breakthrough = last_spoonful + 5000
-pub const last_ink = breakthrough + inking_ms
-const sigh = last_ink + 5000
+pub const last_ink = breakthrough + hope_count * turn_ms + sign_ms
+const sigh = last_ink + 3000
 const departure = sigh + 4000
 pub const ending = departure + 6000
 
 pub type Time = Int where 0 <= it <= ending
 pub type HopeNumber = Int where 0 <= it < hope_count
-pub type LineCount = Int where 0 <= it <= most_lines
+pub type Turn = Int where 0 <= it <= sign_turn
+
+// The GPU reads these, and has no 64-bit numbers.
+pub type InkTime = i32 where breakthrough < it <= last_ink
 
 pub type Act =
   | arriving
@@ -119,12 +126,32 @@ pub fn Plan.landed(self, time: Time) -> Int {
   @thrown(time - flight_ms)
 }
 
-// How much of the ink has been drawn, in thousandths of a line.
-pub fn inked(lines: LineCount, time: Time) -> Int {
-  claim if time <= breakthrough { result == 0 }
-  claim if time >= last_ink { result == lines * 1000 }
+// The latest turn to have begun. The ink and the captions both go by this.
+pub fn turn_at(time: Time) -> Turn? {
+  claim (result is none) == (time <= 72_000)
+  claim every hope in 0..hope_count {
+    (result == hope) == (72_001 + hope * 2000 <= time <= 74_000 + hope * 2000)
+  }
 
-  lines * 1000 * (time - breakthrough).clamp(0, inking_ms) / inking_ms
+  if time <= breakthrough { return none }
+  min((time - breakthrough - 1) / turn_ms, sign_turn)
+}
+
+// When the pen takes a step, if it has to spread this many evenly over a turn.
+pub fn ink_time(turn: Turn, step: Int, steps: Int) -> InkTime {
+  require 0 <= step < steps
+  claim turn_at(result) == turn
+
+  length = if turn == sign_turn { sign_ms } else { turn_ms }
+  i32(breakthrough + turn * turn_ms + 1 + length * step / steps)
+}
+
+// Whether the ink that's due at one time shows at another.
+pub fn is_inked(due: InkTime, time: i32) -> Bool {
+  claim if time <= breakthrough { not result }
+  claim if time >= last_ink { result }
+
+  due <= time
 }
 
 proof fn digging_only_adds(count: u16, earlier: Int, later: Int) {
@@ -167,14 +194,14 @@ pub proof fn paint_comes_gradually(plan: Plan, hope: HopeNumber, time: Time) {
     <= (plan.spoonfuls[hope] + 999) / 1000
 }
 
-pub proof fn no_ink_is_taken_back(lines: LineCount, earlier: Time, later: Time) {
+pub proof fn no_ink_is_taken_back(due: InkTime, earlier: i32, later: i32) {
   require earlier <= later
-  claim inked(lines, earlier) <= inked(lines, later)
+  claim if is_inked(due, earlier) { is_inked(due, later) }
 }
 
 // From the moment that he breaks through, the paint is complete. So only the ink is left to change.
-pub proof fn paint_is_finished_before_the_ink(plan: Plan, lines: LineCount, time: Time) {
-  require time >= breakthrough or inked(lines, time) > 0
+pub proof fn paint_is_finished_before_the_ink(plan: Plan, due: InkTime, time: Time) {
+  require time >= breakthrough or is_inked(due, i32(time))
   claim plan.landed(time) == plan.thrown(time) == plan.strokes_before(hope_count)
 }
 

@@ -24,6 +24,15 @@ test "the acts come in the story's order" {
   expect acts[12..] == [:digging(5), :pushing, :staring, :sighing, :leaving]
 }
 
-test "the ink arrives evenly after the breakthrough" {
-  expect [0, 100, 4000, 9000].map(wait => inked(60, breakthrough + wait)) == [0, 750, 30000, 60000]
+test "the ink arrives evenly over each turn" {
+  steps = [0, 500, 5000, 9999]
+  expect steps.map(step => ink_time(0, step, 10_000)) == [72_001, 72_101, 73_001, 74_000]
+  expect steps.map(step => ink_time(5, step, 10_000)) == [82_001, 82_101, 83_001, 84_000]
+  expect steps.map(step => ink_time(sign_turn, step, 10_000)) == [84_001, 84_051, 84_501, 85_000]
+}
+
+test "he stares until 88000, sighs for four seconds, and leaves in six" {
+  expect beat_at(87_999).act == :staring
+  expect beat_at(88_000) == Beat { act: :sighing, from: 88_000, to: 92_000 }
+  expect beat_at(92_000) == Beat { act: :leaving, from: 92_000, to: 98_000 }
 }

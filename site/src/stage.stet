@@ -8,7 +8,7 @@ import ./easel { Easel, linen_at }
 import ./ink { Dash, ink_color }
 import ./painting { height }
 import ./picture { Picture }
-import ./schedule { Time, inked }
+import ./schedule { Time, is_inked }
 import ./spoonful { throw_all }
 import ./trace
 import ./underground/blob { Blob }
@@ -64,7 +64,7 @@ fn Stage.draw_pane(self, edit pass: RenderPass, pane: Pane, picture: Picture, sh
   @easel.draw(edit pass)
   draw_earth(edit pass, picture.tunnel, time)
   @easel.draw_flying(edit pass, picture.plan.thrown(time), F32(time), pixel_size)
-  @draw_ink(edit pass, F32(inked(picture.lines, time)), shot.pointer, pixel_size)
+  @draw_ink(edit pass, i32(time), shot.pointer, pixel_size)
   clues = fixtures.blobs(picture.clues, picture.tunnel, time)
   trail = trace.cursor(shot.pointer) + trace.blobs(picture, shot.pointer, time)
   draw_blobs(edit pass, clues + prisoner.blobs(picture.tunnel, time) + trail, pixel_size)
@@ -97,12 +97,16 @@ fn draw_blobs(edit pass: RenderPass, blobs: [Blob], pixel_size: F32) {
   )
 }
 
-fn Stage.draw_ink(self, edit pass: RenderPass, drawn: F32, pointer: Vec2?, pixel_size: F32) {
+fn Stage.draw_ink(self, edit pass: RenderPass, time: i32, pointer: Vec2?, pixel_size: F32) {
   (lens, lift) = (pointer else Vec2.zero(), F32(if pointer is none { 0 } else { 1 }))
   pass.draw_quads(
     @ink,
     :alpha,
-    dash => if dash.turn < drawn { dash.quad(pixel_size) } else { Quad.square(dash.from, 0) },
+    dash => if is_inked(dash.due, time) {
+      dash.quad(pixel_size)
+    } else {
+      Quad.square(dash.from, 0)
+    },
     (pixel, dash) => {
       at = pixel.position_2d()
       lifted = smoothstep(lens_radius, lens_radius - 3, (at - lens).length()) * lift

@@ -66,7 +66,7 @@ test "the ink leaves the paint as it was, and scrubbing back restores every colo
   picture = Picture(each(seeds))
   var viewer = Viewer(picture.seed, breakthrough)
   dream = samples(viewer)
-  for time in [breakthrough + 3000, last_ink, last_ink + 4900] {
+  for time in [breakthrough + 3000, last_ink, last_ink + 2900] {
     viewer.go_to(time)
     changed = changes(dream, samples(viewer))
     expect changed.filter(at => not is_hidden(picture, time, at)) == []
@@ -184,9 +184,9 @@ test "as he sighs and leaves, the canvas still shows just the strokes that he th
   var viewer = Viewer(picture.seed, breakthrough)
   for (time, act) in [
     (72_000, Act.pushing),
-    (85_700, :sighing),
-    (88_000, :sighing),
-    (90_000, :leaving),
+    (88_700, :sighing),
+    (91_000, :sighing),
+    (93_000, :leaving),
   ] {
     expect beat_at(time).act == act
     viewer.go_to(time)

@@ -18,6 +18,7 @@ const arms_length: F32 = 3.2
 // Where his feet are when he's under the floor, and when he has come up through it.
 pub const under_floor = height + 12.4
 const through_floor = height + 2.6
+const surfacing_ms: F32 = 390
 
 // How much of the last spell of digging is level, before the shaft.
 pub const level_share: F32 = 0.7
@@ -48,7 +49,10 @@ pub fn Tunnel.position(self, time: Time) -> Vec2 {
     :digging(hope) if hope + 1 < hope_count => @floor(mix(@stop(hope), @stop(hope + 1), t * t))
     :digging(hope) if t < level_share => @floor(mix(@stop(hope), @exit, (t / level_share).powi(2)))
     :digging(_) | :pushing => vec2(@exit, under_floor)
-    :staring => vec2(@exit, mix(under_floor, through_floor, smoothstep(0, 0.03, t)))
+    :staring => {
+      risen = smoothstep(0, surfacing_ms, F32(time - breakthrough))
+      vec2(@exit, mix(under_floor, through_floor, risen))
+    }
     :sighing => vec2(@exit, through_floor)
     :leaving if t < 0.15 => vec2(@exit, mix(through_floor, under_floor, smoothstep(0, 0.15, t)))
     :leaving => @floor(mix(@exit, canvas_pitch + entrance, smoothstep(0.15, 1, t)))
