@@ -1,3 +1,4 @@
+import shading { vec2 }
 import ./harbor/layout as harbor
 import ./mountains/layout as mountains
 import ./orchard/layout as orchard
@@ -181,4 +182,29 @@ test "as he stares, each figure is unmasked in turn" {
   }
 
   expect said == puns(picture.seed).map(pun => pun.found) + ["It's the prison laundry."]
+}
+
+// ## The lesser figures
+
+test "in seed 30, the starfish, a bird and the long cloud aren't taken for other things" {
+  set_time_limit(2m)
+  (at, found) = each(
+    (vec2(18.8, 75.6), "The starfish is a rubber glove."),
+    (vec2(58.8, 15.5), "The birds are coat hangers."),
+    (vec2(29.6, 9), "The cloud is a sign."),
+    (vec2(96.3, 34.9), "Warmth! That must be the sun. The sun is a dryer door."),
+  )
+
+  expect (remark(Picture(30), at, 85_000) else "").ends_with(found)
+}
+
+test "in seed 30, pointing doesn't give away the guard or the sign" {
+  set_time_limit(2m)
+  (picture, layout) = (Picture(30), harbor.Layout(30))
+  (tower, cloud) = (layout.lighthouse.point(0, -23), layout.overhead.sign.at)
+  expect remark(picture, tower, 82_000) == "A beam sweeps by. A lighthouse!"
+  expect remark(picture, tower, 82_001)
+    == "A beam sweeps by. A lighthouse! The lighthouse is a guard, holding a sock."
+  expect remark(picture, cloud, 84_000)?.contains("sign") == false
+  expect remark(picture, cloud, 84_001)?.contains("sign") == true
 }
