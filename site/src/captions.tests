@@ -2,9 +2,13 @@ import shading { vec2 }
 import ./harbor/layout as harbor
 import ./mountains/layout as mountains
 import ./orchard/layout as orchard
+import ./overhead { Overhead }
 import ./playhead { Playhead }
 import ./schedule { ending, first_scoop, last_ink, meeting }
 import ./seeds { sample_seeds }
+import ./sky { Sky }
+import ./trace
+import ./underground/fixtures { opening }
 
 test "the place that he names as he leaves is the title of the next tunnel" {
   set_time_limit(3m)
@@ -157,6 +161,16 @@ fn puns(seed: u32) -> List<Pun> {
   }
 }
 
+// It's tried on both sides of the start of every turn.
+fn expect_pointing(picture: Picture, pun: Pun, told_from: Time) {
+  hope = picture.clues.find_where(clue => clue.label == pun.label) else panic("it has a clue")
+  for time in List.filled_by(14, k => breakthrough + k / 2 * 2000 + k % 2) + [last_ink, ending] {
+    expect remark(picture, pun.at, time)
+      == (if time < told_from { pun.hoped } else { "{pun.hoped} {pun.found}" })
+    expect trace.blobs(picture, pun.at, time)[0].from == opening(picture.tunnel, hope)
+  }
+}
+
 test "each figure is painted after its own clue, and pointing at it gives both of its readings" {
   set_time_limit(3m)
   picture = Picture(each(sample_seeds()))
@@ -167,8 +181,7 @@ test "each figure is painted after its own clue, and pointing at it gives both o
 
     expect remark(picture, pun.at, first_scoop(hope)) != pun.hoped
     expect remark(picture, pun.at, first_scoop(hope) + 9000) == pun.hoped
-    expect remark(picture, pun.at, breakthrough) == pun.hoped
-    expect remark(picture, pun.at, last_ink) == "{pun.hoped} {pun.found}"
+    expect_pointing(picture, pun, told_from: 72_001 + hope * 2000)
   }
 }
 
@@ -207,4 +220,95 @@ test "in seed 30, pointing doesn't give away the guard or the sign" {
     == "A beam sweeps by. A lighthouse! The lighthouse is a guard, holding a sock."
   expect remark(picture, cloud, 84_000)?.contains("sign") == false
   expect remark(picture, cloud, 84_001)?.contains("sign") == true
+}
+
+fn heavens(seed: u32) -> (Sky, Overhead) {
+  match seed % 3 {
+    0 => (harbor.Layout(seed).sky, harbor.Layout(seed).overhead)
+    1 => (mountains.Layout(seed).sky, mountains.Layout(seed).overhead)
+    else => (orchard.Layout(seed).sky, orchard.Layout(seed).overhead)
+  }
+}
+
+// What he takes the sky, the cloud and the streaks for, in each dream.
+const sky_guesses: List<(Text, Text, Text)> = [
+  (
+    "Warmth! That must be the open sky.",
+    "Warmth! Just the day for one long, lazy cloud.",
+    "Warmth! There must be streaks of summer cloud.",
+  ),
+  (
+    "A pale light! That must be the wide winter sky.",
+    "A pale light! A long cloud, with a silver lining.",
+    "A pale light! There must be streaks of snow cloud.",
+  ),
+  (
+    "A golden glow! Open sky at last.",
+    "A golden glow! Surely it's gilding a cloud.",
+    "A golden glow! Streaks of cloud, all lit up.",
+  ),
+]
+
+// The birds' clue in each dream, what he makes of it, and when its turn begins.
+const bird_guesses: List<(Text, Text, Time)> = [
+  ("Flapping", "Something flaps overhead. Birds!", 78_001),
+  ("A draft", "An icy draft, and birds soaring on it!", 74_001),
+  ("Apples", "The scent of apples. That will bring the birds!", 76_001),
+]
+
+// Each comes with the time at which its ink begins.
+fn lesser_puns(picture: Picture) -> List<(Pun, Time)> {
+  (_, overhead) = heavens(picture.seed)
+  (label, (sky, cloud, streaks)) = (picture.clues[0].label, sky_guesses[picture.seed % 3])
+  streak = overhead.uniforms.point(-6, -4)
+  var all: List<(Pun, Time)> = [
+    (Pun { at: overhead.window.at, label, hoped: sky, found: "The sky is the back wall." }, 72_001),
+    (Pun { at: overhead.sign.at, label, hoped: cloud, found: "The cloud is a sign." }, 84_001),
+    (Pun { at: streak, label, hoped: streaks, found: "The streaks are prison stripes." }, 72_001),
+  ]
+
+  // No layout says where a bird's body or a starfish's arm is, but each is a stroke of its own
+  // size.
+  (bird_label, birds, birds_told_from) = bird_guesses[picture.seed % 3]
+  for stroke in picture.strokes {
+    if stroke.reach == vec2(0.2, 0.8) {
+      found = "The birds are coat hangers."
+      all.push((Pun { at: stroke.at, label: bird_label, hoped: birds, found }, birds_told_from))
+    } else if stroke.radius == 0.7 and stroke.color.g < stroke.color.r / 3 {
+      (hoped, found) =
+        ("White grit. Sand, and surely a starfish!", "The starfish is a rubber glove.")
+      all.push((Pun { at: stroke.at, label: "Grit", hoped, found }, 80_001))
+    }
+  }
+
+  all
+}
+
+test "each lesser figure has its own words, its clue's trail, and its truth from its own turn on" {
+  set_time_limit(3m)
+  picture = Picture(each(sample_seeds() + [30, 31, 32]))
+  lesser = lesser_puns(picture)
+  expect lesser.size == (if picture.dream == :harbor { 10 } else { 5 })
+  for (pun, told_from) in lesser { expect_pointing(picture, pun, told_from) }
+}
+
+test "nothing far from the sun, the moon or a lesser figure is called by its name" {
+  set_time_limit(3m)
+  picture = Picture(u32(each(30..33)))
+  (sky, overhead) = heavens(picture.seed)
+  light = puns(picture.seed)[0].found
+  for k in 0..800 {
+    at = vec2(2 + F32(k % 40) * 4, 2 + F32(k / 40) * 4)
+    said = remark(picture, at, last_ink) else continue
+    for (truth, is_near) in [
+      (light[..], sky.light.local(at).length() < sky.radius * 1.4),
+      ("the back wall.", at.y < sky.horizon + 3),
+      ("a sign.", overhead.sign.box(-24, -7, 24, 6).depth(at) > 0),
+      ("prison stripes.", overhead.uniforms.box(-24, -6, 24, 6).depth(at) > 0),
+      ("coat hangers.", overhead.birds.box(-13, -3, 13, 8).depth(at) > 0),
+      ("a rubber glove.", picture.seed == 30 and (at - vec2(18.8, 76)).length() < 5),
+    ] {
+      expect is_near or not said.ends_with(truth)
+    }
+  }
 }
