@@ -1,13 +1,14 @@
 import shading { Vec2, srgb, vec2 }
 import test_tabs { BrowserTab, TestColor, css, open_blank_tab, open_tab, wait }
 import ./camera
+import ./clue { Clue }
 import ./harbor/layout as harbor
 import ./mountains/layout as mountains
 import ./orchard/layout as orchard
 import ./picture { Picture }
 import ./schedule { Time, breakthrough, ending, last_ink, meeting }
 import ./spoonful { throw_all }
-import ./underground/blob { Blob }
+import ./underground/blob { Blob, dot }
 import ./underground/fixtures { opening }
 import ./underground/pose { pose_at }
 import ./underground/signs { Source }
@@ -362,10 +363,27 @@ test "pointing lifts the ink nearby, and leads back to the clue" {
   layout = harbor.Layout(6)
   (sun, viewer) = (layout.sky.light, Viewer(6, last_ink))
   viewer.point_at(sun.point(-14, -4))
-  expect caption(viewer.tab) == "Warmth! That must be the sun. The sun is a dryer door."
+
+  // The dryer's ink is here, but the paint under it is sky.
+  expect caption(viewer.tab) == "Warmth! That must be the open sky. The sky is the back wall."
   expect not viewer.finds(sun.point(-14, -8), is_ink)
   expect viewer.finds(layout.lighthouse.point(0, -26), is_ink)
   expect viewer.finds(sun.point(-14, -4), color => color.r > 220 and color.b < 80)
+  viewer.point_at(sun.at)
+  expect caption(viewer.tab) == "Warmth! That must be the sun. The sun is a dryer door."
+}
+
+test "the starfish, a bird and the cloud have their own truths, and trails to the clues they share" {
+  set_time_limit(4m)
+  viewer = Viewer(30, 85_000)
+  for (at, truth, clue) in [
+    (vec2(18.8, 75.6), "The starfish is a rubber glove.", Clue.grit),
+    (vec2(58.8, 15.1), "The birds are coat hangers.", Clue.flapping),
+    (vec2(29.6, 9), "The cloud is a sign.", Clue.warmth),
+  ] {
+    viewer.point_at(at)
+    expect caption(viewer.tab).ends_with(truth) and shows(viewer, dot(at, 0.95, srgb(clue.color)))
+  }
 }
 
 test "dragging scrubs both ways, and a click plays or pauses" {

@@ -2,16 +2,18 @@
 import shading { Vec2 }
 import ./clue { Clue }
 import ./dream { dream_of, next_seed }
+import ./figure { Part }
 import ./picture { Picture }
-import ./schedule { Time, beat_at, breakthrough, sign_turn, turn_at }
-import ./trace { hope_near }
+import ./schedule { Time, beat_at, sign_turn, turn_at }
+import ./trace { figure_near }
 
 pub fn narration(picture: Picture, time: Time) -> Text {
   match beat_at(time).act {
     :arriving => "One prisoner, one spoon, and a good feeling about this tunnel."
-    :noticing(hope) | :digging(hope) => guess(picture.clues[hope])
+    :noticing(hope) | :digging(hope) => guess(picture.clues[hope], :main)
     :pushing => "{picture.dream.arrival} One last push…"
-    :staring if turn_at(time) is some(turn) and turn != sign_turn => truth(picture.clues[turn])
+    :staring if turn_at(time) is some(turn) and turn != sign_turn =>
+      truth(picture.clues[turn], :main)
     :staring => "It's the prison laundry."
     :sighing => "It's the prison laundry. He sighs."
     :leaving => "Still, he has always wanted to see {next_place(picture.seed)}."
@@ -27,54 +29,74 @@ fn next_place(seed: u32) -> Str {
 
 // What's said of the paint at a point, if there is any.
 pub fn remark(picture: Picture, pointer: Vec2?, time: Time) -> Text? {
-  clue = picture.clues[try hope_near(picture, try pointer, time)]
-  if time > breakthrough { "{guess(clue)} {truth(clue)}" } else { guess(clue) }
+  figure = try figure_near(picture, try pointer, time)
+  (clue, part) = (picture.clues[figure.hope], figure.part)
+  is_unmasked = turn_at(time) is some(turn) and turn >= figure.turn()
+  if is_unmasked { "{guess(clue, part)} {truth(clue, part)}" } else { guess(clue, part) }
 }
 
 pub fn tally(picture: Picture, time: Time) -> Text {
   "Spoonfuls: {picture.plan.thrown(time).with_commas()}"
 }
 
-// What he makes of a clue.
-table guess(clue: Clue) -> Str {
-  :warmth       => "Warmth! That must be the sun."
-  :sloshing     => "Sloshing! That must be the sea."
-  :singing      => "Someone is singing. A fishing village!"
-  :flapping     => "Something flaps overhead. Sails!"
-  :grit         => "White grit. Sand, and surely a palm tree!"
-  :beam         => "A beam sweeps by. A lighthouse!"
-  :pale_light   => "A pale light! That must be the moon."
-  :draft        => "An icy draft, straight off the peaks!"
-  :flakes       => "White flakes! Deep snow, and a cabin snug in it."
-  :whistle      => "Water, steam and a whistle. A steamer on a lake!"
-  :pine         => "The scent of pine. Trees!"
-  :carrot       => "A carrot. There's only one explanation."
-  :golden_light => "A golden glow! Sunshine at last."
-  :fluff        => "Something soft and green. A meadow, with a fence to lean on!"
-  :apples       => "The scent of apples. Fruit trees!"
-  :trickle      => "A trickle of water. A duck pond!"
-  :hum          => "A steady hum. Bees!"
-  :straw        => "Straw! It's only a scarecrow."
+// What he makes of a clue. A lesser figure has a row for each clue that it can share.
+table guess(clue: Clue, part: Part) -> Str {
+  :warmth       | :sky      => "Warmth! That must be the open sky."
+  :warmth       | :cloud    => "Warmth! Just the day for one long, lazy cloud."
+  :warmth       | :streaks  => "Warmth! There must be streaks of summer cloud."
+  :flapping     | :birds    => "Something flaps overhead. Birds!"
+  :grit         | :starfish => "White grit. Sand, and surely a starfish!"
+  :pale_light   | :sky      => "A pale light! That must be the wide winter sky."
+  :pale_light   | :cloud    => "A pale light! A long cloud, with a silver lining."
+  :pale_light   | :streaks  => "A pale light! There must be streaks of snow cloud."
+  :draft        | :birds    => "An icy draft, and birds soaring on it!"
+  :golden_light | :sky      => "A golden glow! Open sky at last."
+  :golden_light | :cloud    => "A golden glow! Surely it's gilding a cloud."
+  :golden_light | :streaks  => "A golden glow! Those must be streaks of cloud, all lit up."
+  :apples       | :birds    => "The scent of apples. That will bring the birds!"
+  :warmth       | _         => "Warmth! That must be the sun."
+  :sloshing     | _         => "Sloshing! That must be the sea."
+  :singing      | _         => "Someone is singing. A fishing village!"
+  :flapping     | _         => "Something flaps overhead. Sails!"
+  :grit         | _         => "White grit. Sand, and surely a palm tree!"
+  :beam         | _         => "A beam sweeps by. A lighthouse!"
+  :pale_light   | _         => "A pale light! That must be the moon."
+  :draft        | _         => "An icy draft, straight off the peaks!"
+  :flakes       | _         => "White flakes! Deep snow, and a cabin snug in it."
+  :whistle      | _         => "Water, steam and a whistle. A steamer on a lake!"
+  :pine         | _         => "The scent of pine. Trees!"
+  :carrot       | _         => "A carrot. There's only one explanation."
+  :golden_light | _         => "A golden glow! Sunshine at last."
+  :fluff        | _         => "Something soft and green. A meadow, with a fence to lean on!"
+  :apples       | _         => "The scent of apples. Fruit trees!"
+  :trickle      | _         => "A trickle of water. A duck pond!"
+  :hum          | _         => "A steady hum. Bees!"
+  :straw        | _         => "Straw! It's only a scarecrow."
 }
 
 // What the ink makes of it.
-table truth(clue: Clue) -> Str {
-  :warmth       => "The sun is a dryer door."
-  :sloshing     => "The surf is suds."
-  :singing      => "The village is soap on shelves."
-  :flapping     => "The sails are sheets."
-  :grit         => "The palm is a mop."
-  :beam         => "The lighthouse is a guard, holding a sock."
-  :pale_light   => "The moon is a clock."
-  :draft        => "The mountains are mountains of washing."
-  :flakes       => "The cabin is a washing machine."
-  :whistle      => "The steamer is an iron."
-  :pine         => "The pines are coats, and pine fresh."
-  :carrot       => "The snowman is a guard, who has dropped his lunch."
-  :golden_light => "The sun is a light bulb."
-  :fluff        => "The grass was lint, and the fence is a radiator."
-  :apples       => "The trees are washing machines."
-  :trickle      => "The pond is a tub, and the duck is rubber."
-  :hum          => "The hives are towels."
-  :straw        => "The scarecrow is a guard. It's the same sock."
+table truth(clue: Clue, part: Part) -> Str {
+  _             | :sky      => "The sky is the back wall."
+  _             | :cloud    => "The cloud is a sign."
+  _             | :streaks  => "The streaks are prison stripes."
+  _             | :birds    => "The birds are coat hangers."
+  _             | :starfish => "The starfish is a rubber glove."
+  :warmth       | _         => "The sun is a dryer door."
+  :sloshing     | _         => "The surf is suds."
+  :singing      | _         => "The village is soap on shelves."
+  :flapping     | _         => "The sails are sheets."
+  :grit         | _         => "The palm is a mop."
+  :beam         | _         => "The lighthouse is a guard, holding a sock."
+  :pale_light   | _         => "The moon is a clock."
+  :draft        | _         => "The mountains are mountains of washing."
+  :flakes       | _         => "The cabin is a washing machine."
+  :whistle      | _         => "The steamer is an iron."
+  :pine         | _         => "The pines are coats, and pine fresh."
+  :carrot       | _         => "The snowman is a guard, who has dropped his lunch."
+  :golden_light | _         => "The sun is a light bulb."
+  :fluff        | _         => "The grass was lint, and the fence is a radiator."
+  :apples       | _         => "The trees are washing machines."
+  :trickle      | _         => "The pond is a tub, and the duck is rubber."
+  :hum          | _         => "The hives are towels."
+  :straw        | _         => "The scarecrow is a guard. It's the same sock."
 }

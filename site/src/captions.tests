@@ -4,7 +4,7 @@ import ./mountains/layout as mountains
 import ./orchard/layout as orchard
 import ./overhead { Overhead }
 import ./playhead { Playhead }
-import ./schedule { ending, first_scoop, last_ink, meeting }
+import ./schedule { breakthrough, ending, first_scoop, last_ink, meeting }
 import ./seeds { sample_seeds }
 import ./sky { Sky }
 import ./trace
@@ -245,7 +245,7 @@ const sky_guesses: List<(Text, Text, Text)> = [
   (
     "A golden glow! Open sky at last.",
     "A golden glow! Surely it's gilding a cloud.",
-    "A golden glow! Streaks of cloud, all lit up.",
+    "A golden glow! Those must be streaks of cloud, all lit up.",
   ),
 ]
 
@@ -260,7 +260,12 @@ const bird_guesses: List<(Text, Text, Time)> = [
 fn lesser_puns(picture: Picture) -> List<(Pun, Time)> {
   (_, overhead) = heavens(picture.seed)
   (label, (sky, cloud, streaks)) = (picture.clues[0].label, sky_guesses[picture.seed % 3])
-  streak = overhead.uniforms.point(-6, -4)
+
+  // The sky shows between a streak's strokes, so this is the middle of one.
+  streak = picture.strokes
+      .map(stroke => stroke.at)
+      .last_where(at => (at - overhead.uniforms.point(-6, -4)).length() < 0.6)
+    else panic("there's paint here")
   var all: List<(Pun, Time)> = [
     (Pun { at: overhead.window.at, label, hoped: sky, found: "The sky is the back wall." }, 72_001),
     (Pun { at: overhead.sign.at, label, hoped: cloud, found: "The cloud is a sign." }, 84_001),

@@ -2,7 +2,7 @@
 import ./schedule { HopeNumber, Turn, sign_turn }
 
 // A hope is mostly its `main` figure, and any lesser ones share that figure's clue.
-pub type Part = main | cloud
+pub type Part = main | sky | cloud | streaks | birds | starfish
 
 pub data Figure { hope: HopeNumber, part: Part }
 

@@ -24,7 +24,7 @@ pub fn Hope.from(clue: Clue, seed: Int, imagine: fn(edit Hope)) -> Hope {
 
 // All that `imagine` adds belongs to this lesser figure, and not to the hope's main one.
 pub fn Hope.add_part(edit self, part: Part, imagine: fn(edit Hope)) {
-  @pen.part = part
+  (@paint.part, @pen.part) = (part, part)
   imagine(edit self)
-  @pen.part = :main
+  (@paint.part, @pen.part) = (:main, :main)
 }

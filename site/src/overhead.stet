@@ -31,7 +31,7 @@ pub fn Overhead.add_clouds(self, edit hope: Hope) {
     draw_sign(edit cloud, @sign)
   })
 
-  add_uniforms(edit hope, @uniforms, @tint)
+  hope.add_part(:streaks, (edit streaks) => add_uniforms(edit streaks, @uniforms, @tint))
 }
 
 fn draw_window(edit hope: Hope, window: Place) {
@@ -122,8 +122,12 @@ fn paint_streaks(edit hope: Hope, garment: Place, tint: u32) {
 pub fn Overhead.add_birds(self, edit hope: Hope) {
   claim hope.pen.lines == old hope.pen.lines + 2
 
+  hope.add_part(:birds, (edit birds) => add_hangers(edit birds, @birds))
+}
+
+fn add_hangers(edit hope: Hope, flock: Place) {
   for x in [F32(-6), 6] {
-    bird = @birds.part(x, hope.dice.between(-2, 4), size: hope.dice.between(0.85, 1.1))
+    bird = flock.part(x, hope.dice.between(-2, 4), size: hope.dice.between(0.85, 1.1))
     for side in [F32(-1), 1] {
       wing = Place { ..bird, facing: side }
       hope.paint.follow(wing.path("3.4,0.9 5,2"), 0.24, srgb(0x5a6490))

@@ -1,6 +1,7 @@
 // Paint on a canvas, and the brushwork that fills a shape with it.
 import shading { Rgb, Vec2, direction, noise, rgb, saturate, srgb, vec2 }
 import ./dice { Dice }
+import ./figure { Part }
 import ./path { Path }
 import ./stroke { Stroke }
 
@@ -32,8 +33,13 @@ table Coat | size: F32 | coverage: F32 {
   touching | 0.32      | 0.8
 }
 
-// Strokes can only be added, since `add` is the one function that writes them.
-pub type Painting { pub readonly strokes: List<Stroke> = [], pub dice: Dice }
+// Strokes can only be added, since `add` is the one function that writes them. `part` is what's
+// being painted now.
+pub type Painting {
+  pub readonly strokes: List<Stroke> = [],
+  pub dice: Dice,
+  pub part: Part = :main,
+}
   // Every spoonful lands in the picture, since the middle of its stroke is on the canvas.
   claim every stroke in @strokes { 0 < stroke.at.x < width and 0 < stroke.at.y < height }
 
@@ -64,7 +70,7 @@ pub fn Painting.dab(
   tint = rgb(@dice.spread(variety), @dice.spread(variety * 0.6), @dice.spread(variety))
   mixed = color * (tint + 1 + @dice.spread(variety * 0.6))
   (bend, grain) = (@dice.spread(0.8), @dice.between(0, 90))
-  @add(Stroke { at, reach, radius, color: mixed, bend, grain })
+  @add(Stroke { at, reach, radius, color: mixed, bend, grain, part: @part })
 }
 
 // Paints along a line, in short strokes that overlap.

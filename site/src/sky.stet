@@ -28,9 +28,11 @@ fn Sky.flow(self, at: Vec2) -> F32 {
 
 // Paints the sky around its light. `tint` may change the color that it has at any point.
 pub fn Sky.paint(self, edit hope: Hope, tint: fn(Vec2, Rgb) -> Rgb) {
-  whole = origin.box(2, 2, width - 2, @horizon + 1)
-  disc = @light.circle(0, 0, @radius)
-  hope.paint.fill(whole, broad, at => tint(at, @color(at)), at => @flow(at), around: disc)
+  hope.add_part(:sky, (edit sky) => {
+    whole = origin.box(2, 2, width - 2, @horizon + 1)
+    disc = @light.circle(0, 0, @radius)
+    sky.paint.fill(whole, broad, at => tint(at, @color(at)), at => @flow(at), around: disc)
+  })
 }
 
 // The angle of a stroke that goes around `center`.

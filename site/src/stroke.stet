@@ -1,9 +1,19 @@
 // One brushstroke of thick paint, and how it looks.
 import shading { Quad, Rgb, Rgba, Vec2, abs, noise, smoothstep, vec2 }
+import ./figure { Part }
 
 // `reach` goes from the middle of the stroke to its tail, and `radius` is half of its width. `bend`
-// is how far it bows, in radii, and `grain` chooses the pattern of its bristles.
-pub data Stroke { at: Vec2, reach: Vec2, radius: F32, color: Rgb, bend: F32 = 0, grain: F32 = 0 }
+// is how far it bows, in radii, and `grain` chooses the pattern of its bristles. `part` is what
+// it depicts, within its hope.
+pub data Stroke {
+  at: Vec2,
+  reach: Vec2,
+  radius: F32,
+  color: Rgb,
+  bend: F32 = 0,
+  grain: F32 = 0,
+  part: Part,
+}
 
 const toward_light = vec2(-0.45, -0.9)
 

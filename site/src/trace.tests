@@ -16,11 +16,11 @@ test "each part of the harbor traces back to its own clue, once it has been pain
   ]
 
   for hope, part in parts {
-    expect hope_at(picture, part, breakthrough) == hope
-    expect hope_at(picture, part, meeting(hope)) != hope
+    expect figure_at(picture, part, breakthrough)?.hope == hope
+    expect figure_at(picture, part, meeting(hope))?.hope != hope
   }
 
-  expect hope_at(picture, vec2(80, 95), breakthrough) is none
+  expect figure_at(picture, vec2(80, 95), breakthrough) is none
 }
 
 test "a trail runs in the clue's color, from where he met it to the pointer" {
@@ -45,7 +45,7 @@ test "there's no hope in the stone floor, or past where the first stroke ran dry
   picture = Picture(6)
   first = picture.strokes[0]
   (at, time) = each((vec2(80, 80.3), breakthrough), (first.at + first.reach * 0.98, 6700))
-  expect hope_at(picture, at, time) is none
+  expect figure_at(picture, at, time) is none
 }
 
 test "pointing forgives a near miss, and no more" {
@@ -55,8 +55,8 @@ test "pointing forgives a near miss, and no more" {
   side = first.reach.normalize_or_zero().perpendicular()
   (near, far) =
     (first.at + side * (first.radius * 1.5), first.at + side * (first.radius * 1.5 + 0.6))
-  expect hope_at(picture, near, 6700) is none and hope_near(picture, near, 6700) == 0
-  expect hope_near(picture, far, 6700) is none
+  expect figure_at(picture, near, 6700) is none and figure_near(picture, near, 6700)?.hope == 0
+  expect figure_near(picture, far, 6700) is none
 }
 
 // ## A plain model of what the viewer sees
@@ -95,10 +95,10 @@ test "pointing names the hope whose paint shows there, and none where it's bare"
     at = vec2(F32(k % 40) * 4.11 - 0.15, F32(k / 40) * 3.33 + 0.4)
     parts = shares(picture, at, time)
     if parts.find_where(part => part > 0.9) is some(hope) {
-      expect hope_at(picture, at, time) == hope
+      expect figure_at(picture, at, time)?.hope == hope
       painted += 1
     } else if parts.sum() < 0.1 {
-      expect hope_at(picture, at, time) is none
+      expect figure_at(picture, at, time) is none
       bare += 1
     }
   }

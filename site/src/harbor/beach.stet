@@ -11,7 +11,8 @@ pub fn add(edit hope: Hope, layout: Layout) {
 
   paint_sand(edit hope, layout)
   x = if layout.palm.at.x < 50 { hope.dice.between(62, 85) } else { hope.dice.between(12, 38) }
-  add_starfish(edit hope, Place { at: vec2(x, 76), facing: hope.dice.facing() })
+  star = Place { at: vec2(x, 76), facing: hope.dice.facing() }
+  hope.add_part(:starfish, (edit starfish) => add_starfish(edit starfish, star))
   paint_palm(edit hope, layout.palm)
   draw_mop(edit hope, layout.palm)
 }
