@@ -30,6 +30,16 @@ fn first_seed() -> u32 {
   u32.of(asked) else u32(Random.below(3000) * 3)
 }
 
+// The address names the seed that's showing, whichever of the two has changed.
+task keep_address {
+  restart on @seed, router.query("seed")
+
+  if router.query("seed") == "{@seed}" { return }
+  fragment = router.fragment()
+  to: Href = if fragment.is_empty() { "?seed={@seed}" } else { "?seed={@seed}#{fragment}" }
+  router.replace(router.with_current_query(to))
+}
+
 pub fn advance(elapsed_ms: u16) { @playhead.advance(elapsed_ms) }
 
 pub fn scrub_to(time: Int) { @playhead.scrub_to(time) }
