@@ -87,3 +87,12 @@ test "the rest of the address is kept" {
   tab.press("n")
   expect tab.address() == "/?seed=31&from=mail#top"
 }
+
+test "going back over a fragment doesn't bring back an old seed's address" {
+  set_time_limit(2m)
+  tab = open_playing("/?seed=30")
+  tab.visit("/?seed=30#top")
+  tab.press("n")
+  tab.back()
+  expect tab.address() == "/?seed=31" and tab.value("Seed") == "31"
+}
