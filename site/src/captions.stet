@@ -8,6 +8,19 @@ import ./schedule { Time, beat_at, sign_turn, turn_at }
 import ./trace { figure_near }
 
 pub fn narration(picture: Picture, time: Time) -> Text {
+  claim every hope, clue in picture.clues {
+    if 72_001 + hope * 2000 <= time <= 74_000 + hope * 2000 { result == truth(clue, :main) }
+  }
+
+  claim if 84_001 <= time < 88_000 { result == "It's the prison laundry." }
+
+  // Nothing is given away before he breaks through.
+  claim every clue: Clue {
+    every part: Part {
+      if time <= 72_000 { result != truth(clue, part) }
+    }
+  }
+
   match beat_at(time).act {
     :arriving => "One prisoner, one spoon, and a good feeling about this tunnel."
     :noticing(hope) | :digging(hope) => guess(picture.clues[hope], :main)
@@ -29,6 +42,16 @@ fn next_place(seed: u32) -> Str {
 
 // What's said of the paint at a point, if there is any.
 pub fn remark(picture: Picture, pointer: Vec2?, time: Time) -> Text? {
+  claim if pointer is some(at) and figure_near(picture, at, time) is some(found) {
+    hoped = guess(picture.clues[found.hope], found.part)
+    first_ink = if found.part == :cloud { 84_001 } else { 72_001 + found.hope * 2000 }
+    if time < first_ink {
+      result == hoped
+    } else {
+      result == "{hoped} {truth(picture.clues[found.hope], found.part)}"
+    }
+  }
+
   figure = try figure_near(picture, try pointer, time)
   (clue, part) = (picture.clues[figure.hope], figure.part)
   is_unmasked = turn_at(time) is some(turn) and turn >= figure.turn()

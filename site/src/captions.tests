@@ -317,3 +317,9 @@ test "nothing far from the sun, the moon or a lesser figure is called by its nam
     }
   }
 }
+
+test "none of his guesses has a truth in it, or mentions the laundry" {
+  truths = Clue.all.flat_map(clue => Part.all.map(part => truth(clue, part)))
+  said = guess(each(Clue.all), each(Part.all))
+  expect not said.contains("laundry") and not truths.any(found => said.contains(found))
+}
