@@ -373,7 +373,7 @@ test "pointing lifts the ink nearby, and leads back to the clue" {
   expect caption(viewer.tab) == "Warmth! That must be the sun. The sun is a dryer door."
 }
 
-test "the starfish, a bird and the cloud have their own truths, and trails to the clues they share" {
+test "the starfish, a bird and the cloud have their own truths, and trails to a shared clue" {
   set_time_limit(4m)
   viewer = Viewer(30, 85_000)
   for (at, truth, clue) in [
