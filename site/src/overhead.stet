@@ -10,9 +10,22 @@ import ./sky { circling, soft_box }
 // `tint` is the color that the light gives to the clouds.
 pub data Overhead { window: Place, sign: Place, uniforms: Place, birds: Place, tint: u32 }
 
+// The room that the window, the sign, the uniforms and the birds each need.
+const widths: List<F32> = [22, 44, 46, 24]
+
 pub fn Overhead.new(edit dice: Dice, tint: u32) -> Overhead {
-  places = dice.arrange([22, 44, 46, 24], 4, width - 4)
-    .map(x => Place { at: vec2(x, dice.between(8.5, 10)) })
+  middles = dice.arrange(widths, 4, width - 4)
+  Overhead.at(middles, edit dice, tint)
+}
+
+// Leaves a gap for something else to hang through, and also returns the middle of that.
+pub fn Overhead.with_gap(edit dice: Dice, tint: u32) -> (Overhead, F32) {
+  middles = dice.arrange(widths + [7], 4, width - 4)
+  (Overhead.at(middles[..4], edit dice, tint), middles[4])
+}
+
+fn Overhead.at(middles: [F32], edit dice: Dice, tint: u32) -> Overhead {
+  places = middles.map(x => Place { at: vec2(x, dice.between(8.5, 10)) })
   uniforms = Place { ..places[2], facing: dice.facing() }
   Overhead { window: places[0], sign: places[1], uniforms, birds: places[3], tint }
 }

@@ -48,22 +48,32 @@ pub data Layout {
 pub fn Layout.new(seed: Int) -> Layout {
   var dice = Dice(seed, 0)
   (palette, horizon) = (dice.pick([spring, summer, autumn]), dice.between(48, 51))
-  far = guard.arrange(edit dice, [29, 29, 29, 31, 35])
+  (far, overhead, cord) = arrange_back(edit dice, palette)
   near = dice.arrange([44, 38], 4, far[4] - 22)
   trees = far[..3].map(x => {
     size = dice.between(0.86, 1)
     Place { at: vec2(x, horizon - 12.5 * size), size }
   })
 
-  sun = Place { at: vec2(far[3] + dice.spread(5), 25) }
+  sun = Place { at: vec2(cord, 25) }
   Layout {
     palette,
     sky: Sky { colors: palette.sky, glow: 0xfff2b0, horizon, light: sun, radius: 4.6 },
-    overhead: Overhead(edit dice, palette.streak),
+    overhead,
     trees,
     fence: Place { at: vec2(far[3], horizon + 3), facing: dice.facing() },
     pond: Place { at: vec2(near[0], dice.between(63, 65)), facing: dice.facing() },
     hives: Place { at: vec2(near[1], dice.between(74, 77)) },
     scarecrow: Place { at: vec2(far[4] + 1.5, 74), size: dice.between(0.95, 1.04), facing: -1 },
+  }
+}
+
+// The middles of the three trees, the fence and the guard, what's over them, and where the bulb's
+// cord is. That needs a gap overhead, and the bulb needs nothing taller than the fence under it.
+fn arrange_back(edit dice: Dice, palette: Palette) -> (List<F32>, Overhead, F32) {
+  loop {
+    far = guard.arrange(edit dice, [29, 29, 29, 31, 35])
+    (overhead, cord) = Overhead.with_gap(edit dice, palette.streak)
+    if [0, 1, 2, 4].all(tall => (far[tall] - cord).abs() > 21) { return (far, overhead, cord) }
   }
 }

@@ -1,0 +1,59 @@
+// The laundry can be read, since its things keep out of each other's way.
+import shading { vec2 }
+import ./hope { Hope }
+import ./ink { Dash }
+import ./orchard/layout as orchard_layout
+import ./orchard/orchard
+import ./path { Path, origin }
+
+fn dashes_in(ink: [Dash], area: Path) -> Int { ink.count(dash => area.depth(dash.from) > 0) }
+
+// ## The bulb's cord
+
+// From just under the room's outline down to the bulb's glass, and this far to either side.
+fn around_cord(seed: u32, reach: F32) -> Path {
+  bulb = orchard_layout.Layout(seed).sky.light.at
+  origin.box(bulb.x - reach, 1.3, bulb.x + reach, bulb.y - 8.6)
+}
+
+fn expect_clear_cord(seed: u32) {
+  (scene, layout) = (orchard.scene(seed), orchard_layout.Layout(seed))
+
+  // The first hope has the cord itself, and its sign would hide a part of that.
+  clouds = Hope.from(:golden_light, seed, (edit hope) => layout.overhead.add_clouds(edit hope))
+  expect dashes_in(clouds.pen.dashes(), around_cord(seed, 3)) == 0
+  for hope in scene.hopes[1..] {
+    expect dashes_in(hope.pen.dashes(), around_cord(seed, 3)) == 0
+  }
+
+  ink = scene.hopes[0].pen.dashes()
+  for y in 2..16 {
+    expect ink.any(dash => (dash.from - vec2(layout.sky.light.at.x, F32(y))).length() < 0.5)
+  }
+}
+
+test "the bulb's cord is whole, and no other ink comes near it" {
+  set_time_limit(3m)
+  expect_clear_cord(u32(each(0..8) * 3 + 32))
+}
+
+test "in any other orchard, the bulb's cord is clear too" (seed: u32) {
+  set_time_limit(3m)
+  expect_clear_cord(min(seed, 4_294_967_294) / 3 * 3 + 2)
+}
+
+test "in each common orchard, the cord hangs between the things overhead, and the bulb is free" {
+  for seed in 2..9000 by 3 {
+    orchard_layout.Layout { sky, overhead, trees, scarecrow, .. } = orchard_layout.Layout(seed)
+    for (thing, half_width) in [
+      (overhead.window, F32(9.4)),
+      (overhead.sign, F32(18)),
+      (overhead.uniforms, F32(23)),
+      (overhead.birds, F32(11.8)),
+    ] {
+      expect (thing.at.x - sky.light.at.x).abs() > half_width + 3
+    }
+
+    expect (trees + [scarecrow]).all(figure => (figure.at.x - sky.light.at.x).abs() > 20)
+  }
+}
