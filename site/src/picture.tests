@@ -69,7 +69,7 @@ fn fingerprints(seed: u32) -> (u32, u32) {
 test "a seed keeps its paint and its finished ink, to the bit, from one version to the next" {
   set_time_limit(2m)
   expect fingerprints(30) == (3_275_233_963, 1_771_957_625)
-  expect fingerprints(31) == (2_328_082_050, 1_427_445_691)
+  expect fingerprints(31) == (3_158_873_606, 2_249_025_483)
   expect fingerprints(32) == (201_710_200, 1_670_420_903)
   expect fingerprints(4_294_967_295) == (3_405_230_687, 2_637_132_592)
 }

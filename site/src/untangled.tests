@@ -2,6 +2,8 @@
 import shading { vec2 }
 import ./hope { Hope }
 import ./ink { Dash }
+import ./mountains/layout as mountains_layout
+import ./mountains/mountains
 import ./orchard/layout as orchard_layout
 import ./orchard/orchard
 import ./path { Path, origin }
@@ -56,4 +58,33 @@ test "in each common orchard, the cord hangs between the things overhead, and th
 
     expect (trees + [scarecrow]).all(figure => (figure.at.x - sky.light.at.x).abs() > 20)
   }
+}
+
+// ## The carts
+
+fn expect_clear_carts(seed: u32) {
+  (scene, layout) = (mountains.scene(seed), mountains_layout.Layout(seed))
+
+  // The hangers are inked with the carts, but are all above them.
+  carts = scene.hopes[1].pen.dashes().filter(dash => dash.from.y > 17)
+  lowest = carts.map(dash => dash.from.y).max() else panic("there are carts")
+  for hope in scene.hopes[2..5] {
+    expect hope.pen.dashes().all(dash => dash.from.y > lowest + 1)
+  }
+
+  // His cap and face are in this box, with room to spare. Only the edge of the floor passes behind.
+  head = layout.snowman.box(-9, -43, 9, -27)
+  expect dashes_in(carts, head) == 0
+  expect scene.hopes[0].pen.dashes()
+    .all(dash => head.depth(dash.from) < 0 or dash.from.y > layout.sky.horizon - 0.5)
+}
+
+test "the nearer figures stay below the carts' wheels, and the guard's head stands clear" {
+  set_time_limit(3m)
+  expect_clear_carts(each(List.filled_by(8, k => u32(k * 3 + 31)) + [196_606]))
+}
+
+test "in any other mountains, the carts and the guard's head are clear too" (seed: u32) {
+  set_time_limit(3m)
+  expect_clear_carts(min(seed, 4_294_967_294) / 3 * 3 + 1)
 }

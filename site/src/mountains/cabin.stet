@@ -31,7 +31,7 @@ pub fn add(edit hope: Hope, layout: Layout) {
     cabin.box(5, -26, 10.4, -18.5).then(cabin.path("5,-22 Q 7.7,-25.4 10.4,-22 Q 7.7,-19 5,-22")),
     nib: :regular,
   )
-  suds.draw_bubbles(edit hope, cabin.point(7.7, -29) - vec2(4, 0), 4)
+  suds.draw_bubbles(edit hope, cabin.point(-4, -20.5) - vec2(4, 0), 4)
 }
 
 // The origin is in the middle of its round window.

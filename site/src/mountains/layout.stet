@@ -1,9 +1,7 @@
 // Where a seed puts the parts of the mountains, and the hour that it paints them at.
 import shading { vec2 }
 import ../dice { Dice }
-import ../laundry/guard
 import ../overhead { Overhead }
-import ../painting { width }
 import ../path { Place }
 import ../sky { Sky }
 
@@ -49,11 +47,20 @@ pub fn Layout.new(seed: Int) -> Layout {
   claim result.peaks.size == 3
 
   var dice = Dice(seed, 0)
-  (palette, horizon) = (dice.pick([dusk, dawn, aurora]), dice.between(47, 49))
-  far = dice.arrange([44, 44, 44, 16], 2, width - 2)
-  near = guard.arrange(edit dice, [27, 50, 38, 34])
+  (palette, horizon) = (dice.pick([dusk, dawn, aurora]), dice.between(44, 45.5))
+
+  // The carts stop short of the guard, so that there's bare wall behind his head. The other near
+  // figures stay below the carts' wheels.
+  snowman = Place {
+    at: vec2(dice.between(144, 146), 75),
+    size: dice.between(0.95, 1.05),
+    facing: -1,
+  }
+
+  far = dice.arrange([38, 38, 38, 15], 2, snowman.at.x - 10)
+  near = dice.arrange([27, 50, 38], 3, snowman.at.x - 23)
   peaks = far[..3].sorted().map(x => {
-    size = dice.between(0.8, 1.04)
+    size = dice.between(0.8, 0.9)
     Place {
       at: vec2(x, horizon + 1 - peak_height * size),
       size,
@@ -67,9 +74,9 @@ pub fn Layout.new(seed: Int) -> Layout {
     sky: Sky { colors: palette.sky, glow: 0xc4d4f0, horizon, light: moon, radius: 6 },
     overhead: Overhead(edit dice, palette.streak),
     peaks,
-    cabin: Place { at: vec2(near[0], dice.between(60, 64)), size: 0.72, facing: dice.facing() },
+    cabin: Place { at: vec2(near[0], dice.between(66.3, 67.3)), size: 0.72, facing: dice.facing() },
     lake: Place { at: vec2(near[1], dice.between(61, 63)), facing: dice.facing() },
-    pines: Place { at: vec2(near[2], dice.between(71, 74)) },
-    snowman: Place { at: vec2(near[3] + 6, 75), size: dice.between(0.95, 1.05), facing: -1 },
+    pines: Place { at: vec2(near[2], dice.between(75, 76.5)), size: dice.between(0.9, 0.97) },
+    snowman,
   }
 }

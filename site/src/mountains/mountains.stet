@@ -9,7 +9,7 @@ import ./pines
 import ./snowman
 
 pub fn scene(seed: Int) -> Scene {
-  claim result.line_count() == 71
+  claim result.line_count() == 68
 
   layout = Layout(seed)
   hopes = [

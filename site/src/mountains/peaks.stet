@@ -1,22 +1,23 @@
 // Snowy peaks, which are heaps of whites in laundry carts.
-import shading { Rgb, Vec2, abs, mix, sin, smoothstep, srgb, vec2 }
+import math { tau }
+import shading { Rgb, Vec2, abs, direction, mix, sin, smoothstep, srgb, vec2 }
 import ../hope { Hope }
-import ../painting { Brush, ramp, wander, width }
+import ../painting { Brush, fine, ramp, wander, width }
 import ../path { Path, Place, traced }
 import ./layout { Layout, Palette, peak_height }
 
-const snow_line: F32 = 20
+const snow_line: F32 = 16
 
 pub fn add(edit hope: Hope, layout: Layout) {
-  claim hope.pen.lines == old hope.pen.lines + 5 * layout.peaks.size + 2
+  claim hope.pen.lines == old hope.pen.lines + 4 * layout.peaks.size + 2
 
   paint_far_range(edit hope, layout)
   for number, peak in layout.peaks {
-    invariant hope.pen.lines == old hope.pen.lines + 5 * number
+    invariant hope.pen.lines == old hope.pen.lines + 4 * number
 
     paint_peak(edit hope, peak, layout.palette)
-    draw_cart(edit hope, peak)
     draw_heap(edit hope, peak)
+    draw_cart(edit hope, peak)
   }
 
   layout.overhead.add_birds(edit hope)
@@ -50,8 +51,14 @@ fn paint_peak(edit hope: Hope, peak: Place, palette: Palette) {
   )
 
   // These boulders are the cart's wheels.
-  for x in [F32(-13), 13] {
-    hope.paint.block(peak.oval(x, peak_height - 0.6, 2.4, 1.6), srgb(palette.rock[0]))
+  for x in [F32(-10), 10] {
+    boulder = Place { ..peak.part(x, 27), facing: hope.dice.facing() }
+    hope.paint.fill(
+      boulder.path("-5,3 -2.8,-1.4 -0.6,-2.8 2.4,-1.6 3.2,1 6,3"),
+      fine,
+      at => ramp(palette.rock, (peak.local(at).x - x) * 0.09 + wander(at, 1.5, 2) * 0.2) * 0.85,
+      at => (at.x - boulder.at.x) * 0.3,
+    )
   }
 }
 
@@ -68,31 +75,30 @@ fn slope_color(at: Vec2, shift: F32, palette: Palette) -> Rgb {
   }
 }
 
-fn draw_cart(edit hope: Hope, peak: Place) {
-  hope.pen.cover(
-    peak.path("-20,20 20,20 18,29 15,29 15,32 11,32 11,29 -11,29 -11,32 -15,32 -15,29 -18,29")
-  )
-  var cart = peak.path("-20,21.2 -20,19.6 20,19.6 20,21.2 Z -18,28")
-  for x in [F32(-13), 13] { cart = cart.then(peak.circle(x, peak_height, 2)) }
-  hope.pen.line(cart.then(peak.path("18,28 20,21.2")), nib: :bold)
-}
-
 // Each lump of the heap's edge runs on inward, as a fold.
 fn draw_heap(edit hope: Hope, peak: Place) {
-  left = "-19,19.6 Q -20,15.4 -14,14.6 -11,15.4 -14,14.6 Q -14,9.6 -8.6,9.6 -6,10.6 -8.6,9.6"
-  top = "Q -9,4.6 -4,4.6 -1,5.4 -4,4.6 Q -3.6,-1 0.6,-0.4 Q 4.6,0 4.6,4.4 2.6,5.6 4.6,4.4"
-  right = "Q 9.6,5 9.6,10 Q 15,10.4 14.6,15 11.6,16.4 14.6,15 Q 19.6,15.4 19,19.6"
+  left = "-14.6,15.6 Q -14.4,10.4 -9,10.4 -7,11.2 -9,10.4 Q -9,4.6 -4,4.6"
+  top = "Q -3.6,-1 0.6,-0.4 Q 4.6,0 4.6,4.4"
+  right = "Q 9.6,4.6 9.4,10.2 8,11.2 9.4,10.2 Q 14.4,10.4 14.6,15.6"
   hope.pen.outline(peak.path("{left} {top} {right}"), nib: :regular)
 
-  shirt = "1.6,7 Q 2.6,9.4 4.8,7.8 Q 8,8.6 10.4,12.6 8.4,13.8 7,12.2 Q 6,15 6.6,18.2"
-  tail = "Q 2.4,18.8 -1.6,16.6 Q 0,14 -0.4,11 -2.4,12.2 -3.8,10.2 Q -1.6,7.4 1.6,7"
-  hope.pen.outline(peak.path("{shirt} {tail}"), nib: :regular)
-  trousers = "-10.6,14.6 -10.2,13.2 -4.8,13.6 -4.4,15 Z Q -13,19 -12.4,26 -9.4,26 Q -9.4,21 -7.8,18"
-  hope.pen.outline(
-    peak.path("{trousers} Q -6.6,21 -6.8,24.6 -3.8,24.6 Q -3,19 -4.4,15"),
-    nib: :regular,
-  )
-  sock = "10,20.6 10,18.8 12.4,18.8 12.4,20.6 Z 10,24.6"
-    + " Q 10,26 12,26 14.6,26 Q 16,24.4 12.4,23.6 12.4,20.6"
-  hope.pen.outline(peak.path(sock), nib: :regular)
+  shirt = "-1.6,5.6 Q 0,7.6 1.8,5.8 Q 5,6.4 6.8,9 5,10.4 3.6,9.2 3.6,13.8"
+  hope.pen.line(peak.path("{shirt} Q 0,14.4 -3.8,13.4 -3.4,9 -5,10 -6.6,8.4 Q -4.6,6 -1.6,5.6"))
+}
+
+// It stands on the line where the wall meets the floor, and nothing is drawn across its side.
+fn draw_cart(edit hope: Hope, peak: Place) {
+  hope.pen.cover(peak.path("-16,15.6 16,15.6 14,24.4 -14,24.4"))
+  rim = "-16,17.2 -16,15.6 16,15.6 16,17.2 -16,17.2"
+  handle = "-15.6,17.2 -16,15.6 -17.4,9.6 -20,9.6"
+  hope.pen.line(peak.path("{rim} 15.6,17.2 14,24.4 -14,24.4 {handle}"), nib: :bold)
+
+  // The pen goes from one wheel to the other along the cart's bottom edge.
+  (back, front) = (peak.part(-10, 26.6), peak.part(10, 26.6))
+  hope.pen.line(caster(back).then(caster(front)), nib: :bold)
+}
+
+fn caster(hub: Place) -> Path {
+  wheel = traced(30, t => hub.at + direction((t - 0.25) * tau) * (2.2 * hub.size))
+  hub.path("0,-2.2 0,0").then(wheel)
 }
