@@ -95,6 +95,7 @@ table guess(clue: Clue, part: Part) -> Str {
   :trickle      | _         => "A trickle of water. A duck pond!"
   :hum          | _         => "A steady hum. Bees!"
   :straw        | _         => "Straw! It's only a scarecrow."
+  :clatter      | _         => "A clatter of machinery. A crane, on a jetty!"
 }
 
 // What the ink makes of it.
@@ -122,4 +123,5 @@ table truth(clue: Clue, part: Part) -> Str {
   :trickle      | _         => "The pond is a tub, and the duck is rubber."
   :hum          | _         => "The hives are towels."
   :straw        | _         => "The scarecrow is a guard. It's the same sock."
+  :clatter      | _         => "The crane is a sewing machine."
 }

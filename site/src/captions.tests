@@ -5,7 +5,7 @@ import ./orchard/layout as orchard
 import ./overhead { Overhead }
 import ./playhead { Playhead }
 import ./schedule { breakthrough, ending, first_scoop, last_ink, meeting }
-import ./seeds { sample_seeds }
+import ./seeds { is_new, sample_seeds }
 import ./sky { Sky }
 import ./trace
 import ./underground/fixtures { opening }
@@ -153,12 +153,31 @@ fn orchard_puns(layout: orchard.Layout) -> List<Pun> {
   ]
 }
 
+// These take the third, fourth and fifth places.
+fn new_harbor_puns(layout: harbor.Layout) -> List<Pun> {
+  [
+    Pun {
+      at: layout.crane.point(6, -25),
+      label: "Clatter",
+      hoped: "A clatter of machinery. A crane, on a jetty!",
+      found: "The crane is a sewing machine.",
+    },
+  ]
+}
+
 fn puns(seed: u32) -> List<Pun> {
-  match seed % 3 {
-    0 => harbor_puns(harbor.Layout(seed))
-    1 => mountains_puns(mountains.Layout(seed))
-    else => orchard_puns(orchard.Layout(seed))
+  (old_puns, new_puns) = match seed % 3 {
+    0 => (harbor_puns(harbor.Layout(seed)), new_harbor_puns(harbor.Layout(seed)))
+    1 => (mountains_puns(mountains.Layout(seed)), List<Pun>())
+    else => (orchard_puns(orchard.Layout(seed)), List<Pun>())
   }
+
+  var all = old_puns
+  for k, pun in new_puns {
+    if is_new(seed, ["third", "fourth", "fifth"][k]) { all[k + 2] = pun }
+  }
+
+  all
 }
 
 // It's tried on both sides of the start of every turn.

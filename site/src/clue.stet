@@ -1,8 +1,22 @@
 // What he meets underground. A clue is a `sign` of some color, which reaches him from the room
 // above through a `fixture`.
 pub type Fixture = pipe | grate | crack
-pub type Sign = waves | drips | notes | grains | rag | light | gusts | steam | carrot | buzz | wisps
 
+pub type Sign =
+  | waves
+  | drips
+  | notes
+  | grains
+  | rag
+  | light
+  | gusts
+  | steam
+  | carrot
+  | buzz
+  | wisps
+  | stars
+
+// A clue's row chooses its figure's dice, so a new one goes at the end.
 pub table Clue | label: Str    | fixture: Fixture | sign: Sign | color: u32 {
   warmth       | "Warmth"      | :pipe            | :waves     | 0xff8a3a
   sloshing     | "Sloshing"    | :pipe            | :drips     | 0x5cc4ee
@@ -22,4 +36,5 @@ pub table Clue | label: Str    | fixture: Fixture | sign: Sign | color: u32 {
   trickle      | "A trickle"   | :pipe            | :drips     | 0x5cc4ee
   hum          | "A hum"       | :pipe            | :buzz      | 0xf0c040
   straw        | "Straw"       | :crack           | :wisps     | 0xffdc70
+  clatter      | "Clatter"     | :grate           | :stars     | 0xffc860
 }

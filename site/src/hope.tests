@@ -9,5 +9,5 @@ test "every seed gives every hope its own dice, for its shapes and for its paint
     }
   }
 
-  expect Set.of(rolls).size == 24 * 18 * 2
+  expect Set.of(rolls).size == 24 * Clue.all.size * 2
 }

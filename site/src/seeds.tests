@@ -3,3 +3,17 @@
 pub fn sample_seeds() -> List<u32> {
   [0, 8994, 2_147_483_645, 4_294_967_290].flat_map(first => List.filled_by(6, k => u32(first + k)))
 }
+
+// Whether a seed's third, fourth or fifth figure is the new one, copied from the ticket's table.
+pub fn is_new(seed: u32, figure: Str) -> Bool {
+  [
+    "fourth",
+    "third, fifth",
+    "",
+    "third, fourth, fifth",
+    "fifth",
+    "third, fourth",
+    "fourth, fifth",
+    "third",
+  ][seed % 24 / 3].contains(figure)
+}

@@ -1,6 +1,8 @@
 // A harbor, which is the laundry's wash house.
 import ../hope { Hope, Scene }
+import ../mix { Mix }
 import ./beach
+import ./crane
 import ./fleet
 import ./layout { Layout }
 import ./lighthouse
@@ -9,13 +11,17 @@ import ./sun
 import ./village
 
 pub fn scene(seed: Int) -> Scene {
-  claim result.line_count() == 66
+  claim 66 <= result.line_count() <= 69
 
-  layout = Layout(seed)
+  (layout, mix) = (Layout(seed), Mix(seed))
   hopes = [
     Hope.from(:warmth, seed, (edit hope) => sun.add(edit hope, layout)),
     Hope.from(:sloshing, seed, (edit hope) => sea.add(edit hope, layout)),
-    Hope.from(:singing, seed, (edit hope) => village.add(edit hope, layout.village)),
+    if mix.has_new_third {
+      Hope.from(:clatter, seed, (edit hope) => crane.add(edit hope, layout.crane))
+    } else {
+      Hope.from(:singing, seed, (edit hope) => village.add(edit hope, layout.village))
+    },
     Hope.from(:flapping, seed, (edit hope) => {
       fleet.add(edit hope, layout.fleet)
       layout.overhead.add_birds(edit hope)

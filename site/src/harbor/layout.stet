@@ -34,6 +34,7 @@ const morning = Palette {
   streak: 0xf78fb3,
 }
 
+// A new figure stands where the one that it replaces would have.
 pub data Layout {
   palette: Palette,
   sky: Sky,
@@ -43,6 +44,7 @@ pub data Layout {
   lighthouse: Place,
   palm: Place,
   tide: F32,
+  crane: Place,
 }
 
 pub fn Layout.new(seed: Int) -> Layout {
@@ -69,6 +71,11 @@ pub fn Layout.new(seed: Int) -> Layout {
       facing: sign(width / 2 - middles[3]),
     },
     tide: dice.between(0, 100),
+    crane: Place {
+      at: vec2(middles[2], horizon + 4),
+      size: dice.between(0.94, 1.04),
+      facing: sign(middles[2] - width / 2),
+    },
   }
 }
 

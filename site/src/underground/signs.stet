@@ -24,6 +24,7 @@ pub fn Source.blobs(self, sign: Sign) -> List<Blob> {
     :carrot => @carrot()
     :buzz => @buzz() + @sound()
     :wisps => @wisps()
+    :stars => @stars() + @sound()
   }
 }
 
@@ -181,4 +182,17 @@ fn Source.wisps(self) -> List<Blob> {
     half = direction(age * 3 + random(k) - 0.5) * 0.8
     Blob(at - half, at + half, 0.15, @color)
   })
+}
+
+// Sharp little noises, which burst one after another.
+fn Source.stars(self) -> List<Blob> {
+  var parts = List<Blob>()
+  for k, at in Place { at: @at }.path("-0.8,1.4 1.8,3.2 -0.4,5.2").points {
+    for ray in 0..3 {
+      half = direction(F32(ray) * pi / 3 + F32(k)) * (0.5 + @age(k, 3, 0.5) * 0.8)
+      parts.push(Blob(at - half, at + half, 0.17, @color))
+    }
+  }
+
+  parts
 }
