@@ -68,6 +68,7 @@ table guess(clue: Clue, part: Part) -> Str {
   :warmth       | :cloud    => "Warmth! Just the day for one long, lazy cloud."
   :warmth       | :streaks  => "Warmth! There must be streaks of summer cloud."
   :flapping     | :birds    => "Something flaps overhead. Birds!"
+  :thud         | :birds    => "A great, soft thud. That will have put up the birds!"
   :grit         | :starfish => "White grit. Sand, and surely a starfish!"
   :pale_light   | :sky      => "A pale light! That must be the wide winter sky."
   :pale_light   | :cloud    => "A pale light! A long cloud, with a silver lining."
@@ -96,6 +97,7 @@ table guess(clue: Clue, part: Part) -> Str {
   :hum          | _         => "A steady hum. Bees!"
   :straw        | _         => "Straw! It's only a scarecrow."
   :clatter      | _         => "A clatter of machinery. A crane, on a jetty!"
+  :thud         | _         => "A great, soft thud. Whales, slapping their tails!"
 }
 
 // What the ink makes of it.
@@ -124,4 +126,5 @@ table truth(clue: Clue, part: Part) -> Str {
   :hum          | _         => "The hives are towels."
   :straw        | _         => "The scarecrow is a guard. It's the same sock."
   :clatter      | _         => "The crane is a sewing machine."
+  :thud         | _         => "The whales are sacks of washing."
 }

@@ -162,6 +162,12 @@ fn new_harbor_puns(layout: harbor.Layout) -> List<Pun> {
       hoped: "A clatter of machinery. A crane, on a jetty!",
       found: "The crane is a sewing machine.",
     },
+    Pun {
+      at: layout.whales.point(-11, -9),
+      label: "A thud",
+      hoped: "A great, soft thud. Whales, slapping their tails!",
+      found: "The whales are sacks of washing.",
+    },
   ]
 }
 
@@ -268,12 +274,16 @@ const sky_guesses: List<(Text, Text, Text)> = [
   ),
 ]
 
-// The birds' clue in each dream, what he makes of it, and when its turn begins.
-const bird_guesses: List<(Text, Text, Time)> = [
-  ("Flapping", "Something flaps overhead. Birds!", 78_001),
-  ("A draft", "An icy draft, and birds soaring on it!", 74_001),
-  ("Apples", "The scent of apples. That will bring the birds!", 76_001),
-]
+// The birds' clue, what he makes of it, and when its turn begins.
+fn bird_guess(seed: u32) -> (Text, Text, Time) {
+  match seed % 3 {
+    0 if is_new(seed, "fourth") =>
+      ("A thud", "A great, soft thud. That will have put up the birds!", 78_001)
+    0 => ("Flapping", "Something flaps overhead. Birds!", 78_001)
+    1 => ("A draft", "An icy draft, and birds soaring on it!", 74_001)
+    else => ("Apples", "The scent of apples. That will bring the birds!", 76_001)
+  }
+}
 
 // Each comes with the time at which its ink begins.
 fn lesser_puns(picture: Picture) -> List<(Pun, Time)> {
@@ -293,7 +303,7 @@ fn lesser_puns(picture: Picture) -> List<(Pun, Time)> {
 
   // No layout says where a bird's body or a starfish's arm is, but each is a stroke of its own
   // size.
-  (bird_label, birds, birds_told_from) = bird_guesses[picture.seed % 3]
+  (bird_label, birds, birds_told_from) = bird_guess(picture.seed)
   for stroke in picture.strokes {
     if stroke.reach == vec2(0.2, 0.8) {
       found = "The birds are coat hangers."

@@ -15,6 +15,7 @@ pub type Sign =
   | buzz
   | wisps
   | stars
+  | shocks
 
 // A clue's row chooses its figure's dice, so a new one goes at the end.
 pub table Clue | label: Str    | fixture: Fixture | sign: Sign | color: u32 {
@@ -37,4 +38,5 @@ pub table Clue | label: Str    | fixture: Fixture | sign: Sign | color: u32 {
   hum          | "A hum"       | :pipe            | :buzz      | 0xf0c040
   straw        | "Straw"       | :crack           | :wisps     | 0xffdc70
   clatter      | "Clatter"     | :grate           | :stars     | 0xffc860
+  thud         | "A thud"      | :crack           | :shocks    | 0xb4a8ff
 }

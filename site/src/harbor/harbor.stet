@@ -9,6 +9,7 @@ import ./lighthouse
 import ./sea
 import ./sun
 import ./village
+import ./whales
 
 pub fn scene(seed: Int) -> Scene {
   claim 66 <= result.line_count() <= 69
@@ -22,10 +23,17 @@ pub fn scene(seed: Int) -> Scene {
     } else {
       Hope.from(:singing, seed, (edit hope) => village.add(edit hope, layout.village))
     },
-    Hope.from(:flapping, seed, (edit hope) => {
-      fleet.add(edit hope, layout.fleet)
-      layout.overhead.add_birds(edit hope)
-    }),
+    if mix.has_new_fourth {
+      Hope.from(:thud, seed, (edit hope) => {
+        whales.add(edit hope, layout.whales)
+        layout.overhead.add_birds(edit hope)
+      })
+    } else {
+      Hope.from(:flapping, seed, (edit hope) => {
+        fleet.add(edit hope, layout.fleet)
+        layout.overhead.add_birds(edit hope)
+      })
+    },
     Hope.from(:grit, seed, (edit hope) => beach.add(edit hope, layout)),
     Hope.from(:beam, seed, (edit hope) => lighthouse.add(edit hope, layout.lighthouse)),
   ]

@@ -45,6 +45,7 @@ pub data Layout {
   palm: Place,
   tide: F32,
   crane: Place,
+  whales: Place,
 }
 
 pub fn Layout.new(seed: Int) -> Layout {
@@ -76,6 +77,7 @@ pub fn Layout.new(seed: Int) -> Layout {
       size: dice.between(0.94, 1.04),
       facing: sign(middles[2] - width / 2),
     },
+    whales: Place { at: vec2(middles[1], horizon + dice.between(6, 8)), facing: dice.facing() },
   }
 }
 

@@ -25,6 +25,7 @@ pub fn Source.blobs(self, sign: Sign) -> List<Blob> {
     :buzz => @buzz() + @sound()
     :wisps => @wisps()
     :stars => @stars() + @sound()
+    :shocks => @shocks()
   }
 }
 
@@ -192,6 +193,20 @@ fn Source.stars(self) -> List<Blob> {
       half = direction(F32(ray) * pi / 3 + F32(k)) * (0.5 + @age(k, 3, 0.5) * 0.8)
       parts.push(Blob(at - half, at + half, 0.17, @color))
     }
+  }
+
+  parts
+}
+
+// Each blow from above spreads down the tunnel, and makes the loose earth jump.
+fn Source.shocks(self) -> List<Blob> {
+  var parts = List<Blob>()
+  for k in 0..3 {
+    age = @age(k, 3, 1.5)
+    front = Place { at: @at + vec2(0, 0.4 + age * 4), size: 1 + age }.path("-1.4,0 0,0.8 1.4,0")
+    parts.append(chain(front.points, 0.28, @color, opacity: saturate((1 - age) * 3)))
+    hop = sin(@age(0, 1, 0.5) * pi) * (0.5 + random(k))
+    parts.push(dot(@at + vec2(F32(k - 1) * 1.6, drop - 0.5 - hop), 0.32, @color))
   }
 
   parts
