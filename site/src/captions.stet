@@ -70,6 +70,7 @@ table guess(clue: Clue, part: Part) -> Str {
   :flapping     | :birds    => "Something flaps overhead. Birds!"
   :thud         | :birds    => "A great, soft thud. That will have put up the birds!"
   :grit         | :starfish => "White grit. Sand, and surely a starfish!"
+  :little_key   | :starfish => "A little key. Sand to lose it in, and surely a starfish!"
   :pale_light   | :sky      => "A pale light! That must be the wide winter sky."
   :pale_light   | :cloud    => "A pale light! A long cloud, with a silver lining."
   :pale_light   | :streaks  => "A pale light! There must be streaks of snow cloud."
@@ -98,6 +99,7 @@ table guess(clue: Clue, part: Part) -> Str {
   :straw        | _         => "Straw! It's only a scarecrow."
   :clatter      | _         => "A clatter of machinery. A crane, on a jetty!"
   :thud         | _         => "A great, soft thud. Whales, slapping their tails!"
+  :little_key   | _         => "A little key. Beach huts, on a stretch of sand!"
 }
 
 // What the ink makes of it.
@@ -127,4 +129,5 @@ table truth(clue: Clue, part: Part) -> Str {
   :straw        | _         => "The scarecrow is a guard. It's the same sock."
   :clatter      | _         => "The crane is a sewing machine."
   :thud         | _         => "The whales are sacks of washing."
+  :little_key   | _         => "The beach huts are lockers."
 }

@@ -168,6 +168,12 @@ fn new_harbor_puns(layout: harbor.Layout) -> List<Pun> {
       hoped: "A great, soft thud. Whales, slapping their tails!",
       found: "The whales are sacks of washing.",
     },
+    Pun {
+      at: layout.huts.point(0, -14),
+      label: "A key",
+      hoped: "A little key. Beach huts, on a stretch of sand!",
+      found: "The beach huts are lockers.",
+    },
   ]
 }
 
@@ -309,9 +315,14 @@ fn lesser_puns(picture: Picture) -> List<(Pun, Time)> {
       found = "The birds are coat hangers."
       all.push((Pun { at: stroke.at, label: bird_label, hoped: birds, found }, birds_told_from))
     } else if stroke.radius == 0.7 and stroke.color.g < stroke.color.r / 3 {
-      (hoped, found) =
-        ("White grit. Sand, and surely a starfish!", "The starfish is a rubber glove.")
-      all.push((Pun { at: stroke.at, label: "Grit", hoped, found }, 80_001))
+      (star_label, hoped) = if is_new(picture.seed, "fifth") {
+        ("A key", "A little key. Sand to lose it in, and surely a starfish!")
+      } else {
+        ("Grit", "White grit. Sand, and surely a starfish!")
+      }
+
+      found = "The starfish is a rubber glove."
+      all.push((Pun { at: stroke.at, label: star_label, hoped, found }, 80_001))
     }
   }
 

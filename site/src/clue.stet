@@ -16,6 +16,7 @@ pub type Sign =
   | wisps
   | stars
   | shocks
+  | door_key
 
 // A clue's row chooses its figure's dice, so a new one goes at the end.
 pub table Clue | label: Str    | fixture: Fixture | sign: Sign | color: u32 {
@@ -39,4 +40,5 @@ pub table Clue | label: Str    | fixture: Fixture | sign: Sign | color: u32 {
   straw        | "Straw"       | :crack           | :wisps     | 0xffdc70
   clatter      | "Clatter"     | :grate           | :stars     | 0xffc860
   thud         | "A thud"      | :crack           | :shocks    | 0xb4a8ff
+  little_key   | "A key"       | :crack           | :door_key  | 0xd8e4f0
 }

@@ -4,15 +4,17 @@ import ../mix { Mix }
 import ./beach
 import ./crane
 import ./fleet
+import ./huts
 import ./layout { Layout }
 import ./lighthouse
+import ./palm
 import ./sea
 import ./sun
 import ./village
 import ./whales
 
 pub fn scene(seed: Int) -> Scene {
-  claim 66 <= result.line_count() <= 69
+  claim 66 <= result.line_count() <= 71
 
   (layout, mix) = (Layout(seed), Mix(seed))
   hopes = [
@@ -34,7 +36,17 @@ pub fn scene(seed: Int) -> Scene {
         layout.overhead.add_birds(edit hope)
       })
     },
-    Hope.from(:grit, seed, (edit hope) => beach.add(edit hope, layout)),
+    if mix.has_new_fifth {
+      Hope.from(:little_key, seed, (edit hope) => {
+        beach.add(edit hope, layout)
+        huts.add(edit hope, layout.huts)
+      })
+    } else {
+      Hope.from(:grit, seed, (edit hope) => {
+        beach.add(edit hope, layout)
+        palm.add(edit hope, layout.palm)
+      })
+    },
     Hope.from(:beam, seed, (edit hope) => lighthouse.add(edit hope, layout.lighthouse)),
   ]
 

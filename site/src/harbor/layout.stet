@@ -2,6 +2,7 @@
 import shading { sign, sin, vec2 }
 import ../dice { Dice }
 import ../laundry/guard
+import ../mix { Mix }
 import ../overhead { Overhead }
 import ../painting { width }
 import ../path { Place }
@@ -46,13 +47,14 @@ pub data Layout {
   tide: F32,
   crane: Place,
   whales: Place,
+  huts: Place,
 }
 
 pub fn Layout.new(seed: Int) -> Layout {
   var dice = Dice(seed, 0)
   palette = dice.pick([noon, sunset, morning])
   (horizon, sun_size) = (dice.between(47, 51), dice.between(0.92, 1.04))
-  middles = guard.arrange(edit dice, [31 * sun_size, 52, 25, 13, 31])
+  middles = arrange(edit dice, sun_size, Mix(seed))
   sun = Place { at: vec2(middles[0], horizon - 13.5 * sun_size), size: sun_size }
 
   Layout {
@@ -78,6 +80,19 @@ pub fn Layout.new(seed: Int) -> Layout {
       facing: sign(middles[2] - width / 2),
     },
     whales: Place { at: vec2(middles[1], horizon + dice.between(6, 8)), facing: dice.facing() },
+    huts: Place {
+      at: vec2(middles[3].clamp(15, middles[4] - 29), 77.5),
+      size: dice.between(0.92, 1.02),
+    },
+  }
+}
+
+// The huts are wider than the palm. They're low enough to overlap only the farther figures' feet,
+// but have to keep off the left edge and the guard's sock, and there's no room for them beyond him.
+fn arrange(edit dice: Dice, sun_size: F32, mix: Mix) -> List<F32> {
+  loop {
+    middles = guard.arrange(edit dice, [31 * sun_size, 52, 25, 13, 31])
+    if not mix.has_new_fifth or middles[3] < middles[4] { return middles }
   }
 }
 

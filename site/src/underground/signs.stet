@@ -26,6 +26,7 @@ pub fn Source.blobs(self, sign: Sign) -> List<Blob> {
     :wisps => @wisps()
     :stars => @stars() + @sound()
     :shocks => @shocks()
+    :door_key => @door_key()
   }
 }
 
@@ -210,4 +211,11 @@ fn Source.shocks(self) -> List<Blob> {
   }
 
   parts
+}
+
+// It drops through the crack, and stands on end in the floor.
+fn Source.door_key(self) -> List<Blob> {
+  tip = Place { at: @at + vec2(0.4, saturate(@seconds * 1.4).powi(2) * (drop - 0.6)) }
+  blade = tip.path("0,-3 0,0 1.2,0 0,0 0,-1 1,-1")
+  chain(tip.circle(0, -4, 1).points, 0.26, @color) + chain(blade.points, 0.26, @color)
 }
