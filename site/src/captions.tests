@@ -2,11 +2,10 @@ import shading { vec2 }
 import ./harbor/layout as harbor
 import ./mountains/layout as mountains
 import ./orchard/layout as orchard
-import ./overhead { Overhead }
 import ./playhead { Playhead }
+import ./scenes { heavens }
 import ./schedule { breakthrough, ending, first_scoop, last_ink, meeting }
 import ./seeds { is_new, sample_seeds }
-import ./sky { Sky }
 import ./trace
 import ./underground/fixtures { opening }
 
@@ -251,14 +250,6 @@ test "in seed 30, pointing doesn't give away the guard or the sign" {
     == "A beam sweeps by. A lighthouse! The lighthouse is a guard, holding a sock."
   expect remark(picture, cloud, 84_000)?.contains("sign") == false
   expect remark(picture, cloud, 84_001)?.contains("sign") == true
-}
-
-fn heavens(seed: u32) -> (Sky, Overhead) {
-  match seed % 3 {
-    0 => (harbor.Layout(seed).sky, harbor.Layout(seed).overhead)
-    1 => (mountains.Layout(seed).sky, mountains.Layout(seed).overhead)
-    else => (orchard.Layout(seed).sky, orchard.Layout(seed).overhead)
-  }
 }
 
 // What he takes the sky, the cloud and the streaks for, in each dream.

@@ -1,16 +1,12 @@
 // The ink and the captions keep in step, from the breakthrough to the sigh.
 import ./captions { narration }
 import ./harbor/harbor
-import ./harbor/layout as harbor_layout
 import ./hope { Hope, Scene }
 import ./ink { Dash, Pen }
 import ./laundry/floor
-import ./mountains/layout as mountains_layout
-import ./mountains/mountains
-import ./orchard/layout as orchard_layout
-import ./orchard/orchard
 import ./overhead { Overhead }
 import ./picture { Picture }
+import ./scenes { ends, heavens, scene_of }
 import ./schedule { is_inked }
 import ./seeds { sample_seeds }
 
@@ -22,18 +18,6 @@ test "the guard isn't drawn under the caption about the sails" {
 }
 
 // ## A plain model of the turns, which goes by who drew a dash and where it is
-
-fn composed(seed: u32) -> (Scene, Overhead) {
-  match seed % 3 {
-    0 => (harbor.scene(seed), harbor_layout.Layout(seed).overhead)
-    1 => (mountains.scene(seed), mountains_layout.Layout(seed).overhead)
-    else => (orchard.scene(seed), orchard_layout.Layout(seed).overhead)
-  }
-}
-
-fn ends(dash: Dash) -> (u32, u32, u32, u32) {
-  (dash.from.x.bits(), dash.from.y.bits(), dash.to.x.bits(), dash.to.y.bits())
-}
 
 // The ink of each of the six figures, and then the sign's.
 fn ink_by_turn(picture: Picture, scene: Scene, overhead: Overhead) -> List<List<Dash>> {
@@ -69,7 +53,7 @@ fn lines_showing(ink: [Dash], lines: Int, first: Int, last: Int) -> Int {
 }
 
 fn expect_in_step(picture: Picture) {
-  (scene, overhead) = composed(picture.seed)
+  (scene, (_, overhead)) = (scene_of(picture.seed), heavens(picture.seed))
 
   // The first turn loses the sign's eight lines, and gains the cracks.
   var lines = scene.hopes.map(hope => hope.pen.lines) + [8]

@@ -17,3 +17,6 @@ pub fn is_new(seed: u32, figure: Str) -> Bool {
     "third",
   ][seed % 24 / 3].contains(figure)
 }
+
+// Each dream in each of the eight mixes.
+pub fn every_mix() -> List<u32> { List.filled_by(24, k => u32(30 + k)) }

@@ -1,12 +1,18 @@
 // The laundry can be read, since its things keep out of each other's way.
 import shading { vec2 }
-import ./hope { Hope }
-import ./ink { Dash }
+import ./harbor/beach
+import ./harbor/layout as harbor_layout
+import ./hope { Hope, Scene }
+import ./ink { Dash, Pen }
+import ./laundry/floor
 import ./mountains/layout as mountains_layout
 import ./mountains/mountains
 import ./orchard/layout as orchard_layout
 import ./orchard/orchard
 import ./path { Path, origin }
+import ./picture { Picture }
+import ./scenes { ends, heavens, scene_of }
+import ./seeds { every_mix }
 
 fn dashes_in(ink: [Dash], area: Path) -> Int { ink.count(dash => area.depth(dash.from) > 0) }
 
@@ -87,4 +93,42 @@ test "the nearer figures stay below the carts' wheels, and the guard's head stan
 test "in any other mountains, the carts and the guard's head are clear too" (seed: u32) {
   set_time_limit(3m)
   expect_clear_carts(min(seed, 4_294_967_294) / 3 * 3 + 1)
+}
+
+// ## What nearer things hide
+
+// The ink of each main figure, as if it stood alone. That leaves out the room and the lesser ones.
+fn main_ink(seed: u32, scene: Scene) -> List<List<Dash>> {
+  (sky, overhead) = heavens(seed)
+  scenery = Hope.from(scene.hopes[4].clue, seed, (edit hope) => {
+    if seed % 3 == 0 { beach.add(edit hope, harbor_layout.Layout(seed)) }
+    overhead.add_clouds(edit hope)
+  })
+
+  var room = Pen()
+  floor.draw(edit room, sky.horizon)
+  lesser = Set.of((scenery.pen.dashes() + room.dashes()).map(ends))
+  hangers = overhead.birds.box(-12, -10, 12, 6.8)
+  scene.hopes.map(
+    hope => hope.pen.dashes()
+      .filter(dash => not lesser.has(ends(dash)) and hangers.depth(dash.from) < 0)
+  )
+}
+
+fn percents_hidden(seed: u32) -> List<F64> {
+  showing = Set.of(Picture(seed).ink.map(ends))
+  main_ink(seed, scene_of(seed))
+    .map(ink => F64(ink.count(dash => not showing.has(ends(dash)))) * 100 / F64(ink.size))
+}
+
+test "nearer things hide at most a quarter of a main figure's ink, in every mix" {
+  set_time_limit(3m)
+  expect percents_hidden(each(every_mix() + [105, 369, 8_382_378]))
+      .filter(percent => not (percent <= 25))
+    == []
+}
+
+test "they hide at most a quarter in any other picture too" (seed: u32) {
+  set_time_limit(3m)
+  expect percents_hidden(seed).filter(percent => not (percent <= 25)) == []
 }

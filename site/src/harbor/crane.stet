@@ -66,7 +66,7 @@ fn paint_jetty(edit hope: Hope, jetty: Place, livery: [u32]) {
 
 // The steelwork is all straight lines, and it's the ink that rounds it off.
 fn paint_crane(edit hope: Hope, crane: Place, livery: [u32]) {
-  for girders in ["1.4,-11 4,-23 8.4,-23 11,-11", "-10.6,-23 -18,-29.4 -8,-27.8 9,-27.8 9,-22.4"] {
+  for girders in ["1.4,-11 4,-23 8.4,-23 11,-11", "-10.6,-23 -16.4,-29 -8,-27.8 9,-27.8 9,-22.4"] {
     hope.paint.fill(
       crane.path(girders),
       fine,
@@ -76,14 +76,14 @@ fn paint_crane(edit hope: Hope, crane: Place, livery: [u32]) {
   }
 
   for bracing in [
-    "-16,-28.6 -11,-24 -9,-27.4 -6.4,-23 -4,-27.4 -1.6,-23 0.8,-27.4 3.2,-23 -11,-23.2",
+    "-14.6,-28.2 -11,-24 -9,-27.4 -6.4,-23 -4,-27.4 -1.6,-23 0.8,-27.4 3.2,-23 -11,-23.2",
     "4,-22 9,-17 2,-11.6 10.4,-11.6 3.2,-17 8.4,-22",
     "3.2,-17 9,-17",
   ] {
     hope.paint.follow(crane.path(bracing), 0.15, girder)
   }
 
-  hope.paint.follow(crane.path("-17.6,-29.4 4.6,-34.6 11,-28.4"), 0.14, cable)
+  hope.paint.follow(crane.path("-16,-29 4.6,-34.6 11,-28.4"), 0.14, cable)
   hope.paint.block(crane.path("2.6,-27.6 4.2,-35 5,-35 6.6,-27.6"), srgb(0xffc840), angle: pi / 2)
   hope.paint.block(crane.path("4.6,-37 8.6,-36 4.6,-35"), srgb(0xee5a48))
   hope.paint.block(crane.box(9, -28, 12.6, -21.6), srgb(0xc8b8b0))

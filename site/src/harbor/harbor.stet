@@ -1,6 +1,5 @@
 // A harbor, which is the laundry's wash house.
 import ../hope { Hope, Scene }
-import ../mix { Mix }
 import ./beach
 import ./crane
 import ./fleet
@@ -16,16 +15,16 @@ import ./whales
 pub fn scene(seed: Int) -> Scene {
   claim 66 <= result.line_count() <= 71
 
-  (layout, mix) = (Layout(seed), Mix(seed))
+  layout = Layout(seed)
   hopes = [
     Hope.from(:warmth, seed, (edit hope) => sun.add(edit hope, layout)),
     Hope.from(:sloshing, seed, (edit hope) => sea.add(edit hope, layout)),
-    if mix.has_new_third {
+    if layout.mix.has_new_third {
       Hope.from(:clatter, seed, (edit hope) => crane.add(edit hope, layout.crane))
     } else {
       Hope.from(:singing, seed, (edit hope) => village.add(edit hope, layout.village))
     },
-    if mix.has_new_fourth {
+    if layout.mix.has_new_fourth {
       Hope.from(:thud, seed, (edit hope) => {
         whales.add(edit hope, layout.whales)
         layout.overhead.add_birds(edit hope)
@@ -36,7 +35,7 @@ pub fn scene(seed: Int) -> Scene {
         layout.overhead.add_birds(edit hope)
       })
     },
-    if mix.has_new_fifth {
+    if layout.mix.has_new_fifth {
       Hope.from(:little_key, seed, (edit hope) => {
         beach.add(edit hope, layout)
         huts.add(edit hope, layout.huts)

@@ -37,6 +37,7 @@ const morning = Palette {
 
 // A new figure stands where the one that it replaces would have.
 pub data Layout {
+  mix: Mix,
   palette: Palette,
   sky: Sky,
   overhead: Overhead,
@@ -52,12 +53,13 @@ pub data Layout {
 
 pub fn Layout.new(seed: Int) -> Layout {
   var dice = Dice(seed, 0)
-  palette = dice.pick([noon, sunset, morning])
+  (mix, palette) = (Mix(seed), dice.pick([noon, sunset, morning]))
   (horizon, sun_size) = (dice.between(47, 51), dice.between(0.92, 1.04))
-  middles = arrange(edit dice, sun_size, Mix(seed))
+  middles = arrange(edit dice, sun_size, mix)
   sun = Place { at: vec2(middles[0], horizon - 13.5 * sun_size), size: sun_size }
 
   Layout {
+    mix,
     palette,
     sky: Sky { colors: palette.sky, glow: palette.glow, horizon, light: sun, radius: 8.5 },
     overhead: Overhead(edit dice, palette.streak),
@@ -79,7 +81,7 @@ pub fn Layout.new(seed: Int) -> Layout {
       size: dice.between(0.94, 1.04),
       facing: sign(middles[2] - width / 2),
     },
-    whales: Place { at: vec2(middles[1], horizon + dice.between(6, 8)), facing: dice.facing() },
+    whales: Place { at: vec2(middles[1], horizon + dice.between(4, 6)), facing: dice.facing() },
     huts: Place {
       at: vec2(middles[3].clamp(15, middles[4] - 29), 77.5),
       size: dice.between(0.92, 1.02),
@@ -94,6 +96,12 @@ fn arrange(edit dice: Dice, sun_size: F32, mix: Mix) -> List<F32> {
     middles = guard.arrange(edit dice, [31 * sun_size, 52, 25, 13, 31])
     if not mix.has_new_fifth or middles[3] < middles[4] { return middles }
   }
+}
+
+// Whether the guard or the huts stand in front of any of this stretch of the shore.
+pub fn Layout.blocks_view(self, left: F32, right: F32) -> Bool {
+  left - 7 < @lighthouse.at.x < right + 7
+    or (@mix.has_new_fifth and left - 12 < @huts.at.x < right + 12)
 }
 
 // How far down the picture the sea comes.

@@ -14,16 +14,24 @@ pub fn add(edit hope: Hope, layout: Layout) {
   paint_water(edit hope, layout)
   paint_glitter(edit hope, layout)
   for k in 0..2 {
-    left = 6 + F32(k) * 62 + hope.dice.between(0, 30)
-    right = left + hope.dice.between(20, 30)
-    add_breaker(edit hope, layout, Breaker { left, right, offshore: 4.5, size: 2.1 })
+    (wanted, length) = (6 + F32(k) * 62 + hope.dice.between(0, 30), hope.dice.between(20, 30))
+    left = in_view(edit hope, layout, wanted, length)
+    add_breaker(edit hope, layout, Breaker { left, right: left + length, offshore: 4.5, size: 2.1 })
   }
 
   add_breaker(edit hope, layout, Breaker { left: 2, right: width - 2, offshore: -0.8, size: 3.8 })
   for k in 0..4 {
-    x = 6 + F32(k) * 36 + hope.dice.between(0, 18)
+    wanted = 6 + F32(k) * 36 + hope.dice.between(0, 18)
+    x = in_view(edit hope, layout, wanted, 12)
     suds.draw_bubbles(edit hope, vec2(x, layout.shore(x) - 2), 6)
   }
+}
+
+// Where some suds of this length begin. They move if the guard or the huts would hide them.
+fn in_view(edit hope: Hope, layout: Layout, wanted: F32, length: F32) -> F32 {
+  var left = wanted
+  while layout.blocks_view(left, left + length) { left = hope.dice.between(4, width - 4 - length) }
+  left
 }
 
 fn paint_water(edit hope: Hope, layout: Layout) {
