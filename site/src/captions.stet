@@ -100,6 +100,7 @@ table guess(clue: Clue, part: Part) -> Str {
   :clatter      | _         => "A clatter of machinery. A crane, on a jetty!"
   :thud         | _         => "A great, soft thud. Whales, slapping their tails!"
   :little_key   | _         => "A little key. Beach huts, on a stretch of sand!"
+  :clanging     | _         => "Clanging! A chapel's bell, across the snow."
 }
 
 // What the ink makes of it.
@@ -130,4 +131,5 @@ table truth(clue: Clue, part: Part) -> Str {
   :clatter      | _         => "The crane is a sewing machine."
   :thud         | _         => "The whales are sacks of washing."
   :little_key   | _         => "The beach huts are lockers."
+  :clanging     | _         => "The chapel is a boiler."
 }

@@ -176,10 +176,21 @@ fn new_harbor_puns(layout: harbor.Layout) -> List<Pun> {
   ]
 }
 
+fn new_mountains_puns(layout: mountains.Layout) -> List<Pun> {
+  [
+    Pun {
+      at: layout.chapel.point(-2.6, -6),
+      label: "Clanging",
+      hoped: "Clanging! A chapel's bell, across the snow.",
+      found: "The chapel is a boiler.",
+    },
+  ]
+}
+
 fn puns(seed: u32) -> List<Pun> {
   (old_puns, new_puns) = match seed % 3 {
     0 => (harbor_puns(harbor.Layout(seed)), new_harbor_puns(harbor.Layout(seed)))
-    1 => (mountains_puns(mountains.Layout(seed)), List<Pun>())
+    1 => (mountains_puns(mountains.Layout(seed)), new_mountains_puns(mountains.Layout(seed)))
     else => (orchard_puns(orchard.Layout(seed)), List<Pun>())
   }
 

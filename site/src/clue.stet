@@ -17,6 +17,7 @@ pub type Sign =
   | stars
   | shocks
   | door_key
+  | rings
 
 // A clue's row chooses its figure's dice, so a new one goes at the end.
 pub table Clue | label: Str    | fixture: Fixture | sign: Sign | color: u32 {
@@ -41,4 +42,5 @@ pub table Clue | label: Str    | fixture: Fixture | sign: Sign | color: u32 {
   clatter      | "Clatter"     | :grate           | :stars     | 0xffc860
   thud         | "A thud"      | :crack           | :shocks    | 0xb4a8ff
   little_key   | "A key"       | :crack           | :door_key  | 0xd8e4f0
+  clanging     | "Clanging"    | :pipe            | :rings     | 0xf0a860
 }

@@ -1,26 +1,16 @@
-// The snowfield, and a log cabin that's a washing machine.
+// A log cabin that's a washing machine.
 import math { pi }
 import shading { fract, srgb, vec2 }
 import ../hope { Hope }
 import ../laundry/machine
 import ../laundry/suds
-import ../painting { Brush, fine, height, ramp, wander, width }
-import ../path { Place, origin }
+import ../painting { Brush, fine, ramp }
+import ../path { Place }
 import ../sky { circling }
 import ./layout { Layout, Palette }
 
 pub fn add(edit hope: Hope, layout: Layout) {
   claim hope.pen.lines == old hope.pen.lines + 7
-
-  hope.paint.fill(
-    origin.box(1.5, layout.sky.horizon + 1.3, width - 1.5, height),
-    Brush { size: 1.1, length: 4.2, spill: 0.7, scatter: 1.2, variety: 0.06 },
-    at => ramp(
-      layout.palette.snow,
-      0.36 + wander(at + layout.lake.at + vec2(0, wander(at, 18, 30) * 4), 22, 3) * 0.5,
-    ),
-    at => wander(at, 14, 9) * 0.35,
-  )
 
   cabin = layout.cabin
   paint_walls(edit hope, cabin)

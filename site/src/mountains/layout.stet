@@ -1,6 +1,7 @@
 // Where a seed puts the parts of the mountains, and the hour that it paints them at.
 import shading { vec2 }
 import ../dice { Dice }
+import ../mix { Mix }
 import ../overhead { Overhead }
 import ../path { Place }
 import ../sky { Sky }
@@ -29,8 +30,9 @@ const aurora = Palette {
   streak: 0xb8a0ec,
 }
 
-// A peak's place is its summit.
+// A peak's place is its summit. A new figure stands where the one that it replaces would have.
 pub data Layout {
+  mix: Mix,
   palette: Palette,
   sky: Sky,
   overhead: Overhead,
@@ -39,6 +41,7 @@ pub data Layout {
   lake: Place,
   pines: Place,
   snowman: Place,
+  chapel: Place,
 }
 
 pub const peak_height: F32 = 30
@@ -70,6 +73,7 @@ pub fn Layout.new(seed: Int) -> Layout {
 
   moon = Place { at: vec2(far[3], 23.5), size: dice.between(0.9, 1.05) }
   Layout {
+    mix: Mix(seed),
     palette,
     sky: Sky { colors: palette.sky, glow: 0xc4d4f0, horizon, light: moon, radius: 6 },
     overhead: Overhead(edit dice, palette.streak),
@@ -78,5 +82,10 @@ pub fn Layout.new(seed: Int) -> Layout {
     lake: Place { at: vec2(near[1], dice.between(61, 63)), facing: dice.facing() },
     pines: Place { at: vec2(near[2], dice.between(75, 76.5)), size: dice.between(0.9, 0.97) },
     snowman,
+    chapel: Place {
+      at: vec2(near[0], 77.5),
+      size: dice.between(0.94, 1.04),
+      facing: dice.facing(),
+    },
   }
 }

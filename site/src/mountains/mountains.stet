@@ -1,21 +1,33 @@
 // Snowy mountains, which are the laundry's ironing room.
 import ../hope { Hope, Scene }
 import ./cabin
+import ./chapel
 import ./lake
 import ./layout { Layout }
 import ./moon
 import ./peaks
 import ./pines
+import ./snow
 import ./snowman
 
 pub fn scene(seed: Int) -> Scene {
-  claim result.line_count() == 68
+  claim 68 <= result.line_count() <= 69
 
   layout = Layout(seed)
   hopes = [
     Hope.from(:pale_light, seed, (edit hope) => moon.add(edit hope, layout)),
     Hope.from(:draft, seed, (edit hope) => peaks.add(edit hope, layout)),
-    Hope.from(:flakes, seed, (edit hope) => cabin.add(edit hope, layout)),
+    if layout.mix.has_new_third {
+      Hope.from(:clanging, seed, (edit hope) => {
+        snow.paint(edit hope, layout)
+        chapel.add(edit hope, layout.chapel, layout.palette)
+      })
+    } else {
+      Hope.from(:flakes, seed, (edit hope) => {
+        snow.paint(edit hope, layout)
+        cabin.add(edit hope, layout)
+      })
+    },
     Hope.from(:whistle, seed, (edit hope) => lake.add(edit hope, layout.lake)),
     Hope.from(:pine, seed, (edit hope) => pines.add(edit hope, layout.pines)),
     Hope.from(:carrot, seed, (edit hope) => snowman.add(edit hope, layout.snowman)),

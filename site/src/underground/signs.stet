@@ -27,6 +27,7 @@ pub fn Source.blobs(self, sign: Sign) -> List<Blob> {
     :stars => @stars() + @sound()
     :shocks => @shocks()
     :door_key => @door_key()
+    :rings => @rings()
   }
 }
 
@@ -218,4 +219,16 @@ fn Source.door_key(self) -> List<Blob> {
   tip = Place { at: @at + vec2(0.4, saturate(@seconds * 1.4).powi(2) * (drop - 0.6)) }
   blade = tip.path("0,-3 0,0 1.2,0 0,0 0,-1 1,-1")
   chain(tip.circle(0, -4, 1).points, 0.26, @color) + chain(blade.points, 0.26, @color)
+}
+
+// A note that rings on, in widening circles.
+fn Source.rings(self) -> List<Blob> {
+  var parts = List<Blob>()
+  for k in 0..3 {
+    age = @age(k, 3, 1.8)
+    ring = Place { at: @at }.circle(0.4, 3.4, 0.4 + age * 2.6)
+    parts.append(chain(ring.points, 0.18, @color, opacity: saturate((1 - age) * 2.5)))
+  }
+
+  parts
 }
