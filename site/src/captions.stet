@@ -101,6 +101,7 @@ table guess(clue: Clue, part: Part) -> Str {
   :thud         | _         => "A great, soft thud. Whales, slapping their tails!"
   :little_key   | _         => "A little key. Beach huts, on a stretch of sand!"
   :clanging     | _         => "Clanging! A chapel's bell, across the snow."
+  :creaking     | _         => "Creaks and splashes. A waterfall, turning a wheel!"
 }
 
 // What the ink makes of it.
@@ -132,4 +133,5 @@ table truth(clue: Clue, part: Part) -> Str {
   :thud         | _         => "The whales are sacks of washing."
   :little_key   | _         => "The beach huts are lockers."
   :clanging     | _         => "The chapel is a boiler."
+  :creaking     | _         => "The waterfall is a mangle."
 }

@@ -184,6 +184,12 @@ fn new_mountains_puns(layout: mountains.Layout) -> List<Pun> {
       hoped: "Clanging! A chapel's bell, across the snow.",
       found: "The chapel is a boiler.",
     },
+    Pun {
+      at: layout.waterfall.point(-6, -12),
+      label: "Creaking",
+      hoped: "Creaks and splashes. A waterfall, turning a wheel!",
+      found: "The waterfall is a mangle.",
+    },
   ]
 }
 

@@ -18,6 +18,7 @@ pub type Sign =
   | shocks
   | door_key
   | rings
+  | zigzags
 
 // A clue's row chooses its figure's dice, so a new one goes at the end.
 pub table Clue | label: Str    | fixture: Fixture | sign: Sign | color: u32 {
@@ -43,4 +44,5 @@ pub table Clue | label: Str    | fixture: Fixture | sign: Sign | color: u32 {
   thud         | "A thud"      | :crack           | :shocks    | 0xb4a8ff
   little_key   | "A key"       | :crack           | :door_key  | 0xd8e4f0
   clanging     | "Clanging"    | :pipe            | :rings     | 0xf0a860
+  creaking     | "Creaking"    | :crack           | :zigzags   | 0x70d8e8
 }

@@ -42,6 +42,7 @@ pub data Layout {
   pines: Place,
   snowman: Place,
   chapel: Place,
+  waterfall: Place,
 }
 
 pub const peak_height: F32 = 30
@@ -85,6 +86,11 @@ pub fn Layout.new(seed: Int) -> Layout {
     chapel: Place {
       at: vec2(near[0], 77.5),
       size: dice.between(0.94, 1.04),
+      facing: dice.facing(),
+    },
+    waterfall: Place {
+      at: vec2(near[1], 77),
+      size: dice.between(0.9, 0.99),
       facing: dice.facing(),
     },
   }

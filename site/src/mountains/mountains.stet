@@ -9,9 +9,10 @@ import ./peaks
 import ./pines
 import ./snow
 import ./snowman
+import ./waterfall
 
 pub fn scene(seed: Int) -> Scene {
-  claim 68 <= result.line_count() <= 69
+  claim 68 <= result.line_count() <= 70
 
   layout = Layout(seed)
   hopes = [
@@ -28,7 +29,15 @@ pub fn scene(seed: Int) -> Scene {
         cabin.add(edit hope, layout)
       })
     },
-    Hope.from(:whistle, seed, (edit hope) => lake.add(edit hope, layout.lake)),
+    if layout.mix.has_new_fourth {
+      Hope.from(
+        :creaking,
+        seed,
+        (edit hope) => waterfall.add(edit hope, layout.waterfall, layout.palette),
+      )
+    } else {
+      Hope.from(:whistle, seed, (edit hope) => lake.add(edit hope, layout.lake))
+    },
     Hope.from(:pine, seed, (edit hope) => pines.add(edit hope, layout.pines)),
     Hope.from(:carrot, seed, (edit hope) => snowman.add(edit hope, layout.snowman)),
   ]

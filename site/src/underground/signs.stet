@@ -28,6 +28,7 @@ pub fn Source.blobs(self, sign: Sign) -> List<Blob> {
     :shocks => @shocks()
     :door_key => @door_key()
     :rings => @rings()
+    :zigzags => @zigzags() + @drips()
   }
 }
 
@@ -231,4 +232,12 @@ fn Source.rings(self) -> List<Blob> {
   }
 
   parts
+}
+
+// A harsh noise, which comes from one side of the opening and then the other.
+fn Source.zigzags(self) -> List<Blob> {
+  [F32(-1), 1].flat_map(side => {
+    bolt = Place { at: @at, facing: side }.path("1.2,0.6 2.6,1 1.9,2.2 3.6,2.6 2.8,3.9 4.4,4.4")
+    chain(bolt.points, 0.2, @color, opacity: 0.7 + sin(@seconds * 5) * side * 0.3)
+  })
 }
