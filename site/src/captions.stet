@@ -102,6 +102,7 @@ table guess(clue: Clue, part: Part) -> Str {
   :little_key   | _         => "A little key. Beach huts, on a stretch of sand!"
   :clanging     | _         => "Clanging! A chapel's bell, across the snow."
   :creaking     | _         => "Creaks and splashes. A waterfall, turning a wheel!"
+  :peg          | _         => "A wooden peg. Someone has pitched tents!"
 }
 
 // What the ink makes of it.
@@ -134,4 +135,5 @@ table truth(clue: Clue, part: Part) -> Str {
   :little_key   | _         => "The beach huts are lockers."
   :clanging     | _         => "The chapel is a boiler."
   :creaking     | _         => "The waterfall is a mangle."
+  :peg          | _         => "The tents are clothes horses."
 }

@@ -190,6 +190,12 @@ fn new_mountains_puns(layout: mountains.Layout) -> List<Pun> {
       hoped: "Creaks and splashes. A waterfall, turning a wheel!",
       found: "The waterfall is a mangle.",
     },
+    Pun {
+      at: layout.tents.point(9, -16),
+      label: "A peg",
+      hoped: "A wooden peg. Someone has pitched tents!",
+      found: "The tents are clothes horses.",
+    },
   ]
 }
 

@@ -43,6 +43,7 @@ pub data Layout {
   snowman: Place,
   chapel: Place,
   waterfall: Place,
+  tents: Place,
 }
 
 pub const peak_height: F32 = 30
@@ -93,5 +94,6 @@ pub fn Layout.new(seed: Int) -> Layout {
       size: dice.between(0.9, 0.99),
       facing: dice.facing(),
     },
+    tents: Place { at: vec2(near[2], 77.5), size: dice.between(0.92, 1.02), facing: dice.facing() },
   }
 }

@@ -9,10 +9,11 @@ import ./peaks
 import ./pines
 import ./snow
 import ./snowman
+import ./tents
 import ./waterfall
 
 pub fn scene(seed: Int) -> Scene {
-  claim 68 <= result.line_count() <= 70
+  claim 68 <= result.line_count() <= 71
 
   layout = Layout(seed)
   hopes = [
@@ -38,7 +39,11 @@ pub fn scene(seed: Int) -> Scene {
     } else {
       Hope.from(:whistle, seed, (edit hope) => lake.add(edit hope, layout.lake))
     },
-    Hope.from(:pine, seed, (edit hope) => pines.add(edit hope, layout.pines)),
+    if layout.mix.has_new_fifth {
+      Hope.from(:peg, seed, (edit hope) => tents.add(edit hope, layout.tents, layout.palette))
+    } else {
+      Hope.from(:pine, seed, (edit hope) => pines.add(edit hope, layout.pines))
+    },
     Hope.from(:carrot, seed, (edit hope) => snowman.add(edit hope, layout.snowman)),
   ]
 

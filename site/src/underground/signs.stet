@@ -29,6 +29,7 @@ pub fn Source.blobs(self, sign: Sign) -> List<Blob> {
     :door_key => @door_key()
     :rings => @rings()
     :zigzags => @zigzags() + @drips()
+    :clothes_peg => @clothes_peg()
   }
 }
 
@@ -240,4 +241,11 @@ fn Source.zigzags(self) -> List<Blob> {
     bolt = Place { at: @at, facing: side }.path("1.2,0.6 2.6,1 1.9,2.2 3.6,2.6 2.8,3.9 4.4,4.4")
     chain(bolt.points, 0.2, @color, opacity: 0.7 + sin(@seconds * 5) * side * 0.3)
   })
+}
+
+// It drops through the grate, and stands on its two legs.
+fn Source.clothes_peg(self) -> List<Blob> {
+  feet = Place { at: @at + vec2(0.4, saturate(@seconds * 1.4).powi(2) * (drop - 0.6)) }
+  legs = feet.path("-0.7,0 -0.3,-2.6 0,-3.8 0.3,-2.6 0.7,0")
+  chain(legs.points, 0.32, @color) + [dot(feet.point(0, -4.4), 0.75, @color)]
 }
