@@ -79,6 +79,7 @@ table guess(clue: Clue, part: Part) -> Str {
   :golden_light | :cloud    => "A golden glow! Surely it's gilding a cloud."
   :golden_light | :streaks  => "A golden glow! Those must be streaks of cloud, all lit up."
   :apples       | :birds    => "The scent of apples. That will bring the birds!"
+  :whirring     | :birds    => "A whirring, and a breeze. Birds, riding on it!"
   :warmth       | _         => "Warmth! That must be the sun."
   :sloshing     | _         => "Sloshing! That must be the sea."
   :singing      | _         => "Someone is singing. A fishing village!"
@@ -103,6 +104,7 @@ table guess(clue: Clue, part: Part) -> Str {
   :clanging     | _         => "Clanging! A chapel's bell, across the snow."
   :creaking     | _         => "Creaks and splashes. A waterfall, turning a wheel!"
   :peg          | _         => "A wooden peg. Someone has pitched tents!"
+  :whirring     | _         => "A whirring, and a breeze. Windmills!"
 }
 
 // What the ink makes of it.
@@ -136,4 +138,5 @@ table truth(clue: Clue, part: Part) -> Str {
   :clanging     | _         => "The chapel is a boiler."
   :creaking     | _         => "The waterfall is a mangle."
   :peg          | _         => "The tents are clothes horses."
+  :whirring     | _         => "The windmills are electric fans."
 }

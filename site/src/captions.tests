@@ -199,11 +199,22 @@ fn new_mountains_puns(layout: mountains.Layout) -> List<Pun> {
   ]
 }
 
+fn new_orchard_puns(layout: orchard.Layout) -> List<Pun> {
+  [
+    Pun {
+      at: layout.windmills[0].at,
+      label: "Whirring",
+      hoped: "A whirring, and a breeze. Windmills!",
+      found: "The windmills are electric fans.",
+    },
+  ]
+}
+
 fn puns(seed: u32) -> List<Pun> {
   (old_puns, new_puns) = match seed % 3 {
     0 => (harbor_puns(harbor.Layout(seed)), new_harbor_puns(harbor.Layout(seed)))
     1 => (mountains_puns(mountains.Layout(seed)), new_mountains_puns(mountains.Layout(seed)))
-    else => (orchard_puns(orchard.Layout(seed)), List<Pun>())
+    else => (orchard_puns(orchard.Layout(seed)), new_orchard_puns(orchard.Layout(seed)))
   }
 
   var all = old_puns
@@ -301,6 +312,8 @@ fn bird_guess(seed: u32) -> (Text, Text, Time) {
       ("A thud", "A great, soft thud. That will have put up the birds!", 78_001)
     0 => ("Flapping", "Something flaps overhead. Birds!", 78_001)
     1 => ("A draft", "An icy draft, and birds soaring on it!", 74_001)
+    2 if is_new(seed, "third") =>
+      ("Whirring", "A whirring, and a breeze. Birds, riding on it!", 76_001)
     else => ("Apples", "The scent of apples. That will bring the birds!", 76_001)
   }
 }

@@ -20,6 +20,7 @@ pub type Sign =
   | rings
   | zigzags
   | clothes_peg
+  | whirl
 
 // A clue's row chooses its figure's dice, so a new one goes at the end.
 pub table Clue | label: Str    | fixture: Fixture | sign: Sign   | color: u32 {
@@ -47,4 +48,5 @@ pub table Clue | label: Str    | fixture: Fixture | sign: Sign   | color: u32 {
   clanging     | "Clanging"    | :pipe            | :rings       | 0xf0a860
   creaking     | "Creaking"    | :crack           | :zigzags     | 0x70d8e8
   peg          | "A peg"       | :grate           | :clothes_peg | 0xe8b878
+  whirring     | "Whirring"    | :grate           | :whirl       | 0xc8f0ff
 }

@@ -2,6 +2,7 @@
 import shading { vec2 }
 import ../dice { Dice }
 import ../laundry/guard
+import ../mix { Mix }
 import ../overhead { Overhead }
 import ../path { Place }
 import ../sky { Sky }
@@ -33,8 +34,10 @@ const autumn = Palette {
   streak: 0xff9c78,
 }
 
-// A tree's place is the middle of its crown.
+// A tree's place is the middle of its crown. A new figure stands where the one that it replaces
+// would have.
 pub data Layout {
+  mix: Mix,
   palette: Palette,
   sky: Sky,
   overhead: Overhead,
@@ -43,6 +46,7 @@ pub data Layout {
   pond: Place,
   hives: Place,
   scarecrow: Place,
+  windmills: List<Place>,
 }
 
 pub fn Layout.new(seed: Int) -> Layout {
@@ -57,6 +61,7 @@ pub fn Layout.new(seed: Int) -> Layout {
 
   sun = Place { at: vec2(cord, 25) }
   Layout {
+    mix: Mix(seed),
     palette,
     sky: Sky { colors: palette.sky, glow: 0xfff2b0, horizon, light: sun, radius: 4.6 },
     overhead,
@@ -65,6 +70,7 @@ pub fn Layout.new(seed: Int) -> Layout {
     pond: Place { at: vec2(near[0], dice.between(63, 65)), facing: dice.facing() },
     hives: Place { at: vec2(near[1], dice.between(74, 77)) },
     scarecrow: Place { at: vec2(far[4] + 1.5, 74), size: dice.between(0.95, 1.04), facing: -1 },
+    windmills: trees.map(tree => Place { ..tree, at: tree.at - vec2(0, 4) }),
   }
 }
 

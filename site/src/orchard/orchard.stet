@@ -7,6 +7,7 @@ import ./pond
 import ./scarecrow
 import ./sun
 import ./trees
+import ./windmills
 
 pub fn scene(seed: Int) -> Scene {
   claim result.line_count() == 71
@@ -15,7 +16,17 @@ pub fn scene(seed: Int) -> Scene {
   hopes = [
     Hope.from(:golden_light, seed, (edit hope) => sun.add(edit hope, layout)),
     Hope.from(:fluff, seed, (edit hope) => meadow.add(edit hope, layout)),
-    Hope.from(:apples, seed, (edit hope) => trees.add(edit hope, layout)),
+    if layout.mix.has_new_third {
+      Hope.from(:whirring, seed, (edit hope) => {
+        windmills.add(edit hope, layout)
+        layout.overhead.add_birds(edit hope)
+      })
+    } else {
+      Hope.from(:apples, seed, (edit hope) => {
+        trees.add(edit hope, layout)
+        layout.overhead.add_birds(edit hope)
+      })
+    },
     Hope.from(:trickle, seed, (edit hope) => pond.add(edit hope, layout.pond)),
     Hope.from(:hum, seed, (edit hope) => hives.add(edit hope, layout.hives)),
     Hope.from(:straw, seed, (edit hope) => scarecrow.add(edit hope, layout.scarecrow)),

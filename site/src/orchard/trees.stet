@@ -9,7 +9,7 @@ import ../sky { circling }
 import ./layout { Layout, Palette }
 
 pub fn add(edit hope: Hope, layout: Layout) {
-  claim hope.pen.lines == old hope.pen.lines + 20
+  claim hope.pen.lines == old hope.pen.lines + 18
 
   for k, fruit in [u32(0xec3c34), 0x9048b8, 0xd8385c] {
     tree = layout.trees[k]
@@ -18,8 +18,6 @@ pub fn add(edit hope: Hope, layout: Layout) {
     paint_fruit(edit hope, tree, fruit)
     draw_washer(edit hope, tree)
   }
-
-  layout.overhead.add_birds(edit hope)
 }
 
 fn paint_trunk(edit hope: Hope, tree: Place, palette: Palette) {

@@ -30,6 +30,7 @@ pub fn Source.blobs(self, sign: Sign) -> List<Blob> {
     :rings => @rings()
     :zigzags => @zigzags() + @drips()
     :clothes_peg => @clothes_peg()
+    :whirl => @whirl()
   }
 }
 
@@ -248,4 +249,13 @@ fn Source.clothes_peg(self) -> List<Blob> {
   feet = Place { at: @at + vec2(0.4, saturate(@seconds * 1.4).powi(2) * (drop - 0.6)) }
   legs = feet.path("-0.7,0 -0.3,-2.6 0,-3.8 0.3,-2.6 0.7,0")
   chain(legs.points, 0.32, @color) + [dot(feet.point(0, -4.4), 0.75, @color)]
+}
+
+// Air that has been set spinning.
+fn Source.whirl(self) -> List<Blob> {
+  spiral = List.filled_by(36, k => {
+    @at + vec2(0.3, 3.4) + direction(F32(k) * 0.45 - @seconds * 8) * (0.2 + F32(k) * 0.065)
+  })
+
+  chain(spiral, 0.18, @color)
 }
