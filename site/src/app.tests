@@ -259,8 +259,8 @@ test "the mountains have a moon, peaks, a cabin, a lake, pines and a snowman, ea
 
 test "the orchard has a sun, a fence, trees, a pond, hives and a scarecrow, each with ink" {
   set_time_limit(3m)
-  layout = orchard.Layout(2)
-  var viewer = Viewer(2, breakthrough)
+  layout = orchard.Layout(8)
+  var viewer = Viewer(8, breakthrough)
   expect viewer.finds(layout.sky.light.point(3.5, 0), is_golden)
   expect viewer.finds(layout.fence.point(0, -6), is_white)
   expect viewer.finds(layout.trees[0].point(0, 15), color => color.r > color.g > color.b)

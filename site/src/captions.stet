@@ -105,6 +105,7 @@ table guess(clue: Clue, part: Part) -> Str {
   :creaking     | _         => "Creaks and splashes. A waterfall, turning a wheel!"
   :peg          | _         => "A wooden peg. Someone has pitched tents!"
   :whirring     | _         => "A whirring, and a breeze. Windmills!"
+  :roar         | _         => "The roar of a motor, and dust. A tractor!"
 }
 
 // What the ink makes of it.
@@ -139,4 +140,5 @@ table truth(clue: Clue, part: Part) -> Str {
   :creaking     | _         => "The waterfall is a mangle."
   :peg          | _         => "The tents are clothes horses."
   :whirring     | _         => "The windmills are electric fans."
+  :roar         | _         => "The tractor is a vacuum cleaner."
 }

@@ -207,6 +207,12 @@ fn new_orchard_puns(layout: orchard.Layout) -> List<Pun> {
       hoped: "A whirring, and a breeze. Windmills!",
       found: "The windmills are electric fans.",
     },
+    Pun {
+      at: layout.tractor.point(-3, -11.6),
+      label: "A roar",
+      hoped: "The roar of a motor, and dust. A tractor!",
+      found: "The tractor is a vacuum cleaner.",
+    },
   ]
 }
 

@@ -21,6 +21,7 @@ pub type Sign =
   | zigzags
   | clothes_peg
   | whirl
+  | suction
 
 // A clue's row chooses its figure's dice, so a new one goes at the end.
 pub table Clue | label: Str    | fixture: Fixture | sign: Sign   | color: u32 {
@@ -49,4 +50,5 @@ pub table Clue | label: Str    | fixture: Fixture | sign: Sign   | color: u32 {
   creaking     | "Creaking"    | :crack           | :zigzags     | 0x70d8e8
   peg          | "A peg"       | :grate           | :clothes_peg | 0xe8b878
   whirring     | "Whirring"    | :grate           | :whirl       | 0xc8f0ff
+  roar         | "A roar"      | :crack           | :suction     | 0xe0c8b0
 }

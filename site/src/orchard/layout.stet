@@ -47,6 +47,7 @@ pub data Layout {
   hives: Place,
   scarecrow: Place,
   windmills: List<Place>,
+  tractor: Place,
 }
 
 pub fn Layout.new(seed: Int) -> Layout {
@@ -71,6 +72,7 @@ pub fn Layout.new(seed: Int) -> Layout {
     hives: Place { at: vec2(near[1], dice.between(74, 77)) },
     scarecrow: Place { at: vec2(far[4] + 1.5, 74), size: dice.between(0.95, 1.04), facing: -1 },
     windmills: trees.map(tree => Place { ..tree, at: tree.at - vec2(0, 4) }),
+    tractor: Place { at: vec2(near[0], 78), size: dice.between(0.9, 1), facing: dice.facing() },
   }
 }
 

@@ -6,6 +6,7 @@ import ./meadow
 import ./pond
 import ./scarecrow
 import ./sun
+import ./tractor
 import ./trees
 import ./windmills
 
@@ -27,7 +28,11 @@ pub fn scene(seed: Int) -> Scene {
         layout.overhead.add_birds(edit hope)
       })
     },
-    Hope.from(:trickle, seed, (edit hope) => pond.add(edit hope, layout.pond)),
+    if layout.mix.has_new_fourth {
+      Hope.from(:roar, seed, (edit hope) => tractor.add(edit hope, layout.tractor))
+    } else {
+      Hope.from(:trickle, seed, (edit hope) => pond.add(edit hope, layout.pond))
+    },
     Hope.from(:hum, seed, (edit hope) => hives.add(edit hope, layout.hives)),
     Hope.from(:straw, seed, (edit hope) => scarecrow.add(edit hope, layout.scarecrow)),
   ]

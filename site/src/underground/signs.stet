@@ -31,6 +31,7 @@ pub fn Source.blobs(self, sign: Sign) -> List<Blob> {
     :zigzags => @zigzags() + @drips()
     :clothes_peg => @clothes_peg()
     :whirl => @whirl()
+    :suction => @suction() + @sound()
   }
 }
 
@@ -258,4 +259,14 @@ fn Source.whirl(self) -> List<Blob> {
   })
 
   chain(spiral, 0.18, @color)
+}
+
+// Dust that's drawn up off the floor of the tunnel, and into the opening.
+fn Source.suction(self) -> List<Blob> {
+  List.filled_by(15, k => {
+    age = @age(k, 15, 0.9)
+    from = vec2(F32(k * 2 % 5 - 2) * 1.4, drop - 1)
+    mote = @at + from * (1 - age)
+    Blob(mote, mote + from * 0.09, 0.12 + (1 - age) * 0.25, @color, opacity: saturate(age * 6))
+  })
 }
