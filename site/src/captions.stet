@@ -106,6 +106,7 @@ table guess(clue: Clue, part: Part) -> Str {
   :peg          | _         => "A wooden peg. Someone has pitched tents!"
   :whirring     | _         => "A whirring, and a breeze. Windmills!"
   :roar         | _         => "The roar of a motor, and dust. A tractor!"
+  :tendril      | _         => "A curly tendril. Pumpkins, and prize ones!"
 }
 
 // What the ink makes of it.
@@ -141,4 +142,5 @@ table truth(clue: Clue, part: Part) -> Str {
   :peg          | _         => "The tents are clothes horses."
   :whirring     | _         => "The windmills are electric fans."
   :roar         | _         => "The tractor is a vacuum cleaner."
+  :tendril      | _         => "The pumpkins are balls of wool."
 }

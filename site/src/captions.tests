@@ -213,6 +213,12 @@ fn new_orchard_puns(layout: orchard.Layout) -> List<Pun> {
       hoped: "The roar of a motor, and dust. A tractor!",
       found: "The tractor is a vacuum cleaner.",
     },
+    Pun {
+      at: layout.pumpkins.point(0, -10),
+      label: "A tendril",
+      hoped: "A curly tendril. Pumpkins, and prize ones!",
+      found: "The pumpkins are balls of wool.",
+    },
   ]
 }
 

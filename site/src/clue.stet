@@ -22,6 +22,7 @@ pub type Sign =
   | clothes_peg
   | whirl
   | suction
+  | coil
 
 // A clue's row chooses its figure's dice, so a new one goes at the end.
 pub table Clue | label: Str    | fixture: Fixture | sign: Sign   | color: u32 {
@@ -51,4 +52,5 @@ pub table Clue | label: Str    | fixture: Fixture | sign: Sign   | color: u32 {
   peg          | "A peg"       | :grate           | :clothes_peg | 0xe8b878
   whirring     | "Whirring"    | :grate           | :whirl       | 0xc8f0ff
   roar         | "A roar"      | :crack           | :suction     | 0xe0c8b0
+  tendril      | "A tendril"   | :grate           | :coil        | 0xffa040
 }

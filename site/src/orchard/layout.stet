@@ -48,6 +48,7 @@ pub data Layout {
   scarecrow: Place,
   windmills: List<Place>,
   tractor: Place,
+  pumpkins: Place,
 }
 
 pub fn Layout.new(seed: Int) -> Layout {
@@ -73,6 +74,11 @@ pub fn Layout.new(seed: Int) -> Layout {
     scarecrow: Place { at: vec2(far[4] + 1.5, 74), size: dice.between(0.95, 1.04), facing: -1 },
     windmills: trees.map(tree => Place { ..tree, at: tree.at - vec2(0, 4) }),
     tractor: Place { at: vec2(near[0], 78), size: dice.between(0.9, 1), facing: dice.facing() },
+    pumpkins: Place {
+      at: vec2(near[1], 77),
+      size: dice.between(0.92, 1.04),
+      facing: dice.facing(),
+    },
   }
 }
 

@@ -4,6 +4,7 @@ import ./hives
 import ./layout { Layout }
 import ./meadow
 import ./pond
+import ./pumpkins
 import ./scarecrow
 import ./sun
 import ./tractor
@@ -33,7 +34,11 @@ pub fn scene(seed: Int) -> Scene {
     } else {
       Hope.from(:trickle, seed, (edit hope) => pond.add(edit hope, layout.pond))
     },
-    Hope.from(:hum, seed, (edit hope) => hives.add(edit hope, layout.hives)),
+    if layout.mix.has_new_fifth {
+      Hope.from(:tendril, seed, (edit hope) => pumpkins.add(edit hope, layout.pumpkins))
+    } else {
+      Hope.from(:hum, seed, (edit hope) => hives.add(edit hope, layout.hives))
+    },
     Hope.from(:straw, seed, (edit hope) => scarecrow.add(edit hope, layout.scarecrow)),
   ]
 

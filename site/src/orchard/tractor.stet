@@ -33,7 +33,11 @@ pub fn add(edit hope: Hope, tractor: Place) {
 // The smoke billows out as it goes, and some of it drifts off the line of the hose.
 fn paint_smoke(edit hope: Hope, tractor: Place) {
   for puff in tractor.path("2.6,-17.6 3.6,-20.4 6.4,-22 10,-21.6 13,-19 16,-21.4 20,-22.4").points {
-    cloud = Place { at: puff, size: min(1.1 + (tractor.local(puff).x - 2.6) * 0.17, 2.3) * hope.dice.between(0.85, 1.1) }
+    cloud = Place {
+      at: puff,
+      size: min(1.1 + (tractor.local(puff).x - 2.6) * 0.17, 2.3) * hope.dice.between(0.85, 1.1),
+    }
+
     hope.paint.fill(
       cloud.oval(0, 0, 1.15, 1),
       Brush { size: 0.55, length: 2.4, spill: 0.4, variety: 0.04 },
@@ -107,7 +111,8 @@ fn draw_hose(edit hope: Hope, cleaner: Place) {
   claim hope.pen.lines == old hope.pen.lines + 3
 
   // The pen goes out along one side and back along the other, and crosses over for each rib.
-  spine = cleaner.path("2.6,-12.6 2.6,-15.4 Q 2.6,-22.4 8,-22 Q 12,-21.6 13.4,-16.4").subdivided(1.2)
+  spine =
+    cleaner.path("2.6,-12.6 2.6,-15.4 Q 2.6,-22.4 8,-22 Q 12,-21.6 13.4,-16.4").subdivided(1.2)
   var near = List<Vec2>(), far = List<Vec2>(), ribbed = List<Vec2>()
   for k in 0..spine.size {
     along = spine[min(k + 1, spine.size - 1)] - spine[max(k - 1, 0)]
@@ -130,7 +135,10 @@ fn draw_cleaner(edit hope: Hope, cleaner: Place) {
   claim hope.pen.lines == old hope.pen.lines + 7
 
   grip = "-17.8,-14 Q -18.4,-21.4 -14,-21.4 -10,-21.4 Q -5.8,-21.4 -5.8,-14 -8.2,-14"
-  hope.pen.outline(cleaner.path("{grip} Q -8.2,-18.8 -10.6,-18.8 -13.4,-18.8 Q -15.6,-18.8 -15.4,-14"), nib: :regular)
+  hope.pen.outline(
+    cleaner.path("{grip} Q -8.2,-18.8 -10.6,-18.8 -13.4,-18.8 Q -15.6,-18.8 -15.4,-14"),
+    nib: :regular,
+  )
   hope.pen.outline(cleaner.circle(3.4, -2.4, 2.4))
   back = "-17,-2.4 Q -21.4,-3 -21,-8.6 Q -20.6,-14.8 -16,-14.8"
   hope.pen.outline(cleaner.path("{back} -7,-14.8 2,-13.6 Q 8.4,-12.8 8.4,-7.6 Q 8.4,-2.4 4,-2.4 Z"))

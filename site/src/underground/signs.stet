@@ -32,6 +32,7 @@ pub fn Source.blobs(self, sign: Sign) -> List<Blob> {
     :clothes_peg => @clothes_peg()
     :whirl => @whirl()
     :suction => @suction() + @sound()
+    :coil => @coil()
   }
 }
 
@@ -269,4 +270,14 @@ fn Source.suction(self) -> List<Blob> {
     mote = @at + from * (1 - age)
     Blob(mote, mote + from * 0.09, 0.12 + (1 - age) * 0.25, @color, opacity: saturate(age * 6))
   })
+}
+
+// A loose end, which dangles through the grate and sways.
+fn Source.coil(self) -> List<Blob> {
+  strand = List.filled_by(60, k => {
+    t = F32(k) / 60
+    @at + vec2(sin(@seconds * 2) * t * 0.7, t * 11.5 - 6) + direction(t * 26) * (0.4 + t * 0.6)
+  })
+
+  chain(strand, 0.17, @color)
 }
