@@ -54,7 +54,8 @@ pub data Layout {
 pub fn Layout.new(seed: Int) -> Layout {
   var dice = Dice(seed, 0)
   (palette, horizon) = (dice.pick([spring, summer, autumn]), dice.between(48, 51))
-  (far, overhead, cord) = arrange_back(edit dice, palette)
+  far = guard.arrange(edit dice, [29, 29, 29, 31, 35])
+  (overhead, cord) = hang_bulb(edit dice, far[..3] + far[4..], palette)
   near = dice.arrange([44, 38], 4, far[4] - 22)
   trees = far[..3].map(x => {
     size = dice.between(0.86, 1)
@@ -82,12 +83,11 @@ pub fn Layout.new(seed: Int) -> Layout {
   }
 }
 
-// The middles of the three trees, the fence and the guard, what's over them, and where the bulb's
-// cord is. That needs a gap overhead, and the bulb needs nothing taller than the fence under it.
-fn arrange_back(edit dice: Dice, palette: Palette) -> (List<F32>, Overhead, F32) {
+// What's overhead, and where the bulb's cord comes through it. The bulb has to miss the `tall`
+// figures, so it's over the fence, and some order of the things overhead has its gap there.
+fn hang_bulb(edit dice: Dice, tall: [F32], palette: Palette) -> (Overhead, F32) {
   loop {
-    far = guard.arrange(edit dice, [29, 29, 29, 31, 35])
     (overhead, cord) = Overhead.with_gap(edit dice, palette.streak)
-    if [0, 1, 2, 4].all(tall => (far[tall] - cord).abs() > 21) { return (far, overhead, cord) }
+    if tall.all(x => (x - cord).abs() > 21) { return (overhead, cord) }
   }
 }
