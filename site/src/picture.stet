@@ -5,6 +5,7 @@ import ./harbor/harbor
 import ./hope { Scene }
 import ./ink { Dash, Pen }
 import ./laundry/floor
+import ./mix { clues_of }
 import ./mountains/mountains
 import ./orchard/orchard
 import ./painting { height, width }
@@ -33,6 +34,7 @@ pub type Picture {
 
 pub fn Picture.new(seed: u32) -> Picture {
   claim result.seed == seed and result.dream == dream_of(seed)
+  claim every number, clue in result.clues { clue == clues_of(dream_of(seed), seed)[number] }
 
   dream = dream_of(seed)
   scene = match dream {

@@ -1,5 +1,6 @@
 // A harbor, which is the laundry's wash house.
 import ../hope { Hope, Scene }
+import ../mix { clues_of }
 import ./beach
 import ./crane
 import ./fleet
@@ -14,6 +15,7 @@ import ./whales
 
 pub fn scene(seed: Int) -> Scene {
   claim 66 <= result.line_count() <= 71
+  claim every number, hope in result.hopes { hope.clue == clues_of(:harbor, seed)[number] }
 
   layout = Layout(seed)
   hopes = [

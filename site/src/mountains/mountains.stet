@@ -1,5 +1,6 @@
 // Snowy mountains, which are the laundry's ironing room.
 import ../hope { Hope, Scene }
+import ../mix { clues_of }
 import ./cabin
 import ./chapel
 import ./lake
@@ -14,6 +15,7 @@ import ./waterfall
 
 pub fn scene(seed: Int) -> Scene {
   claim 68 <= result.line_count() <= 71
+  claim every number, hope in result.hopes { hope.clue == clues_of(:mountains, seed)[number] }
 
   layout = Layout(seed)
   hopes = [

@@ -1,5 +1,6 @@
 // An orchard, which is the laundry's machine room.
 import ../hope { Hope, Scene }
+import ../mix { clues_of }
 import ./hives
 import ./layout { Layout }
 import ./meadow
@@ -13,6 +14,7 @@ import ./windmills
 
 pub fn scene(seed: Int) -> Scene {
   claim result.line_count() == 71
+  claim every number, hope in result.hopes { hope.clue == clues_of(:orchard, seed)[number] }
 
   layout = Layout(seed)
   hopes = [
