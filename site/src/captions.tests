@@ -402,3 +402,12 @@ test "none of his guesses has a truth in it, or mentions the laundry" {
   said = guess(each(Clue.all), each(Part.all))
   expect not said.contains("laundry") and not truths.any(found => said.contains(found))
 }
+
+test "every figure has words of its own, and no new caption is as long as the meadow's" {
+  expect Set.of(Clue.all.map(clue => guess(clue, :main))).size == 27
+  expect Set.of(Clue.all.map(clue => truth(clue, :main))).size == 27
+  longest = guess(:fluff, :main).size + truth(:fluff, :main).size
+  for clue in Clue.all[18..] {
+    expect Part.all.all(part => guess(clue, part).size + truth(clue, part).size < longest - 15)
+  }
+}

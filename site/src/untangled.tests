@@ -132,3 +132,24 @@ test "they hide at most a quarter in any other picture too" (seed: u32) {
   set_time_limit(3m)
   expect percents_hidden(seed).filter(percent => not (percent <= 25)) == []
 }
+
+// ## How large the new figures are
+
+// The areas of the boxes around the third, fourth and fifth figures.
+fn extents(seed: u32) -> List<F32> {
+  main_ink(seed, scene_of(seed))[2..5].map(ink => {
+    (low, high) = Path { points: ink.map(dash => dash.from) }.bounds()
+    (high.x - low.x) * (high.y - low.y)
+  })
+}
+
+test "a new figure is about as large as the one that it replaces, and the seed varies its size" {
+  set_time_limit(3m)
+  first = each(30..33)
+  old_ones = List.filled_by(8, k => extents(u32(first + k * 24)))
+  new_ones = List.filled_by(8, k => extents(u32(first + 3 + k * 24)))
+  for figure in 0..3 {
+    (before, now) = (old_ones.map(all => all[figure]), new_ones.map(all => all[figure]).sorted())
+    expect now.sum() > before.sum() * 0.9 and now[7] > now[0] * 1.05
+  }
+}

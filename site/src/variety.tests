@@ -9,7 +9,7 @@ import ./painting { height, width }
 import ./path { Place }
 import ./picture { Picture }
 import ./schedule { hope_count }
-import ./seeds { sample_seeds }
+import ./seeds { is_new, sample_seeds }
 
 // The unit square of the canvas that a point is in.
 fn square(at: Vec2) -> (Int, Int) {
@@ -75,18 +75,45 @@ type Look { sky: [u32; 5], overhead: Overhead, figures: List<Place> }
 fn Look.new(seed: u32) -> Look {
   match dream_of(seed) {
     :harbor => {
-      harbor.Layout { sky, overhead, fleet, village, palm, lighthouse, .. } = harbor.Layout(seed)
-      Look { sky: sky.colors, overhead, figures: [sky.light, fleet, village, palm, lighthouse] }
+      layout = harbor.Layout(seed)
+      old_ones = [layout.village, layout.fleet, layout.palm]
+      mixed = present(seed, old_ones, [layout.crane, layout.whales, layout.huts])
+      Look {
+        sky: layout.sky.colors,
+        overhead: layout.overhead,
+        figures: [layout.sky.light] + mixed + [layout.lighthouse],
+      }
     }
     :mountains => {
-      mountains.Layout { sky, overhead, cabin, lake, pines, snowman, .. } = mountains.Layout(seed)
-      Look { sky: sky.colors, overhead, figures: [sky.light, cabin, lake, pines, snowman] }
+      layout = mountains.Layout(seed)
+      old_ones = [layout.cabin, layout.lake, layout.pines]
+      mixed = present(seed, old_ones, [layout.chapel, layout.waterfall, layout.tents])
+      Look {
+        sky: layout.sky.colors,
+        overhead: layout.overhead,
+        figures: [layout.sky.light] + mixed + [layout.snowman],
+      }
     }
     :orchard => {
-      orchard.Layout { sky, overhead, trees, pond, hives, scarecrow, .. } = orchard.Layout(seed)
-      Look { sky: sky.colors, overhead, figures: [sky.light, trees[0], pond, hives, scarecrow] }
+      layout = orchard.Layout(seed)
+      old_ones = [layout.trees[0], layout.pond, layout.hives]
+      mixed = present(seed, old_ones, [layout.windmills[0], layout.tractor, layout.pumpkins])
+      Look {
+        sky: layout.sky.colors,
+        overhead: layout.overhead,
+        figures: [layout.sky.light] + mixed + [layout.scarecrow],
+      }
     }
   }
+}
+
+// The third, fourth and fifth figures that this seed has.
+fn present(seed: u32, old_ones: [Place], new_ones: [Place]) -> List<Place> {
+  List.filled_by(3, k => if is_new(seed, ["third", "fourth", "fifth"][k]) {
+    new_ones[k]
+  } else {
+    old_ones[k]
+  })
 }
 
 // The page picks its first tunnel from the seeds below 9,000.
@@ -109,8 +136,9 @@ test "each dream has three skies, and none is rare" {
   expect counts.size == 3 and counts.all((_, count) => count > 800)
 }
 
-test "the figures come in a dozen orders or more, and the guard in many sizes" {
-  looks = common_looks(each(Dream.all))
+test "in every mix, the figures come in a dozen orders or more, and the guard in many sizes" {
+  first = each(0..24)
+  looks = List.filled_by(375, k => Look(u32(first + k * 24)))
   orders = looks.map(look => [0, 1, 2, 3, 4].sorted_by(k => square(look.figures[k].at).0))
   expect Set.of(orders).size >= 12
   sizes = looks.map(look => (look.figures[4].size * 100).to_int_clamped())

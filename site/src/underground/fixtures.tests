@@ -13,3 +13,30 @@ test "any clue shows its sign by his face when he meets it, and nothing shows be
   earlier = blobs(clues, course, meeting(hope) - 2200)
   expect earlier.all(part => part.from.x < course.stop(hope) - 5)
 }
+
+// The half-unit squares that a clue's sign passes through, whatever its color.
+fn silhouette(clue: Clue) -> Set<(Int, Int)> {
+  parts = Source { at: Vec2.zero(), color: srgb(0xffffff), seconds: 2 }.blobs(clue.sign)
+  var squares = Set<(Int, Int)>()
+  for x in -16..16 {
+    for y in -14..18 {
+      at = vec2(F32(x), F32(y)) / 2
+      if parts.any(part => part.finish != :glow and part.color_at(at, 0.3).a > 0.1) {
+        squares.add((x, y))
+      }
+    }
+  }
+
+  squares
+}
+
+test "a new clue has a sign of its own, whose shape is unlike any other clue's" {
+  clue = Clue.all[each(18..27)]
+  mine = silhouette(clue)
+  for other in Clue.all.filter(another => another != clue) {
+    theirs = silhouette(other)
+    shared = mine.count(square => theirs.has(square))
+    expect other.sign != clue.sign and other.label != clue.label
+    expect (other, shared * 2 < mine.size + theirs.size - shared) == (other, true)
+  }
+}

@@ -24,7 +24,7 @@ pub fn Source.blobs(self, sign: Sign) -> List<Blob> {
     :carrot => @carrot()
     :buzz => @buzz() + @sound()
     :wisps => @wisps()
-    :stars => @stars() + @sound()
+    :stars => @stars()
     :shocks => @shocks()
     :door_key => @door_key()
     :rings => @rings()
