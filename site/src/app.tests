@@ -6,6 +6,7 @@ import ./harbor/layout as harbor
 import ./mountains/layout as mountains
 import ./orchard/layout as orchard
 import ./picture { Picture }
+import ./scenes { scene_of }
 import ./schedule { Time, breakthrough, ending, last_ink, meeting }
 import ./spoonful { throw_all }
 import ./underground/blob { Blob, dot }
@@ -217,8 +218,8 @@ fn shows(viewer: Viewer, blob: Blob) -> Bool {
 }
 
 test "every clue is on the canvas as he notices it, and wasn't before" {
-  set_time_limit(8m)
-  picture = Picture(u32(each(6..9)))
+  set_time_limit(16m)
+  picture = Picture(u32(each(6, 7, 8, 33, 34, 35)))
   var viewer = Viewer(picture.seed, 1)
   for hope, clue in picture.clues {
     source = Source { at: opening(picture.tunnel, hope), color: srgb(clue.color), seconds: 1.5 }
@@ -280,6 +281,78 @@ test "the orchard has a sun, a fence, trees, a pond, hives and a scarecrow, each
   expect not inked.any(at => viewer.finds(at, is_ink))
   viewer.go_to(last_ink)
   expect inked.all(at => viewer.finds(at, is_ink))
+}
+
+// A point on each of a dream's new figures.
+fn new_figures(seed: u32) -> [Vec2; 3] {
+  if seed % 3 == 0 {
+    harbor.Layout { crane, whales, huts, .. } = harbor.Layout(seed)
+    [crane.point(4.6, -30), whales.point(-9, -12), huts.point(0, -5)]
+  } else if seed % 3 == 1 {
+    mountains.Layout { chapel, waterfall, tents, .. } = mountains.Layout(seed)
+    [chapel.point(-2.6, -22), waterfall.point(-6, -10), tents.point(12.6, -16)]
+  } else {
+    orchard.Layout { windmills, tractor, pumpkins, .. } = orchard.Layout(seed)
+    [windmills[0].at, tractor.point(-3, -13), pumpkins.point(0, -10)]
+  }
+}
+
+test "each new figure's paint arrives as he digs for it, and its ink in its own turn" {
+  set_time_limit(8m)
+  seed = u32(each(33..36))
+  var viewer = Viewer(seed, meeting(2) + 1500)
+  for k, spot in new_figures(seed) {
+    before = viewer.color(spot)
+    viewer.go_to(meeting(k + 3) + 1500)
+    expect viewer.color(spot) != before
+  }
+
+  boldest = scene_of(seed).hopes[2..5]
+    .filter_map(hope => hope.pen.dashes().max_by(dash => (dash.radius * 1000).to_int_clamped()))
+  for turns in 0..=3 {
+    viewer.go_to(76_000 + turns * 2000)
+    expect boldest.map(dash => viewer.finds(dash.from, is_ink)) == [turns > 0, turns > 1, turns > 2]
+  }
+}
+
+test "the timeline names a new clue just as he meets it, and the caption has his guess" {
+  set_time_limit(2m)
+  tab = open_playing("/?seed=36")
+  tab.type("Time", "45399")
+  expect tab.is_visible("Flapping") and not tab.is_visible("A key")
+  tab.type("Time", "45400")
+  expect tab.is_visible("A key")
+    and caption(tab) == "A little key. Beach huts, on a stretch of sand!"
+}
+
+fn timeline(tab: BrowserTab) -> Text {
+  tab.type("Time", "72000")
+  tab.texts(css(".mark")).join(", ")
+}
+
+test "on from the last seed, the mixes keep changing, and a reload gives the same picture" {
+  set_time_limit(5m)
+  var viewer = Viewer(4_294_967_295, breakthrough, window: (1100, 600))
+  tab = viewer.tab
+  tab.set_gpu_drawing(false)
+  expect timeline(tab) == "Warmth, Sloshing, Clatter, A thud, Grit, A beam, Ink"
+  for labels in [
+    "Pale light, A draft, Flakes, Creaking, Pine, A carrot, Ink",
+    "A glow, Green fluff, Apples, A roar, A hum, Straw, Ink",
+    "Warmth, Sloshing, Clatter, Flapping, A key, A beam, Ink",
+  ] {
+    // Paint that lands while the GPU isn't drawing is never drawn, and the last picture is needed.
+    tab.set_gpu_drawing(labels.starts_with("Warmth"))
+    tab.press("n")
+    expect timeline(tab) == labels
+  }
+
+  spots = List.filled_by(60, k => vec2(7 + F32(k % 10) * 16, 5 + F32(k / 10) * 14))
+  viewer.go_to(last_ink)
+  before = spots.map(at => viewer.color(at))
+  tab.reload()
+  viewer.go_to(last_ink)
+  expect tab.value("Seed") == "3" and spots.map(at => viewer.color(at)) == before
 }
 
 test "halfway through the ink, the dryer and the flagstone are there, but the guard isn't yet" {
@@ -467,5 +540,22 @@ test "the longest seed and the longest caption fit at any width" {
   for columns in 321..1100 by 16 {
     tab.resize(columns, 640)
     expect cramped(tab).map(part => "{part} at {columns}") == []
+  }
+}
+
+fn label_width(tab: BrowserTab, label: Str) -> F64 {
+  tab.bounding_box(css(".mark", text: label)).width
+}
+
+test "no new label is wider than the widest old one, in the narrowest window that shows them" {
+  set_time_limit(3m)
+  tab = open_playing("/?seed=35")
+  tab.resize(993, 640)
+  tab.type("Time", "72000")
+  widest = label_width(tab, "Green fluff")
+  for seed in [u32(33), 34, 35] {
+    tab.visit("/?seed={seed}")
+    tab.type("Time", "72000")
+    for clue in Picture(seed).clues[2..5] { expect 20 < label_width(tab, clue.label) < widest }
   }
 }
