@@ -94,7 +94,8 @@ fn add_basker(edit hope: Hope, whale: Place, hide: [u32]) {
       "{seam} Q -6,-18.4 1,-15.6 Q 8,-12.6 9.2,-19 12.4,-19 Q 15,-3 5,0.6 Q -3,1.4 -11,0.8"
     )
   )
-  stitches = "-14.6,-0.8 -13.4,-2 -15,-3.6 -13.8,-5.2 -15.4,-6.8 -13.8,-8.4 -15.2,-10 -13.6,-11.6 -14.8,-13.4 -13.4,-14.6"
+  stitches = "-14.6,-0.8 -13.4,-2 -15,-3.6 -13.8,-5.2 -15.4,-6.8"
+    + " -13.8,-8.4 -15.2,-10 -13.6,-11.6 -14.8,-13.4 -13.4,-14.6"
   hope.pen.line(whale.path(stitches), nib: :thin)
   draw_patch(edit hope, whale.part(-8.4, -8.6))
   label = Place { ..whale.part(3.4, -11), facing: 1 }

@@ -127,7 +127,8 @@ fn draw_flue(edit hope: Hope, flue: Place) {
   claim hope.pen.lines == old hope.pen.lines + 1
 
   cowl = "-2.1,-23.8 -3.6,-23.8 0,-28.4 3.6,-23.8 -2.1,-23.8 2.1,-23.8"
-  elbow = "2.1,-16.6 -2.1,-16.6 2.1,-16.6 2.1,-11 -2.1,-12.6 2.1,-11 Q 2.1,-6 -2.6,-6.4 -2.6,-10.8 -2.6,-6.4 -4,-6.4"
+  elbow = "2.1,-16.6 -2.1,-16.6 2.1,-16.6 2.1,-11 -2.1,-12.6 2.1,-11"
+    + " Q 2.1,-6 -2.6,-6.4 -2.6,-10.8 -2.6,-6.4 -4,-6.4"
   hope.pen.outline(flue.path("-4,-10.8 -2.6,-10.8 -2.1,-12.6 {cowl} {elbow}"))
 }
 

@@ -124,7 +124,8 @@ fn draw_mangle(edit hope: Hope, mangle: Place) {
 
   hope.pen.cover(mangle.box(-15, -26, 15, -1))
   for side in [F32(-1), 1] {
-    leg = "0,-24.4 11.4,-24.4 11.4,-8 Q 11.4,-3 9.8,0.6 12.4,0.6 Q 13.6,-3.6 15,0.6 18,0.6 Q 15.2,-4 15.2,-9"
+    leg = "0,-24.4 11.4,-24.4 11.4,-8 Q 11.4,-3 9.8,0.6 12.4,0.6"
+      + " Q 13.6,-3.6 15,0.6 18,0.6 Q 15.2,-4 15.2,-9"
     screw = "13.3,-26.2 13.3,-28.4 11.2,-28.4 15.4,-28.4 13.3,-28.4 13.3,-26.2"
     hope.pen.line(
       Place { ..mangle, facing: side }.path("{leg} 15.2,-26.2 {screw} 0,-26.2"),
@@ -132,7 +133,8 @@ fn draw_mangle(edit hope: Hope, mangle: Place) {
     )
   }
 
-  upper = "-10.4,-19.5 Q -12,-21.5 -10.4,-23.5 10.4,-23.5 Q 12,-21.5 10.4,-19.5 Q 8.8,-21.5 10.4,-23.5 Q 8.8,-21.5 10.4,-19.5"
+  upper = "-10.4,-19.5 Q -12,-21.5 -10.4,-23.5 10.4,-23.5 Q 12,-21.5 10.4,-19.5"
+    + " Q 8.8,-21.5 10.4,-23.5 Q 8.8,-21.5 10.4,-19.5"
   lower = "Q 12,-17.4 10.4,-15.4 -10.4,-15.4 Q -12,-17.4 -10.4,-19.5 10.4,-19.5"
   hope.pen.line(mangle.path("{upper} {lower}"))
 

@@ -139,14 +139,15 @@ fn draw_cleaner(edit hope: Hope, cleaner: Place) {
     cleaner.path("{grip} Q -8.2,-18.8 -10.6,-18.8 -13.4,-18.8 Q -15.6,-18.8 -15.4,-14"),
     nib: :regular,
   )
-  hope.pen.outline(cleaner.circle(3.4, -2.4, 2.4))
   back = "-17,-2.4 Q -21.4,-3 -21,-8.6 Q -20.6,-14.8 -16,-14.8"
   hope.pen.outline(cleaner.path("{back} -7,-14.8 2,-13.6 Q 8.4,-12.8 8.4,-7.6 Q 8.4,-2.4 4,-2.4 Z"))
   hope.pen.line(cleaner.path("4,-13.2 Q 6,-8 4.6,-2.4"))
   slots = "-4.6,-8.4 0.6,-8.4 0.6,-7.1 -4.6,-7.1 -4.6,-8.4 -4.6,-5.8 0.6,-5.8 0.6,-7.1"
   hope.pen.line(cleaner.path("{slots} 0.6,-4.6 -4.6,-4.6 -4.6,-5.8"), nib: :thin)
+  hope.pen.outline(cleaner.circle(3.4, -2.4, 2.4))
   hope.pen.outline(cleaner.circle(-13, -5.6, 5.6))
 
-  plug = "-23.4,-18 -23.4,-20 -22.8,-20 -22.8,-21.6 -22.8,-20 -21.4,-20 -21.4,-21.6 -21.4,-20 -20.8,-20 -20.8,-18"
+  plug = "-23.4,-18 -23.4,-20 -22.8,-20 -22.8,-21.6 -22.8,-20"
+    + " -21.4,-20 -21.4,-21.6 -21.4,-20 -20.8,-20 -20.8,-18"
   hope.pen.line(cleaner.path("-21,-7 Q -25,-8 -23,-11.6 Q -21,-14.6 -22.1,-17 {plug} -22.1,-17"))
 }

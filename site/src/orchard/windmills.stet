@@ -98,7 +98,8 @@ fn draw_fan(edit hope: Hope, fan: Place, turn: F32) {
   buttons = [F32(-2.6), 0, 2.6].flat_map(
     x => foot.part(x, 0).path("-0.8,0.4 -0.8,-2 0.8,-2 0.8,0.4").points
   )
-  plug = "Q 12,-2 11,-4 Q 10,-6 12.4,-6 12.4,-7 14,-7 14,-6.6 15.2,-6.6 14,-6.6 14,-5.4 15.2,-5.4 14,-5.4 14,-5 12.4,-5 12.4,-6"
+  plug = "Q 12,-2 11,-4 Q 10,-6 12.4,-6 12.4,-7 14,-7"
+    + " 14,-6.6 15.2,-6.6 14,-6.6 14,-5.4 15.2,-5.4 14,-5.4 14,-5 12.4,-5 12.4,-6"
   hope.pen.line(Path { points: buttons }.then(foot.path("9,0.4 9,-0.6 {plug}")))
 
   hope.pen.outline(fan.circle(0, 0, 13.2))
