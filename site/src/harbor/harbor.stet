@@ -1,6 +1,6 @@
 // A harbor, which is the laundry's wash house.
 import ../hope { Hope, Scene }
-import ../mix { clues_of }
+import ../mix { Mix, clues_of }
 import ./beach
 import ./crane
 import ./fleet
@@ -14,7 +14,9 @@ import ./village
 import ./whales
 
 pub fn scene(seed: Int) -> Scene {
-  claim 66 <= result.line_count() <= 71
+  spec mix = Mix(seed)
+  claim result.line_count()
+    == 66 + (if mix.has_new_third { 3 } else { 0 }) + (if mix.has_new_fifth { 2 } else { 0 })
   claim every number, hope in result.hopes { hope.clue == clues_of(:harbor, seed)[number] }
 
   layout = Layout(seed)

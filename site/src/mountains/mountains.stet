@@ -1,6 +1,6 @@
 // Snowy mountains, which are the laundry's ironing room.
 import ../hope { Hope, Scene }
-import ../mix { clues_of }
+import ../mix { Mix, clues_of }
 import ./cabin
 import ./chapel
 import ./lake
@@ -14,7 +14,9 @@ import ./tents
 import ./waterfall
 
 pub fn scene(seed: Int) -> Scene {
-  claim 68 <= result.line_count() <= 71
+  spec mix = Mix(seed)
+  claim result.line_count()
+    == 68 + [mix.has_new_third, mix.has_new_fourth, mix.has_new_fifth].count(is_new => is_new)
   claim every number, hope in result.hopes { hope.clue == clues_of(:mountains, seed)[number] }
 
   layout = Layout(seed)
