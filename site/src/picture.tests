@@ -1,4 +1,5 @@
 import ./painting { height, width }
+import ./scenes { fingerprint, ink_numbers, paint_numbers }
 import ./schedule { breakthrough, is_inked, last_ink }
 import ./seeds { sample_seeds }
 
@@ -48,22 +49,10 @@ test "no spoonful lands wholly under the floor, where it would vanish" {
   expect strokes.count(stroke => stroke.at.y - stroke.reach.y.abs() - stroke.radius > height) == 0
 }
 
-fn fingerprint(numbers: [F32]) -> u32 {
-  var hash: u32 = 0
-  for number in numbers { hash = hash *% 16_777_619 +% number.bits() }
-  hash
-}
-
 // One for the paint, and one for the finished ink.
 fn fingerprints(seed: u32) -> (u32, u32) {
   picture = Picture(seed)
-  paint = picture.strokes.flat_map(stroke => {
-    Stroke { at, reach, radius, color, bend, grain, .. } = stroke
-    [at.x, at.y, reach.x, reach.y, radius, color.r, color.g, color.b, bend, grain]
-  })
-
-  ink = picture.ink.flat_map(dash => [dash.from.x, dash.from.y, dash.to.x, dash.to.y, dash.radius])
-  (fingerprint(paint), fingerprint(ink))
+  (fingerprint(paint_numbers(picture.strokes)), fingerprint(ink_numbers(picture.ink)))
 }
 
 test "a seed keeps its paint and its finished ink, to the bit, from one version to the next" {
