@@ -3,6 +3,7 @@
 import shading { Rgb, Vec2, abs, srgb, vec2 }
 import ./dice { Dice }
 import ./hope { Hope }
+import ./laundry/floor { ceiling }
 import ./painting { Brush, ramp, wander, width }
 import ./path { Path, Place }
 import ./sky { circling, soft_box }
@@ -133,23 +134,34 @@ fn paint_streaks(edit hope: Hope, garment: Place, tint: u32) {
 }
 
 pub fn Overhead.add_birds(self, edit hope: Hope) {
-  claim hope.pen.lines == old hope.pen.lines + 2
+  claim hope.pen.lines == old hope.pen.lines + 1
 
   hope.add_part(:birds, (edit birds) => add_hangers(edit birds, @birds))
 }
 
+// The pen goes up one hanger's string, along the ceiling's line, and down the other's.
 fn add_hangers(edit hope: Hope, flock: Place) {
-  for x in [F32(-6), 6] {
-    bird = flock.part(x, hope.dice.between(-2, 4), size: hope.dice.between(0.85, 1.1))
-    for side in [F32(-1), 1] {
-      wing = Place { ..bird, facing: side }
-      hope.paint.follow(wing.path("3.4,0.9 5,2"), 0.24, srgb(0x5a6490))
-      hope.paint.follow(wing.path("0,1.2 Q 1.4,-0.8 3.7,1"), 0.38, srgb(0xffffff))
-    }
+  first = hanger(paint_bird(edit hope, flock, -6))
+  second = hanger(paint_bird(edit hope, flock, 6))
+  hope.pen.line(Path { points: first.points.reversed() }.then(second), nib: :thin)
+}
 
-    hope.paint.dab(bird.point(0, 1.3), vec2(0.2, 0.8), 0.45, srgb(0xe8ecf8))
-    hook = "0,-3 Q -1,-3 -1,-2 Q -1,-3 0,-3 Q 1.7,-2.6 0,-1.2"
-    hanger = bird.path("{hook} 0,-0.5 Q 3,0 5.2,2.3 -5.2,2.3 Q -3,0 0,-0.5")
-    hope.pen.line(Path { points: [vec2(bird.at.x, 1), hanger.points[0]] }.then(hanger), nib: :thin)
+// Returns where the bird is.
+fn paint_bird(edit hope: Hope, flock: Place, x: F32) -> Place {
+  bird = flock.part(x, hope.dice.between(-2, 4), size: hope.dice.between(0.85, 1.1))
+  for side in [F32(-1), 1] {
+    wing = Place { ..bird, facing: side }
+    hope.paint.follow(wing.path("3.4,0.9 5,2"), 0.24, srgb(0x5a6490))
+    hope.paint.follow(wing.path("0,1.2 Q 1.4,-0.8 3.7,1"), 0.38, srgb(0xffffff))
   }
+
+  hope.paint.dab(bird.point(0, 1.3), vec2(0.2, 0.8), 0.45, srgb(0xe8ecf8))
+  bird
+}
+
+// It starts at the ceiling, with its string.
+fn hanger(bird: Place) -> Path {
+  hook = "0,-3 Q -1,-3 -1,-2 Q -1,-3 0,-3 Q 1.7,-2.6 0,-1.2"
+  wire = bird.path("{hook} 0,-0.5 Q 3,0 5.2,2.3 -5.2,2.3 Q -3,0 0,-0.5")
+  Path { points: [vec2(bird.at.x, ceiling), vec2(bird.at.x, 1), wire.points[0]] }.then(wire)
 }

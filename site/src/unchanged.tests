@@ -4,7 +4,7 @@ import shading { Vec2 }
 import ./harbor/layout as harbor
 import ./path { Path, origin }
 import ./picture { Picture }
-import ./scenes { fingerprint, heavens, ink_numbers, paint_numbers }
+import ./scenes { ends, fingerprint, heavens, ink_numbers, paint_numbers }
 import ./seeds { every_mix, is_new }
 
 // Where there's new ink, or where the pen now goes on from one line to the next.
@@ -35,7 +35,10 @@ fn prints(seeds: [u32]) -> (u32, u32) {
   for seed in seeds {
     (picture, areas) = (Picture(seed), redrawn(seed))
     paint.append(paint_numbers(picture.strokes))
-    ink.append(ink_numbers(picture.ink.filter(dash => not is_in(areas, dash.from))))
+
+    // The order in which the pen drew them doesn't show.
+    kept = picture.ink.filter(dash => not is_in(areas, dash.from))
+    ink.append(ink_numbers(kept.sorted_by(dash => (ends(dash), dash.radius.bits()))))
   }
 
   (fingerprint(paint), fingerprint(ink))
@@ -43,10 +46,10 @@ fn prints(seeds: [u32]) -> (u32, u32) {
 
 test "every mix keeps its paint, and the rest of its ink, to the bit" {
   set_time_limit(5m)
-  expect prints(every_mix()) == (3_519_317_335, 2_615_683_446)
+  expect prints(every_mix()) == (3_519_317_335, 2_277_489_290)
 }
 
 test "so do the shortest and the longest numbers" {
   set_time_limit(3m)
-  expect prints([0, 1230, 4566, 7998, 10_014, 4_294_967_286]) == (1_180_920_908, 3_865_518_695)
+  expect prints([0, 1230, 4566, 7998, 10_014, 4_294_967_286]) == (1_180_920_908, 2_074_550_861)
 }

@@ -153,3 +153,30 @@ test "a new figure is about as large as the one that it replaces, and the seed v
     expect now.sum() > before.sum() * 0.9 and now[7] > now[0] * 1.05
   }
 }
+
+// ## Where the pen goes from one thing to the next
+
+// Whether it follows a wall, the ceiling or the back of the floor.
+fn is_along_outline(dash: Dash, horizon: F32) -> Bool {
+  (at, span) = (dash.from, dash.to - dash.from)
+  if span.x.abs() * 3 < span.y.abs() { return not (2.5 < at.x < 157.5) }
+  span.y.abs() * 3 < span.x.abs() and (at.y < 2.5 or (at.y - horizon).abs() < 0.5)
+}
+
+test "the pen's way between the floor's joints, and between the hangers, is under the outline" {
+  seed = u32(each(30..33))
+  (sky, overhead) = heavens(seed)
+  hope = Hope.from(:warmth, seed, (edit room) => {
+    floor.draw(edit room.pen, sky.horizon)
+    overhead.add_birds(edit room)
+  })
+
+  // The outline is the first of the three lines, so it has the first third of the turn.
+  ink = hope.pen.dashes()
+  outline = ink.filter(dash => dash.due < 72_667)
+  ways = ink[outline.size..].filter(dash => is_along_outline(dash, sky.horizon))
+  expect ways.count(way => way.from.y < 2.5) > 20 and ways.size > 1000
+  for way in ways {
+    expect outline.any(dash => dash.coverage(way.from, 0.05) > 0.99)
+  }
+}

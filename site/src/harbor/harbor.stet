@@ -16,7 +16,7 @@ import ./whales
 pub fn scene(seed: Int) -> Scene {
   spec mix = Mix(seed)
   claim result.line_count()
-    == 66 + (if mix.has_new_third { 3 } else { 0 }) + (if mix.has_new_fifth { 2 } else { 0 })
+    == 62 + (if mix.has_new_third { 3 } else { 0 }) + (if mix.has_new_fifth { 2 } else { 0 })
   claim every number, hope in result.hopes { hope.clue == clues_of(:harbor, seed)[number] }
 
   layout = Layout(seed)

@@ -8,7 +8,7 @@ import ../sky { circling, soft_box }
 import ./layout { Layout }
 
 pub fn add(edit hope: Hope, layout: Layout) {
-  claim hope.pen.lines == old hope.pen.lines + 22
+  claim hope.pen.lines == old hope.pen.lines + 19
 
   paint(edit hope, layout)
   floor.draw(edit hope.pen, layout.sky.horizon)

@@ -6,17 +6,14 @@ import ../path { Path, origin }
 
 const left: F32 = 0.8
 const right: F32 = width - left
+pub const ceiling: F32 = 0.8
 
 pub fn draw(edit pen: Pen, horizon: F32) {
-  claim pen.lines == old pen.lines + 5
+  claim pen.lines == old pen.lines + 2
 
-  room = origin.box(left, 0.8, right, height).then(origin.box(left, 0.8, right, horizon))
+  room = origin.box(left, ceiling, right, height).then(origin.box(left, ceiling, right, horizon))
   pen.line(room, nib: :bold)
-  pen.line(receding_joints(horizon), nib: :thin)
-  for nearness in [F32(0.17), 0.41, 0.78] {
-    y = mix(horizon, height, nearness)
-    pen.line(Path { points: [vec2(left, y), vec2(right, y)] }, nib: :thin)
-  }
+  pen.line(level_joints(horizon).then(receding_joints(horizon)), nib: :thin)
 }
 
 pub fn draw_cracks(edit pen: Pen, x: F32) {
@@ -25,6 +22,15 @@ pub fn draw_cracks(edit pen: Pen, x: F32) {
   leftward = "-4,0 -6,-1.2 -9.5,-1 -6,-1.2 -4.6,-2.6 -6.6,-4.4 -4.6,-2.6 -2,-3.4"
   rightward = "2,-3.2 4.4,-2.4 6,-4.2 4.4,-2.4 5.6,-1.2 9,-1.8 5.6,-1.2 4,0"
   pen.outline(origin.part(x, height).path("{leftward} {rightward}"), nib: :regular)
+}
+
+// The pen comes back from each joint along the walls, where the room's bolder line hides it.
+fn level_joints(horizon: F32) -> Path {
+  points = [F32(0.17), 0.41, 0.78].flat_map(
+    nearness => origin.box(left, mix(horizon, height, nearness), right, horizon).points
+  )
+
+  Path { points }
 }
 
 // The pen goes down one joint and back up the next.

@@ -16,7 +16,7 @@ import ./waterfall
 pub fn scene(seed: Int) -> Scene {
   spec mix = Mix(seed)
   claim result.line_count()
-    == 68 + [mix.has_new_third, mix.has_new_fourth, mix.has_new_fifth].count(is_new => is_new)
+    == 64 + [mix.has_new_third, mix.has_new_fourth, mix.has_new_fifth].count(is_new => is_new)
   claim every number, hope in result.hopes { hope.clue == clues_of(:mountains, seed)[number] }
 
   layout = Layout(seed)

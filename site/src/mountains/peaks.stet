@@ -9,7 +9,7 @@ import ./layout { Layout, Palette, peak_height }
 const snow_line: F32 = 16
 
 pub fn add(edit hope: Hope, layout: Layout) {
-  claim hope.pen.lines == old hope.pen.lines + 4 * layout.peaks.size + 2
+  claim hope.pen.lines == old hope.pen.lines + 4 * layout.peaks.size + 1
 
   paint_far_range(edit hope, layout)
   for number, peak in layout.peaks {

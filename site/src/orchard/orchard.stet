@@ -13,7 +13,7 @@ import ./trees
 import ./windmills
 
 pub fn scene(seed: Int) -> Scene {
-  claim result.line_count() == 71
+  claim result.line_count() == 67
   claim every number, hope in result.hopes { hope.clue == clues_of(:orchard, seed)[number] }
 
   layout = Layout(seed)

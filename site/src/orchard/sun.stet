@@ -9,7 +9,7 @@ import ../sky { circling, soft_box }
 import ./layout { Layout }
 
 pub fn add(edit hope: Hope, layout: Layout) {
-  claim hope.pen.lines == old hope.pen.lines + 20
+  claim hope.pen.lines == old hope.pen.lines + 17
 
   sun = layout.sky.light
   hope.paint.fill(
