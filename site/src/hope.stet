@@ -7,7 +7,13 @@ import ./painting { Painting }
 import ./path { Place }
 import ./schedule { hope_count }
 
-pub type Hope { pub readonly clue: Clue, pub dice: Dice, pub paint: Painting, pub pen: Pen }
+pub type Hope {
+  pub readonly clue: Clue,
+  pub readonly seed: u32,
+  pub dice: Dice,
+  pub paint: Painting,
+  pub pen: Pen,
+}
 
 // A picture's hopes, in the order that he has them, and where its guard stands.
 pub data Scene { hopes: [Hope; hope_count], guard: Place }
@@ -15,9 +21,9 @@ pub data Scene { hopes: [Hope; hope_count], guard: Place }
 pub spec fn Scene.line_count(self) -> Int { @hopes.sum(hope => hope.pen.lines) }
 
 // This is the only way to make a Hope, so there's none without a clue.
-pub fn Hope.from(clue: Clue, seed: Int, imagine: fn(edit Hope)) -> Hope {
+pub fn Hope.from(clue: Clue, seed: u32, imagine: fn(edit Hope)) -> Hope {
   paint = Painting(Dice(seed, 200 + Int(clue)))
-  var hope = Hope { clue, dice: Dice(seed, 100 + Int(clue)), paint, pen: Pen() }
+  var hope = Hope { clue, seed, dice: Dice(seed, 100 + Int(clue)), paint, pen: Pen() }
   imagine(edit hope)
   hope
 }

@@ -4,6 +4,7 @@ import shading { Rgb, Vec2, abs, srgb, vec2 }
 import ./dice { Dice }
 import ./hope { Hope }
 import ./laundry/floor { ceiling }
+import ./number { digit_count }
 import ./painting { Brush, ramp, wander, width }
 import ./path { Path, Place }
 import ./sky { circling, soft_box }
@@ -37,7 +38,7 @@ pub fn Overhead.tint_sky(self, at: Vec2, color: Rgb) -> Rgb {
 }
 
 pub fn Overhead.add_clouds(self, edit hope: Hope) {
-  claim hope.pen.lines == old hope.pen.lines + 12
+  claim hope.pen.lines == old hope.pen.lines + 12 + digit_count(old hope.seed)
 
   draw_window(edit hope, @window)
   hope.add_part(:cloud, (edit cloud) => {
@@ -104,17 +105,20 @@ fn hung(path: Path) -> Path {
 }
 
 fn add_uniforms(edit hope: Hope, line: Place, tint: u32) {
-  claim hope.pen.lines == old hope.pen.lines + 3
+  claim hope.pen.lines == old hope.pen.lines + 3 + digit_count(old hope.seed)
 
   hope.pen.line(hung(line.path("-23,-7.4 Q 0,-2.4 23,-7.4")), nib: :thin)
   shirt = "-2,0 Q 0,2.4 2,0 4.4,0 8.6,3.2 6.8,5.2"
     + " 4.4,3.6 4.6,10.6 -4.6,10.6 -4.4,3.6 -6.8,5.2 -8.6,3.2 -4.4,0 Z"
   trousers = "-3.8,1.3 -3.6,0 3.6,0 3.8,1.3 Z -5.4,11 -1.4,11 0,4.2 1.4,11 5.4,11 3.8,1.3"
-  for (x, outline) in [(F32(-8), shirt), (F32(10), trousers)] {
-    garment = line.part(x, -5.2, size: if x < 0 { 1 } else { 0.88 })
-    paint_streaks(edit hope, garment, tint)
-    hope.pen.outline(garment.path(outline), nib: :regular)
-  }
+  add_garment(edit hope, line.part(-8, -5.2), shirt, tint)
+  number.draw(edit hope.pen, line.part(-8, 0), hope.seed)
+  add_garment(edit hope, line.part(10, -5.2, size: 0.88), trousers, tint)
+}
+
+fn add_garment(edit hope: Hope, garment: Place, outline: Str, tint: u32) {
+  paint_streaks(edit hope, garment, tint)
+  hope.pen.outline(garment.path(outline), nib: :regular)
 }
 
 // Each streak trails off to a different length, so that they don't give the garment away.

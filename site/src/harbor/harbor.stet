@@ -1,6 +1,7 @@
 // A harbor, which is the laundry's wash house.
 import ../hope { Hope, Scene }
 import ../mix { Mix, clues_of }
+import ../number { digit_count }
 import ./beach
 import ./crane
 import ./fleet
@@ -13,10 +14,13 @@ import ./sun
 import ./village
 import ./whales
 
-pub fn scene(seed: Int) -> Scene {
+pub fn scene(seed: u32) -> Scene {
   spec mix = Mix(seed)
   claim result.line_count()
-    == 62 + (if mix.has_new_third { 3 } else { 0 }) + (if mix.has_new_fifth { 2 } else { 0 })
+    == 62
+      + digit_count(seed)
+      + (if mix.has_new_third { 3 } else { 0 })
+      + (if mix.has_new_fifth { 2 } else { 0 })
   claim every number, hope in result.hopes { hope.clue == clues_of(:harbor, seed)[number] }
 
   layout = Layout(seed)

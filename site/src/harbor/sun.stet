@@ -3,12 +3,13 @@ import shading { srgb, vec2 }
 import ../hope { Hope }
 import ../laundry/floor
 import ../laundry/machine
+import ../number { digit_count }
 import ../painting { Brush, ramp, wander }
 import ../sky { circling, soft_box }
 import ./layout { Layout }
 
 pub fn add(edit hope: Hope, layout: Layout) {
-  claim hope.pen.lines == old hope.pen.lines + 19
+  claim hope.pen.lines == old hope.pen.lines + 19 + digit_count(old hope.seed)
 
   paint(edit hope, layout)
   floor.draw(edit hope.pen, layout.sky.horizon)

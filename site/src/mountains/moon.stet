@@ -3,13 +3,14 @@ import math { tau }
 import shading { Vec2, direction }
 import ../hope { Hope }
 import ../laundry/floor
+import ../number { digit_count }
 import ../painting { Brush, ramp, wander }
 import ../path { Path, Place }
 import ../sky { circling }
 import ./layout { Layout }
 
 pub fn add(edit hope: Hope, layout: Layout) {
-  claim hope.pen.lines == old hope.pen.lines + 17
+  claim hope.pen.lines == old hope.pen.lines + 17 + digit_count(old hope.seed)
 
   moon = layout.sky.light
   hope.paint.fill(

@@ -1,6 +1,7 @@
 // Snowy mountains, which are the laundry's ironing room.
 import ../hope { Hope, Scene }
 import ../mix { Mix, clues_of }
+import ../number { digit_count }
 import ./cabin
 import ./chapel
 import ./lake
@@ -13,10 +14,12 @@ import ./snowman
 import ./tents
 import ./waterfall
 
-pub fn scene(seed: Int) -> Scene {
+pub fn scene(seed: u32) -> Scene {
   spec mix = Mix(seed)
   claim result.line_count()
-    == 64 + [mix.has_new_third, mix.has_new_fourth, mix.has_new_fifth].count(is_new => is_new)
+    == 64
+      + digit_count(seed)
+      + [mix.has_new_third, mix.has_new_fourth, mix.has_new_fifth].count(is_new => is_new)
   claim every number, hope in result.hopes { hope.clue == clues_of(:mountains, seed)[number] }
 
   layout = Layout(seed)

@@ -1,6 +1,7 @@
 // An orchard, which is the laundry's machine room.
 import ../hope { Hope, Scene }
 import ../mix { clues_of }
+import ../number { digit_count }
 import ./hives
 import ./layout { Layout }
 import ./meadow
@@ -12,8 +13,8 @@ import ./tractor
 import ./trees
 import ./windmills
 
-pub fn scene(seed: Int) -> Scene {
-  claim result.line_count() == 67
+pub fn scene(seed: u32) -> Scene {
+  claim result.line_count() == 67 + digit_count(seed)
   claim every number, hope in result.hopes { hope.clue == clues_of(:orchard, seed)[number] }
 
   layout = Layout(seed)

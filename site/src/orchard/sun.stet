@@ -3,13 +3,14 @@ import math { pi }
 import shading { direction, mix, srgb, vec2 }
 import ../hope { Hope }
 import ../laundry/floor
+import ../number { digit_count }
 import ../painting { fine, ramp }
 import ../path { Path, Place, traced }
 import ../sky { circling, soft_box }
 import ./layout { Layout }
 
 pub fn add(edit hope: Hope, layout: Layout) {
-  claim hope.pen.lines == old hope.pen.lines + 17
+  claim hope.pen.lines == old hope.pen.lines + 17 + digit_count(old hope.seed)
 
   sun = layout.sky.light
   hope.paint.fill(
