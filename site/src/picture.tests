@@ -60,5 +60,5 @@ test "a seed keeps its paint and its finished ink, to the bit, from one version 
   expect fingerprints(30) == (3_275_233_963, 682_659_826)
   expect fingerprints(31) == (3_158_873_606, 12_590_752)
   expect fingerprints(32) == (3_774_190_892, 283_186_879)
-  expect fingerprints(4_294_967_295) == (3_330_935_196, 279_952_192)
+  expect fingerprints(4_294_967_295) == (3_330_935_196, 927_660_045)
 }

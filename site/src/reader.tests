@@ -41,7 +41,9 @@ pub fn read(ink: [Vec2]) -> Text {
   (low, high) = Path { points: ink }.bounds()
   count = ((high.x - low.x) / 2).ceil().to_int_clamped()
   cell = (high.x - low.x + 0.6) / F32(count)
-  List.filled_by(count, k => {
-    "{read_digit(ink.filter(at => ((at.x - low.x + 0.3) / cell).to_int_clamped() == k))}"
-  }).join("")
+  List
+    .filled_by(count, k => {
+      "{read_digit(ink.filter(at => ((at.x - low.x + 0.3) / cell).to_int_clamped() == k))}"
+    })
+    .join("")
 }

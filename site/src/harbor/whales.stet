@@ -1,4 +1,5 @@
-// Two whales, which are sacks of washing. Their tails are the sacks' tied necks.
+// Two whales, which are sacks of washing. Their tails are the sacks' tied necks, and the spout is a
+// pair of socks.
 import math { pi }
 import shading { Rgb, Vec2, direction, fract, srgb, vec2 }
 import ../hope { Hope }
@@ -40,7 +41,7 @@ pub fn add(edit hope: Hope, pod: Place) {
 }
 
 fn add_diver(edit hope: Hope, whale: Place, hide: [u32]) {
-  claim hope.pen.lines == old hope.pen.lines + 4
+  claim hope.pen.lines == old hope.pen.lines + 3
 
   hope.paint.fill(
     whale.path(diving),
@@ -66,7 +67,7 @@ fn add_diver(edit hope: Hope, whale: Place, hide: [u32]) {
 }
 
 fn add_basker(edit hope: Hope, whale: Place, hide: [u32]) {
-  claim hope.pen.lines == old hope.pen.lines + 9
+  claim hope.pen.lines == old hope.pen.lines + 10
 
   hope.paint.fill(
     whale.path(basking),
@@ -85,7 +86,8 @@ fn add_basker(edit hope: Hope, whale: Place, hide: [u32]) {
   hope.paint.block(whale.path("-3.6,-5.6 Q 1,-6 3.4,-0.6 Q -2,-0.6 -3.6,-5.6"), srgb(hide[0]))
   paint_wash(edit hope, whale.part(-4, 0), 14)
 
-  paint_spout(edit hope, whale.part(-8, -17))
+  blowhole = whale.part(-8, -17)
+  paint_spout(edit hope, blowhole)
 
   // Its nose is the sack's bottom seam, which has a corner at each end.
   seam = "-11,0.8 -18,1.8 -15.8,-2.4 Q -18.4,-7.6 -16,-12.6 -17.8,-17.6 -12,-16.4"
@@ -98,6 +100,7 @@ fn add_basker(edit hope: Hope, whale: Place, hide: [u32]) {
     + " -13.8,-8.4 -15.2,-10 -13.6,-11.6 -14.8,-13.4 -13.4,-14.6"
   hope.pen.line(whale.path(stitches), nib: :thin)
   draw_patch(edit hope, whale.part(-8.4, -8.6))
+  draw_socks(edit hope, blowhole)
   label = Place { ..whale.part(3.4, -11), facing: 1 }
   for k, letter in stencil {
     hope.pen.line(label.part(F32(k) * 3.4 - 6.4, 0).path(letter))
@@ -130,7 +133,7 @@ fn paint_wash(edit hope: Hope, waterline: Place, reach: F32) {
 
 // The origin is where the tail is thinnest, which is where the cord is tied.
 fn add_tail(edit hope: Hope, tail: Place, hide: [u32]) {
-  claim hope.pen.lines == old hope.pen.lines + 2
+  claim hope.pen.lines == old hope.pen.lines + 1
 
   hope.paint.fill(
     tail.path("-1.6,1 Q -7.6,-1.6 -8.4,-8 Q -3,-7.6 0,-5 Q 3,-7.6 8.4,-8 Q 7.6,-1.6 1.6,1"),
@@ -142,13 +145,13 @@ fn add_tail(edit hope: Hope, tail: Place, hide: [u32]) {
   left = "-1.6,-0.6 Q -6,-3 -7.4,-7 Q -5.6,-8.6 -3.8,-6.8 -1.6,-2.6 -3.8,-6.8 Q -2,-7.6 -0.6,-5.6"
   right =
     "-0.2,-2.6 -0.6,-5.6 Q 1.6,-8 3.6,-6.6 1.4,-2.6 3.6,-6.6 Q 5.6,-8.6 7.4,-7 Q 6,-3 1.6,-0.6"
-  hope.pen.outline(tail.path("{left} {right}"), nib: :regular)
+  hope.pen.cover(tail.path("{left} {right}"))
 
-  // The cord goes twice around, is tied in a bow, and puckers the cloth under it.
+  // The pen goes on into the cord. That goes twice around, is tied in a bow, and puckers the cloth.
   turns =
     "2,0 2,-0.8 -2,-0.8 -2,0 2,0 2,0.8 0.6,0.8 1.6,5.4 0.6,0.8 -0.6,0.8 -2,6 -0.6,0.8 -2,0.8 -2,0"
   bow = "Q -5,-2 -5.6,0 Q -5,2 -2,0 Q -4.6,2 -4.4,5"
-  hope.pen.line(tail.path("{turns} {bow}"))
+  hope.pen.line(tail.path("{left} {right} {turns} {bow}"))
 }
 
 fn paint_spout(edit hope: Hope, blowhole: Place) {
@@ -162,6 +165,27 @@ fn paint_spout(edit hope: Hope, blowhole: Place) {
       hope.paint.dab(at + hope.dice.offset(0.3 + t * t * 1.5), heading, 0.25, color, variety: 0.03)
     }
   }
+}
+
+// They burst out feet first, back to back, with a heel where each jet bends.
+fn draw_socks(edit hope: Hope, blowhole: Place) {
+  claim hope.pen.lines == old hope.pen.lines + 2
+
+  // The tear hides a stretch of the sack's outline, and its edge is in front of the socks.
+  tear = "-1.7,-0.2 -3.3,-2.2 -3.3,-0.9 -5,-1.3 -3.6,0.4 -2.6,0.5 -2.7,2.2 -1.2,1.1 -0.3,3.2"
+    + " 0.9,1.1 2.2,2.4 2.5,0.5 3.6,0 5,-2 2.9,-1.1 1.7,-0.2"
+  hope.pen.cover(blowhole.path(tear))
+
+  stripes = "0,2.4 0,-2.6 1.8,-2.6 0,-2.6 0,-4 1.9,-4 0,-4"
+  heel = "Q 0,-6.4 0.6,-8.4 Q 3,-8.4 3.4,-11.1 Q 3,-8.4 0.6,-8.4 Q 0.3,-11.8 3.4,-11.1"
+  toe = "Q 6,-11 7.8,-10.1 Q 6.4,-8.6 6.8,-6.4 Q 6.4,-8.6 7.8,-10.1 Q 10,-8.6 9.3,-6.9"
+  instep = "Q 8.6,-5.5 6.8,-6.4 Q 4,-8.3 2.9,-7.2 Q 2.1,-6.2 1.9,-4 1.6,1.6"
+  socks = [F32(-1), 1].map(
+    side => Place { ..blowhole, facing: side }.path("{stripes} {heel} {toe} {instep}")
+  )
+
+  hope.pen.outline(Path { points: socks[0].points.reversed() }.then(socks[1]), nib: :regular)
+  hope.pen.line(blowhole.path(tear))
 }
 
 // A square patch, with stitches across its edges.
