@@ -11,7 +11,7 @@ pub const ink_color = srgb(0x17121f)
 
 pub table Nib | radius: F32 {
   thin        | 0.14
-  narrow      | 0.18
+  narrow      | 0.2
   regular     | 0.23
   bold        | 0.33
 }

@@ -12,7 +12,7 @@ const pitch: F32 = 1.96
 const shapes: [Str; 10] = [
   "0,-1.9 Q -0.65,-1.9 -0.65,-0.6 -0.65,0.6 Q -0.65,1.9 0,1.9"
     + " Q 0.65,1.9 0.65,0.6 0.65,-0.6 Q 0.65,-1.9 0,-1.9",
-  "-0.65,-1.1 0.05,-1.9 0.05,1.9 -0.65,1.9 0.65,1.9 -0.65,1.9",
+  "-0.65,-1.1 0,-1.9 0,1.9 -0.65,1.9 0.65,1.9 -0.65,1.9",
   "-0.65,-1.1 Q -0.6,-1.9 0,-1.9 Q 1.1,-1.8 0.35,-0.1 -0.65,1.9 0.65,1.9 -0.65,1.9",
   "-0.65,-1.5 Q 0.55,-2.5 0.55,-1.1 Q 0.55,-0.2 -0.2,-0.1 Q 0.65,0 0.65,1 Q 0.65,2.5 -0.65,1.5",
   "0.35,1.9 0.35,-1.9 -0.65,0.8 0.65,0.8 -0.65,0.8",

@@ -57,8 +57,8 @@ fn fingerprints(seed: u32) -> (u32, u32) {
 
 test "a seed keeps its paint and its finished ink, to the bit, from one version to the next" {
   set_time_limit(2m)
-  expect fingerprints(30) == (3_275_233_963, 682_659_826)
-  expect fingerprints(31) == (3_158_873_606, 12_590_752)
-  expect fingerprints(32) == (3_774_190_892, 283_186_879)
-  expect fingerprints(4_294_967_295) == (3_330_935_196, 927_660_045)
+  expect fingerprints(30) == (3_275_233_963, 857_952_362)
+  expect fingerprints(31) == (3_158_873_606, 3_207_014_011)
+  expect fingerprints(32) == (3_774_190_892, 2_549_523_127)
+  expect fingerprints(4_294_967_295) == (3_330_935_196, 1_164_474_565)
 }

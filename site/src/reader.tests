@@ -7,7 +7,7 @@ const sketches: List<Str> = [
   "0,-3 -1,-2 -1,2 0,3 1,2 1,-2 Z",
   "-1,-2 0,-3 0,3 -1,3 1,3",
   "-1,-2 0,-3 1,-2 -1,3 1,3",
-  "-1,-2.5 0,-3 1,-2 0,0 1,1.5 0,3 -1,2.5",
+  "-1,-2.5 0,-3 1,-2.3 1,-1 -0.3,0 1,0.8 1,2.3 0,3 -1,2.5",
   "0.5,3 0.5,-3 -1,1 1,1",
   "1,-3 -1,-3 -1,-0.5 0.5,-0.5 1,1 0,3 -1,2.5",
   "0.5,-3 -1,-0.5 -1,2 0,3 1,2 1,0 0,-0.3 -1,0.5",

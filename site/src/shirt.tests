@@ -1,0 +1,101 @@
+// The shirt's number and the spout's socks, as the canvas's own pixels show them.
+import shading { Vec2, vec2 }
+import test_tabs { TestColor, wait }
+import ./picture { Picture }
+import ./reader { chest_of, read }
+import ./viewer { Viewer, caption, is_ink }
+
+with test_tabs
+
+const window = (1100, 760)
+
+// About one point for each pixel of the chest.
+fn chest_points(seed: u32) -> List<Vec2> {
+  chest = chest_of(seed)
+  List.filled_by(53 * 29, k => chest.point(F32(k % 53 - 26) * 0.15, F32(k / 53 - 14) * 0.15))
+}
+
+fn colors(viewer: Viewer, points: [Vec2]) -> List<TestColor> { points.map(at => viewer.color(at)) }
+
+// A digit's line is only two pixels wide, so this counts one that's partly paint.
+fn is_dark(color: TestColor) -> Bool { color.r < 110 and color.g < 110 and color.b < 120 }
+
+fn reading(viewer: Viewer, seed: u32) -> Text {
+  read(chest_points(seed).filter(at => is_dark(viewer.color(at))))
+}
+
+test "the number comes in the first turn, and scrubbing back leaves no mark of it" {
+  set_time_limit(8m)
+  var viewer = Viewer(30, 72_000, window: window)
+  dream = colors(viewer, chest_points(30))
+  expect viewer.tab.is_visible("Spoonfuls: 44,259") and not dream.any(is_dark)
+  viewer.go_to(74_000)
+  expect reading(viewer, 30) == "30"
+  viewer.go_to(72_000)
+  expect colors(viewer, chest_points(30)) == dream
+}
+
+test "all ten digits can be read from the canvas, on either side of the trousers" {
+  set_time_limit(16m)
+  (seed, expected) = each(
+    (u32(1230), "1230"),
+    (u32(4566), "4566"),
+    (u32(7998), "7998"),
+    (u32(0), "0"),
+    (u32(10_014), "0014"),
+    (u32(4_294_967_286), "7286"),
+    (u32(7780), "7780"),  // This one has the darkest sky.
+  )
+
+  expect reading(Viewer(seed, 85_000, window: window), seed) == expected
+}
+
+fn break_through(viewer: Viewer) {
+  viewer.tab.click("Break through")
+  wait(2s)
+  expect viewer.tab.value("Time") == "85000"
+}
+
+test "the number follows the seed, from the next tunnel or from its field" {
+  set_time_limit(8m)
+  viewer = Viewer(30, 85_000, window: window)
+  viewer.tab.click("Next tunnel")
+  break_through(viewer)
+  expect reading(viewer, 31) == "31"
+  viewer.tab.type("Seed", "36")
+  viewer.tab.press("enter")
+  break_through(viewer)
+  expect reading(viewer, 36) == "36"
+}
+
+test "pointing at a streak on the chest lifts the number, and tells of the stripes" {
+  set_time_limit(8m)
+  (viewer, chest) = (Viewer(30, 85_000, window: window), chest_of(30))
+  (streak, side) = (chest.point(-3, -1.3), chest.point(4.5, 2))
+  expect viewer.color(streak).r > 235 and viewer.finds(side, is_ink)
+  expect reading(viewer, 30) == "30"
+  viewer.point_at(streak)
+  expect caption(viewer.tab)
+    == "Warmth! There must be streaks of summer cloud. The streaks are prison stripes."
+
+  // The trail's last dot has a dark rim.
+  bare = chest_points(30).filter(at => (at - streak).length() > 1.3)
+  expect not colors(viewer, bare).any(is_dark) and not viewer.finds(side, is_ink)
+}
+
+test "seed 48's spout is bare until the whales' turn, and has all its ink by the end of that" {
+  set_time_limit(8m)
+  spout = List.filled_by(40 * 24, k => vec2(92 + F32(k % 40) * 0.5, 29.5 + F32(k / 40) * 0.5))
+  var viewer = Viewer(48, 78_000, window: window)
+  expect viewer.tab.is_visible("Spoonfuls: 43,196") and not colors(viewer, spout).any(is_ink)
+  viewer.go_to(80_000)
+  socks = colors(viewer, spout)
+  expect socks.count(is_ink) > 100
+  viewer.go_to(85_000)
+  expect colors(viewer, spout[..40 * 18]) == socks[..40 * 18]  // The mop is below these rows.
+
+  viewer.go_to(80_000)
+  viewer.point_at(vec2(106.5, 33))
+  expect caption(viewer.tab)
+    == "A great, soft thud. Whales, slapping their tails! The whales are sacks of washing."
+}
