@@ -43,8 +43,8 @@ fn digits_of(seed: u32) -> List<Digit> {
   [n / 1000 % 10, n / 100 % 10, n / 10 % 10, n % 10]
 }
 
-// A screenshot of one of the first 10,000 tunnels never leads back to a different one.
-pub proof fn no_short_seed_has_another_number(short: u32, other: u32) {
+// A screenshot tells each of the first 10,000 tunnels from all the rest of them.
+pub proof fn short_seeds_have_their_own_numbers(short: u32, other: u32) {
   require short < 10_000 and other < 10_000 and short != other
   claim digits_of(short) != digits_of(other)
 }
