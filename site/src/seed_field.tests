@@ -1,4 +1,5 @@
 // What's typed in the Seed field, while the story goes on.
+import random
 import test_tabs { BrowserTab, wait }
 import ./viewer { open_playing }
 
@@ -61,5 +62,65 @@ test "typing the seed that's showing doesn't restart it" {
     tab.type("Seed", "30")
     tab.press(key)
     expect is_on(tab, 30) and tab.value("Time") == "9000"
+  }
+}
+
+type Step = digit | letter | erase | retype | next_tunnel | enter | leave
+
+// The field's rule, in the ticket's words.
+type Model { seed: Int = 30, text: Text = "30", is_typing: Bool = false }
+
+fn Model.finish(edit self) {
+  if @is_typing and @text.to_int() is some(typed) { @seed = typed }
+  @is_typing = false
+}
+
+fn Model.type(edit self, take text: Text) { (@text, @is_typing) = (text, true) }
+
+test "whatever comes between the keys, the field keeps what's typed, or else has the seed" {
+  set_time_limit(8m)
+  tab = open_playing("/?seed=30")
+  tab.press("k")
+  tab.press_in("Seed", "end")
+  var model = Model {}, dice = random.new(each(1, 2))
+  for _ in 0..80 {
+    match Step.all[dice.below(Step.all.size)] {
+      :digit => {
+        digit = "{1 + dice.below(9)}"
+        tab.press(digit)
+        model.type(model.text + digit)
+      }
+      :letter => {
+        tab.press("x")
+        model.type(model.text + "x")
+      }
+      :erase => {
+        tab.press("backspace")
+        if not model.text.is_empty() { model.type(model.text.first_bytes(model.text.size - 1)) }
+      }
+      :retype => {
+        nearby = "{max(model.seed - dice.below(2), 0) % 1000}"
+        tab.type("Seed", nearby)
+        model.type(nearby)
+      }
+      :next_tunnel => {
+        // Like the end of a tunnel, this leaves the focus where it is.
+        tab.fire_event("Next tunnel", "click")
+        model.seed += 1
+        if not model.is_typing { model.text = "{model.seed}" }
+      }
+      :enter => {
+        tab.press("enter")
+        model.finish()
+      }
+      :leave => {
+        tab.press("shift+tab")
+        tab.press_in("Seed", "end")
+        model.finish()
+        model.text = "{model.seed}"
+      }
+    }
+
+    expect (tab.value("Seed"), tab.address()) == (model.text, "/?seed={model.seed}")
   }
 }
