@@ -28,6 +28,7 @@ h1 { font-size: clamp(2rem, 7vw, 5.5rem); font-style: italic; font-weight: 400; 
 .tally small { display: block; color: inherit; }
 
 .buttons { display: flex; flex-wrap: wrap; align-items: center; justify-content: center; gap: 0.4rem; }
+.seed { display: contents; }
 .buttons input, .buttons .flip { color: var(--linen); background: transparent; border-color: #7a6248; }
 .buttons input { box-sizing: content-box; min-height: 0; padding: 0.2rem 0.3rem; text-align: center; }
 .buttons .flip { min-width: 8rem; }

@@ -3,12 +3,12 @@ import icons { Icon }
 import ./captions
 import ./player { Command }
 import ./schedule { breakthrough, ending, last_ink, meeting }
+import ./seed_field { SeedField }
 
 pub view Controls() {
   live time = player.playhead.time
   live remark = captions.remark(player.picture, player.examined, @time)
   live is_playing = player.playhead.motion == :playing
-  live seed_digits = "{player.seed}".size
 
   <footer class="controls" on.pointerdown={player.stop_pointing()}>
     <p class="caption" role="status">
@@ -49,14 +49,7 @@ pub view Controls() {
       >
         if player.playhead.faces_truth() { "Lift the ink" } else { "Break through" }
       </button>
-      <input
-        inputmode="numeric"
-        aria-label="Seed"
-        data-tip="Each seed is a different picture"
-        style.width="{max(@seed_digits, 4) + 1}ch"
-        value={player.seed}
-        on.change={player.start(value)}
-      />
+      <SeedField/>
     </div>
   </footer>
 }

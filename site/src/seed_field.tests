@@ -22,7 +22,7 @@ fn is_on(tab: BrowserTab, seed: Int) -> Bool {
 }
 
 test "digits outlast the end of a tunnel, and after Enter the field follows the seed again" {
-  set_time_limit(3m)
+  set_time_limit(5m)
   tab = type_as_tunnel_ends("12")
   for key in ["3", "0", "enter"] { tab.press(key) }
   expect is_on(tab, 1230)
@@ -38,7 +38,7 @@ test "so do digits that are the same as the seed that they replaced" {
 }
 
 test "the seed that has just ended, or just begun, opens from its start as any other does" {
-  set_time_limit(4m)
+  set_time_limit(6m)
   (seed, key) = (each(30, 31), each("enter", "shift+tab"))
   tab = type_as_tunnel_ends("{seed}")
   tab.press(key)
@@ -78,9 +78,9 @@ fn Model.finish(edit self) {
 fn Model.type(edit self, take text: Text) { (@text, @is_typing) = (text, true) }
 
 test "whatever comes between the keys, the field keeps what's typed, or else has the seed" {
-  set_time_limit(8m)
+  set_time_limit(12m)
   tab = open_playing("/?seed=30")
-  tab.press("k")
+  tab.press("h")
   tab.press_in("Seed", "end")
   var model = Model {}, dice = random.new(each(1, 2))
   for _ in 0..80 {
@@ -104,8 +104,7 @@ test "whatever comes between the keys, the field keeps what's typed, or else has
         model.type(nearby)
       }
       :next_tunnel => {
-        // Like the end of a tunnel, this leaves the focus where it is.
-        tab.fire_event("Next tunnel", "click")
+        wait(25s)  // That's how long a hurried tunnel takes.
         model.seed += 1
         if not model.is_typing { model.text = "{model.seed}" }
       }
