@@ -68,6 +68,19 @@ test "the number follows the seed, from the next tunnel or from its field" {
   expect reading(viewer, 36) == "36"
 }
 
+test "a click on Break through, straight after typing a seed, puts that seed on the shirt" {
+  set_time_limit(8m)
+  viewer = Viewer(4_294_967_286, 1, window: window)
+  viewer.tab.type("Seed", "36")
+  viewer.tab.point_at("Break through", 30.0, 16.0)
+  viewer.tab.pointer_down()
+  wait(250ms)
+  viewer.tab.pointer_up()
+  wait(2s)
+  expect viewer.tab.value("Time") == "85000" and viewer.tab.address() == "/?seed=36"
+  expect reading(viewer, 36) == "36"
+}
+
 test "pointing at a streak on the chest lifts the number, and tells of the stripes" {
   set_time_limit(8m)
   (viewer, chest) = (Viewer(30, 85_000, window: window), chest_of(30))
