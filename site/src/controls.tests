@@ -1,5 +1,5 @@
 // The button that acts is the one that was pressed.
-import test_tabs { BrowserTab, wait }
+import test_tabs { BoundingBox, BrowserTab, css, wait }
 import ./viewer { open_playing }
 
 with test_tabs
@@ -50,4 +50,87 @@ test "a click on the timeline scrubs a typed seed" {
   tab.click("Time")
   expect tab.address() == "/?seed=36" and tab.is_visible("Play")
   expect tab.value("Time").to_int() is some(48_000..=50_000)
+}
+
+fn places(tab: BrowserTab) -> List<BoundingBox> { tab.bounding_boxes(css("canvas, button, input")) }
+
+test "no seed and no time moves a control or the canvas" {
+  set_time_limit(8m)
+  tab = open_playing("/?seed=30", has_touch: each(false, true))
+  for (columns, rows) in [(1100, 760), (720, 320), (568, 320), (390, 700), (320, 640)] {
+    tab.resize(columns, rows)
+    before = places(tab)
+    for digits in [1, 4, 5, 7, 10] {
+      tab.type("Seed", "4294967286".first_bytes(digits))
+      tab.press("enter")
+      expect places(tab) == before
+      tab.type("Time", "85000")
+      expect places(tab) == before
+    }
+  }
+}
+
+// What each control has done two seconds after seed 36 has opened, whatever was showing before.
+table Control   | target: Str     | address: Str | is_playing: Bool | earliest: Int | latest: Int {
+  play          | "Play"          | "/?seed=36"  | true             | 2000          | 2000
+  pause         | "Pause"         | "/?seed=36"  | false            | 0             | 0
+  hurry         | "Hurry"         | "/?seed=36"  | true             | 8000          | 8000
+  next_tunnel   | "Next tunnel"   | "/?seed=37"  | true             | 2000          | 2000
+  break_through | "Break through" | "/?seed=36"  | false            | 85_000        | 85_000
+  lift_the_ink  | "Lift the ink"  | "/?seed=36"  | false            | 72_000        | 72_000
+  timeline      | "Time"          | "/?seed=36"  | false            | 48_000        | 50_000
+}
+
+test "every control does what it said to a typed seed, from any state, by mouse or finger" {
+  set_time_limit(12m)
+  is_finger = each(false, true)
+  tab = open_playing("/?seed=30", has_touch: is_finger)
+  for (time, is_playing) in [(9000, true), (9000, false), (80_000, true), (80_000, false)] {
+    for control in Control.all {
+      if tab.address() == "/?seed=36" { tab.press_in("Time", "n") }
+      tab.type("Time", "{time}")
+      if is_playing { tab.press("k") }
+      if not tab.is_visible(control.target) { continue }
+
+      tab.type("Seed", "36")
+      if is_finger { tab.tap(control.target) } else { tab.click(control.target) }
+      wait(2s)
+      expect (tab.address(), tab.is_visible("Pause")) == (control.address, control.is_playing)
+      expect tab.value("Time").to_int() is some(now) and control.earliest <= now <= control.latest
+      if control == :hurry { tab.press("h") }
+    }
+  }
+}
+
+test "a button does what it said when it was pressed, though the story changes its label" {
+  set_time_limit(3m)
+  (time, label, stop) = each((71_900, "Break through", 85_000), (97_900, "Lift the ink", 72_000))
+  tab = open_playing("/?seed=30")
+  tab.type("Time", "{time}")
+  tab.press("k")
+  click_slowly(tab, label)
+  wait(2s)
+  expect tab.value("Time") == "{stop}"
+}
+
+test "a press that's dragged off a button is forgotten" {
+  set_time_limit(3m)
+  tab = open_playing("/?seed=30")
+  tab.hover("Pause")
+  tab.pointer_down()
+  tab.point_at("Pause", 16.0, -40.0)
+  tab.pointer_up()
+  tab.press("k")
+  tab.press_in("Play", "enter")
+  expect tab.is_visible("Pause")
+}
+
+test "a tap on the picture pauses a typed seed, but one in the field leaves the entry open" {
+  set_time_limit(3m)
+  tab = open_playing("/?seed=30", has_touch: true)
+  tab.type("Seed", "36")
+  tab.tap("Seed")
+  expect tab.address() == "/?seed=30" and tab.value("Seed") == "36"
+  tab.tap(css("canvas"))
+  expect tab.address() == "/?seed=36" and tab.is_visible("Play")
 }
