@@ -30,8 +30,9 @@ h1 { font-size: clamp(2rem, 7vw, 5.5rem); font-style: italic; font-weight: 400; 
 .buttons { display: flex; flex-wrap: wrap; align-items: center; justify-content: center; gap: 0.4rem; }
 .seed { display: contents; }
 .buttons input, .buttons .flip { color: var(--linen); background: transparent; border-color: #7a6248; }
-.buttons input { box-sizing: content-box; min-height: 0; padding: 0.2rem 0.3rem; text-align: center; }
-.buttons .flip { min-width: 8rem; }
+/* It's always wide enough for the longest seed, so that a new one doesn't move the buttons under a click. */
+.buttons input { box-sizing: content-box; width: 11ch; min-height: 0; padding: 0.2rem 0.3rem; text-align: center; }
+.buttons .flip { min-width: 8rem; padding-inline: 0.25rem; }
 .buttons [aria-pressed="true"] { color: var(--earth); background: var(--linen); }
 
 .timeline { position: relative; height: 2.6rem; }
@@ -56,4 +57,10 @@ h1 { font-size: clamp(2rem, 7vw, 5.5rem); font-style: italic; font-weight: 400; 
   .controls { grid-template-columns: minmax(0, 1fr); gap: 0.4rem; }
   .caption, .tally { text-align: center; }
   .buttons .flip { min-width: 7rem; }
+}
+
+/* This keeps the buttons and the seed to one row on most phones. */
+@media (max-width: 26rem) {
+  .buttons { justify-content: space-evenly; column-gap: 0; margin-inline: -0.5rem; }
+  .buttons .flip { min-width: 6.5rem; }
 }

@@ -9,6 +9,7 @@ pub view Controls() {
   live time = player.playhead.time
   live remark = captions.remark(player.picture, player.examined, @time)
   live is_playing = player.playhead.motion == :playing
+  live faces_truth = player.playhead.faces_truth()
 
   <footer class="controls" on.pointerdown={player.stop_pointing()}>
     <p class="caption" role="status">
@@ -28,7 +29,7 @@ pub view Controls() {
     <Timeline/>
     <div class="buttons">
       <IconButton
-        command={:play_or_pause}
+        command={if @is_playing { :pause } else { :play }}
         label={if @is_playing { "Pause" } else { "Play" }}
         icon={if @is_playing { icons.pause } else { icons.play }}
         data-tip-keys="K"
@@ -41,22 +42,33 @@ pub view Controls() {
         aria-pressed={player.playhead.is_hurried}
       />
       <IconButton command={:next_tunnel} label="Next tunnel" icon={icons.shovel} data-tip-keys="N"/>
-      <button
+      <Button
+        command={if @faces_truth { :lift_ink } else { :break_through }}
+        text={if @faces_truth { "Lift the ink" } else { "Break through" }}
         class="flip"
         data-tip="Cross the moment of truth"
         data-tip-keys="I"
-        on.click={player.run(:flip)}
-      >
-        if player.playhead.faces_truth() { "Lift the ink" } else { "Break through" }
-      </button>
+      />
       <SeedField/>
     </div>
   </footer>
 }
 
 view IconButton(command: Command, label: Str, icon: icons.Drawing, ...button) {
-  <button class="icon ghost" aria-label={label} data-tip={label} on.click={player.run(command)} ...>
-    <Icon name={icon}/>
+  <Button command={command} icon={icon} class="icon ghost" aria-label={label} data-tip={label} .../>
+}
+
+// A click runs the command that the button had when the pointer went down. A typed seed may have
+// opened since then, or the story moved on, and turned Play into Pause.
+view Button(command: Command, text: Str = "", icon: icons.Drawing? = none, ...button) {
+  var pressed: Command? = none
+
+  fn click(is_by_pointer: Bool) {
+    player.run(if @pressed.take() is some(chosen) and is_by_pointer { chosen } else { command })
+  }
+
+  <button on.pointerdown={@pressed = command} on.click={click(event.click_count > 0)} ...>
+    if icon is some(drawing) { <Icon name={drawing}/> } else { {text} }
   </button>
 }
 

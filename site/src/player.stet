@@ -10,8 +10,12 @@ import ./schedule { ending }
 const nudge_ms = 500
 
 pub type Command =
+  | play
+  | pause
   | play_or_pause
   | hurry
+  | break_through
+  | lift_ink
   | flip
   | earlier
   | later
@@ -48,8 +52,12 @@ pub fn start(new_seed: u32) { @playhead.start(new_seed) }
 
 pub fn run(command: Command) {
   match command {
+    :play => @playhead.motion = :playing
+    :pause => @playhead.motion = :paused
     :play_or_pause => @playhead.play_or_pause()
     :hurry => @playhead.is_hurried = not @playhead.is_hurried
+    :break_through => @playhead.glide(to_truth: true)
+    :lift_ink => @playhead.glide(to_truth: false)
     :flip => @playhead.flip()
     :earlier => scrub_to(@playhead.time - nudge_ms)
     :later => scrub_to(@playhead.time + nudge_ms)

@@ -75,7 +75,9 @@ pub fn Playhead.faces_truth(self) -> Bool {
 }
 
 // Glides across the arrival of the ink, to whichever side it isn't on.
-pub fn Playhead.flip(edit self) {
-  @motion = :gliding(if @faces_truth() { breakthrough } else { last_ink })
+pub fn Playhead.flip(edit self) { @glide(to_truth: not @faces_truth()) }
+
+pub fn Playhead.glide(edit self, to_truth: Bool) {
+  @motion = :gliding(if to_truth { last_ink } else { breakthrough })
   @time = @time.clamp(breakthrough, last_ink)
 }

@@ -1,4 +1,5 @@
 // The field that shows the seed, and takes a new one.
+import browser
 import ./player
 
 const id = "seed"
@@ -21,6 +22,12 @@ pub view SeedField() {
     if @is_typing { Window.report_change(id) }
   }
 
+  // The timeline and a tap on the picture both act before the focus leaves, and the seed has to be
+  // open by then.
+  fn finish_at_presses_outside(field: HTMLElement) {
+    document.on_pointerdown(press => if press.target != field { finish() })
+  }
+
   fn open(typed: u32) {
     is_unchanged = typed == @shown and typed == player.seed
     if @is_typing and not is_unchanged { player.start(typed) }
@@ -34,8 +41,8 @@ pub view SeedField() {
       inputmode="numeric"
       aria-label="Seed"
       data-tip="Each seed is a different picture"
-      style.width="{max("{player.seed}".size, 4) + 1}ch"
       value={@shown}
+      on.mount={finish_at_presses_outside(element)}
       on.change={open(value)}
       on.keydown.enter={finish()}
       on.blur={

@@ -70,7 +70,7 @@ test "the number follows the seed, from the next tunnel or from its field" {
 
 test "a click on Break through, straight after typing a seed, puts that seed on the shirt" {
   set_time_limit(8m)
-  viewer = Viewer(4_294_967_286, 1, window: window)
+  viewer = Viewer(4_294_967_286, 9000, window: window)
   viewer.tab.type("Seed", "36")
   viewer.tab.point_at("Break through", 30.0, 16.0)
   viewer.tab.pointer_down()
