@@ -25,7 +25,6 @@ const commands: List<shortcuts.Command<Command>> = [
   shortcuts.Command { id: :stop_pointing, label: "Stop pointing", keys: "escape" },
 ]
 
-var screen: HTMLCanvasElement? = none
 var has_gpu: Bool? = none
 
 // A browser may take its GPU away, as after a long sleep, and then have none for a while.
@@ -42,7 +41,7 @@ task find_gpu {
 }
 
 task play {
-  run while @has_gpu == true and @screen is some(canvas)
+  run while @has_gpu == true and player.screen is some(canvas)
 
   var stage = Stage(player.picture)
   var last_frame = await Window.next_frame()
@@ -65,7 +64,7 @@ view Page() {
       <canvas
         role="img"
         aria-label="A prisoner digs a tunnel with a spoon, and each spoonful lands as a brushstroke in the picture above him."
-        on.mount={@screen = element}
+        on.mount={player.attach(element)}
         on.pointerdown={player.press(event)}
         on.pointermove={player.move_pointer(event)}
         on.pointerup={player.release(event)}

@@ -1,4 +1,5 @@
 // The page's state, and the commands that change it.
+import browser
 import router
 import shading { Vec2, vec2 }
 import extra/gestures { Pointers }
@@ -6,6 +7,7 @@ import ./camera
 import ./picture { Picture }
 import ./playhead { Playhead }
 import ./schedule { ending }
+import ./stage
 
 const nudge_ms = 500
 
@@ -72,10 +74,13 @@ pub fn run(command: Command) {
 // How far a drag across the whole canvas scrubs.
 const drag_ms = 24_000
 
+pub var screen: HTMLCanvasElement? = none
 var pointers = Pointers()
 
 // The point of the world that the viewer is examining.
 pub live examined: Vec2? = if @playhead.motion is :pointing(at) { at } else { none }
+
+pub fn attach(canvas: HTMLCanvasElement) { @screen = canvas }
 
 pub fn press(event: PointerEvent) {
   if event.button == 0 { @pointers.press(event) }
@@ -104,7 +109,7 @@ pub fn lose_pointer(event: PointerEvent) {
 pub fn stop_pointing() { @playhead.point_at(none) }
 
 fn point(event: PointerEvent) {
-  window = vec2(F32(event.width), F32(event.height))
-  pixel = vec2(F32(event.x), F32(event.y))
-  @playhead.point_at(camera.point_under(pixel, window, @picture.tunnel, @playhead.time))
+  size = stage.fit(@screen else return)
+  pixel = vec2(F32(event.x / event.width), F32(event.y / event.height)) * size
+  @playhead.point_at(camera.point_under(pixel, size, @picture.tunnel, @playhead.time))
 }

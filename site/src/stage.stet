@@ -34,6 +34,13 @@ pub fn Stage.new(picture: Picture) -> Stage {
   }
 }
 
+// Fits the canvas to the screen, and returns its size in its own pixels. Drawing and pointing must
+// both go by this. Its size on the page isn't rounded, and so can be tall when this is square.
+pub fn fit(canvas: HTMLCanvasElement) -> Vec2 {
+  graphics.resize_to_display(canvas)
+  vec2(F32(canvas.width), F32(canvas.height))
+}
+
 pub fn Stage.draw(
   edit self,
   canvas: HTMLCanvasElement,
@@ -42,8 +49,7 @@ pub fn Stage.draw(
   pointer: Vec2?,
 ) {
   if picture.seed != @seed { self = Stage(picture) }
-  graphics.resize_to_display(canvas)
-  shot = Shot { size: vec2(F32(canvas.width), F32(canvas.height)), time, pointer }
+  shot = Shot { size: fit(canvas), time, pointer }
   if replace(edit @last_shot, shot) == shot { return }
 
   @easel.show(picture.plan.landed(time), camera.detail(shot.size))
