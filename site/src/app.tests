@@ -13,7 +13,7 @@ import ./underground/blob { Blob, dot }
 import ./underground/fixtures { opening }
 import ./underground/pose { pose_at }
 import ./underground/signs { Source }
-import ./viewer { Viewer, caption, is_ink, open_playing }
+import ./viewer { Viewer, caption, cramped, is_ink, open_playing, open_wordiest }
 
 with test_tabs
 
@@ -501,30 +501,6 @@ test "on a phone that's on its side, he has left the old picture behind by the e
   set_time_limit(3m)
   tab = Viewer(6, ending, window: (844, 300)).tab
   expect is_linen(tab.color_at(css("canvas"), 10.0, 30.0))
-}
-
-// It's paused in an orchard, and pointing at the meadow, which has the longest caption.
-fn open_wordiest(seed: u32) -> BrowserTab {
-  tab = open_playing("/?seed={seed}")
-  tab.type("Time", "{last_ink}")
-  for _ in 0..19 {
-    for key in ["shift+down", "shift+right", "shift+right"] { tab.press(key) }
-  }
-
-  expect caption(tab).ends_with("the fence is a radiator.")
-  tab
-}
-
-// What has too little room.
-fn cramped(tab: BrowserTab) -> List<Text> {
-  var parts = List<Text>()
-  if tab.overflows_horizontally(css("main")) { parts.push("page") }
-  if tab.overflows_horizontally("Seed") { parts.push("seed") }
-  if tab.bounding_box(css(".caption span")).height > tab.bounding_box(css(".caption")).height {
-    parts.push("caption")
-  }
-
-  parts
 }
 
 test "on a small phone, the seed and the caption can be read" {

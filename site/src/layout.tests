@@ -1,6 +1,6 @@
 // How the window is shared between the picture and the controls.
 import test_tabs { BrowserTab, css }
-import ./viewer { open_playing }
+import ./viewer { cramped, open_playing, open_wordiest }
 
 with test_tabs
 
@@ -22,5 +22,33 @@ test "on a desk and on an upright phone, the canvas keeps its size" {
   for (columns, rows, wanted) in [(1100, 760, on_desk), (390, 700, on_phone)] {
     tab.resize(columns, rows)
     expect canvas_height(tab).round() == wanted
+  }
+}
+
+fn faults(tab: BrowserTab, columns: Int, rows: Int) -> List<Text> {
+  tab.resize(columns, rows)
+  var found = cramped(tab)
+  if canvas_height(tab) < F64(rows) * 3 / 5 { found.push("small canvas") }
+
+  // The canvas, the caption, the count, the timeline, four buttons and the seed.
+  parts = tab.bounding_boxes(css("canvas, .caption, .tally, button, input"))
+  if parts.size != 9 { found.push("{parts.size} parts") }
+  for k, part in parts {
+    is_in_view = 0 <= part.x <= F64(columns) - part.width and 0 <= part.y <= F64(rows) - part.height
+    if not is_in_view { found.push("part {k} out of view") }
+    if parts[..k].any(other => other.overlaps(part)) { found.push("part {k} overlaps") }
+  }
+
+  if tab.bounding_box("Time").width < 150 { found.push("short timeline") }
+  found.map(fault => "{fault} at {columns} by {rows}")
+}
+
+test "in any wide window the canvas has three fifths, and the longest seed and caption fit" {
+  set_time_limit(15m)
+  tab = open_wordiest(4_294_967_294, has_touch: each(false, true))
+
+  // These are on both sides of each width and height at which the styles change.
+  for columns in [568, 667, 704, 705, 800, 801, 992, 993, 1400] {
+    for rows in [320, 375, 480, 544, 545, columns - 1] { expect faults(tab, columns, rows) == [] }
   }
 }

@@ -3,7 +3,7 @@ import shading { Vec2, vec2 }
 import test_tabs { BrowserTab, TestColor, css, open_blank_tab, wait }
 import ./camera
 import ./picture { Picture }
-import ./schedule { Time }
+import ./schedule { Time, last_ink }
 import ./underground/tunnel { Tunnel }
 
 // For tests that only read the page's words, so the GPU needn't draw.
@@ -74,4 +74,28 @@ pub fn Viewer.point_at(self, at: Vec2) {
   (x, y) = @pixel(at)
   @tab.point_at(css("canvas"), x, y)
   wait(500ms)
+}
+
+// It's paused in an orchard, and pointing at the meadow, which has the longest caption.
+pub fn open_wordiest(seed: u32, has_touch: Bool = false) -> BrowserTab {
+  tab = open_playing("/?seed={seed}", has_touch: has_touch)
+  tab.type("Time", "{last_ink}")
+  for _ in 0..19 {
+    for key in ["shift+down", "shift+right", "shift+right"] { tab.press(key) }
+  }
+
+  expect caption(tab).ends_with("the fence is a radiator.")
+  tab
+}
+
+// What has too little room.
+pub fn cramped(tab: BrowserTab) -> List<Text> {
+  var parts = List<Text>()
+  if tab.overflows_horizontally(css("main")) { parts.push("page") }
+  if tab.overflows_horizontally("Seed") { parts.push("seed") }
+  if tab.bounding_box(css(".caption span")).height > tab.bounding_box(css(".caption")).height {
+    parts.push("caption")
+  }
+
+  parts
 }
