@@ -59,6 +59,15 @@ h1 { font-size: clamp(2rem, 7vw, 5.5rem); font-style: italic; font-weight: 400; 
   .buttons .flip { min-width: 7rem; }
 }
 
+/* A small phone on its side has no height for a stack, so this has two rows and no hint. */
+@media (35rem <= width <= 44rem) and (max-height: 34rem) {
+  .controls { grid-template-columns: minmax(0, 1fr) auto 8rem; gap: 0.1rem 0.75rem; }
+  .caption, .buttons { grid-column: span 2; }
+  .caption { text-align: left; }
+  .tally { text-align: right; white-space: nowrap; }
+  .tally small { display: none; }
+}
+
 /* This keeps the buttons and the seed to one row on most phones. */
 @media (max-width: 26rem) {
   .buttons { justify-content: space-evenly; column-gap: 0; margin-inline: -0.5rem; }
