@@ -13,7 +13,7 @@ import ./underground/blob { Blob, dot }
 import ./underground/fixtures { opening }
 import ./underground/pose { pose_at }
 import ./underground/signs { Source }
-import ./viewer { Viewer, caption, cramped, is_ink, open_playing, open_wordiest }
+import ./viewer { Viewer, caption, cramped, hold, is_ink, open_playing, open_wordiest }
 
 with test_tabs
 
@@ -56,6 +56,32 @@ test "the other keys scrub back, cross the moment of truth, hurry and skip" {
   expect tab.attribute("Hurry", "aria-pressed") == "true"
   tab.press("n")
   expect tab.value("Seed") == "7"
+}
+
+// What the page shows after some keys, from a moment when it's pointing near the middle.
+fn after_keys(tab: BrowserTab, keys: fn()) -> Text {
+  tab.visit("/?seed=30")
+  tab.type("Time", "72000")
+  tab.press("shift+up")
+  keys()
+  tab.screen()
+}
+
+test "holding any shortcut is one press, unless it's an arrow, when each repeat is another" {
+  set_time_limit(15m)
+  tab = open_playing("/?seed=30")
+  for command in commands {
+    is_arrow = ["left", "right", "up", "down"].any(arrow => command.keys.ends_with(arrow))
+    once = after_keys(tab, () => tab.press(command.keys))
+    wanted = if is_arrow {
+      after_keys(tab, () => for _ in 0..16 { tab.press(command.keys) })
+    } else {
+      once
+    }
+
+    expect after_keys(tab, () => hold(tab, command.keys, 15)) == wanted
+    expect (wanted != once) == is_arrow
+  }
 }
 
 test "the seed comes from the address, the next tunnel or its field" {

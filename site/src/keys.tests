@@ -1,14 +1,8 @@
 // Keys that are held down.
-import test_tabs { BrowserTab, wait }
-import ./viewer { open_playing }
+import test_tabs { wait }
+import ./viewer { hold, open_playing }
 
 with test_tabs
-
-fn hold(tab: BrowserTab, key: Str, repeats: Int) {
-  tab.key_down(key)
-  for _ in 0..repeats { tab.key_repeat(key) }
-  tab.key_up(key)
-}
 
 test "a held N goes on by one tunnel, and so does each press after it" {
   set_time_limit(4m)

@@ -99,3 +99,11 @@ pub fn cramped(tab: BrowserTab) -> List<Text> {
 
   parts
 }
+
+// Holds a key, such as "n" or "shift+up", through this many repeats.
+pub fn hold(tab: BrowserTab, chord: Str, repeats: Int) {
+  keys = chord.split('+').list()
+  for key in keys { tab.key_down(key) }
+  for _ in 0..repeats { tab.key_repeat(keys[keys.size - 1]) }
+  for key in reverse keys { tab.key_up(key) }
+}
