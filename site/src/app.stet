@@ -56,10 +56,12 @@ task play {
 view Page() {
   var listener = shortcuts.Listener()
 
-  <main
-    class="dark"
-    on.keydown={if @listener.press(event, commands) is some(command) { player.run(command) }}
-  >
+  fn press(key: KeyEvent) {
+    command = @listener.press(key, commands) else return
+    if command.repeats() or not key.repeat { player.run(command) }
+  }
+
+  <main class="dark" on.keydown={press(event)}>
     <div class="stage">
       <canvas
         role="img"

@@ -58,11 +58,12 @@ test "the other keys scrub back, cross the moment of truth, hurry and skip" {
   expect tab.value("Seed") == "7"
 }
 
-// What the page shows after some keys, from a moment when it's pointing near the middle.
+// What the page shows after some keys, starting from a spot where one step in any direction is
+// still the village, and sixteen aren't.
 fn after_keys(tab: BrowserTab, keys: fn()) -> Text {
   tab.visit("/?seed=30")
   tab.type("Time", "72000")
-  tab.press("shift+up")
+  tab.press("shift+left")
   keys()
   tab.screen()
 }

@@ -25,6 +25,9 @@ pub type Command =
   | point(toward: Vec2)
   | stop_pointing
 
+// Whether a held key goes on acting. Only small steps do.
+pub fn Command.repeats(self) -> Bool { self is :earlier | :later | :point(_) }
+
 pub var playhead = Playhead { seed: first_seed() }
 
 // Composing takes a while, so the picture follows the seed and not the whole playhead.
