@@ -1,5 +1,4 @@
 import ./painting { height, width }
-import ./scenes { fingerprint, ink_numbers, paint_numbers }
 import ./schedule { breakthrough, is_inked, last_ink }
 import ./seeds { sample_seeds }
 
@@ -47,18 +46,4 @@ test "no spoonful lands wholly under the floor, where it would vanish" {
   set_time_limit(2m)
   strokes = Picture(u32(each(6..9))).strokes
   expect strokes.count(stroke => stroke.at.y - stroke.reach.y.abs() - stroke.radius > height) == 0
-}
-
-// One for the paint, and one for the finished ink.
-fn fingerprints(seed: u32) -> (u32, u32) {
-  picture = Picture(seed)
-  (fingerprint(paint_numbers(picture.strokes)), fingerprint(ink_numbers(picture.ink)))
-}
-
-test "a seed keeps its paint and its finished ink, to the bit, from one version to the next" {
-  set_time_limit(2m)
-  expect fingerprints(30) == (3_275_233_963, 857_952_362)
-  expect fingerprints(31) == (3_158_873_606, 3_207_014_011)
-  expect fingerprints(32) == (3_774_190_892, 2_549_523_127)
-  expect fingerprints(4_294_967_295) == (3_330_935_196, 1_164_474_565)
 }

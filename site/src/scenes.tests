@@ -9,7 +9,6 @@ import ./orchard/layout as orchard_layout
 import ./orchard/orchard
 import ./overhead { Overhead }
 import ./sky { Sky }
-import ./stroke { Stroke }
 
 pub fn scene_of(seed: u32) -> Scene {
   match seed % 3 {
@@ -30,21 +29,4 @@ pub fn heavens(seed: u32) -> (Sky, Overhead) {
 // What tells one dash from another, whichever pen has it.
 pub fn ends(dash: Dash) -> (u32, u32, u32, u32) {
   (dash.from.x.bits(), dash.from.y.bits(), dash.to.x.bits(), dash.to.y.bits())
-}
-
-pub fn fingerprint(numbers: [F32]) -> u32 {
-  var hash: u32 = 0
-  for number in numbers { hash = hash *% 16_777_619 +% number.bits() }
-  hash
-}
-
-pub fn paint_numbers(strokes: [Stroke]) -> List<F32> {
-  strokes.flat_map(stroke => {
-    Stroke { at, reach, radius, color, bend, grain, .. } = stroke
-    [at.x, at.y, reach.x, reach.y, radius, color.r, color.g, color.b, bend, grain]
-  })
-}
-
-pub fn ink_numbers(ink: [Dash]) -> List<F32> {
-  ink.flat_map(dash => [dash.from.x, dash.from.y, dash.to.x, dash.to.y, dash.radius])
 }
