@@ -24,7 +24,7 @@ pub type Sign =
   | suction
   | coil
 
-// A clue's row chooses its figure's dice, so a new one goes at the end.
+// A clue's row chooses its figure's dice, so add rows only at the end.
 pub table Clue | label: Str    | fixture: Fixture | sign: Sign   | color: u32 {
   warmth       | "Warmth"      | :pipe            | :waves       | 0xff8a3a
   sloshing     | "Sloshing"    | :pipe            | :drips       | 0x5cc4ee

@@ -1,56 +1,63 @@
-// Which of a dream's figures are the new ones. The first two and the guard are in every picture.
+// Which figures a seed has. A dream's first two and its guard are in every picture, and its third,
+// fourth and fifth places each have a choice of two figures, A and B.
 import ./clue { Clue }
 import ./dream { Dream, dream_of, next_seed }
 import ./schedule { hope_count }
 
-pub data Mix { has_new_third: Bool, has_new_fourth: Bool, has_new_fifth: Bool }
+pub type Choice = a | b
+
+pub fn Choice.pick<T: Copy>(self, a: T, b: T) -> T {
+  if self == :a { a } else { b }
+}
+
+pub data Mix { third: Choice, fourth: Choice, fifth: Choice }
 
 pub fn Mix.new(seed: Int) -> Mix {
-  (has_new_third, has_new_fourth, has_new_fifth) = new_figures(seed.floor_mod(24))
-  Mix { has_new_third, has_new_fourth, has_new_fifth }
+  (third, fourth, fifth) = choices(seed.floor_mod(24))
+  Mix { third, fourth, fifth }
 }
 
-table new_figures(remainder: Int) -> (Bool, Bool, Bool) {
-  0..=2   => (false, true, false)
-  3..=5   => (true, false, true)
-  6..=8   => (false, false, false)
-  9..=11  => (true, true, true)
-  12..=14 => (false, false, true)
-  15..=17 => (true, true, false)
-  18..=20 => (false, true, true)
-  else    => (true, false, false)
+table choices(remainder: Int) -> (Choice, Choice, Choice) {
+  0..=2   => (:a, :b, :a)
+  3..=5   => (:b, :a, :b)
+  6..=8   => (:a, :a, :a)
+  9..=11  => (:b, :b, :b)
+  12..=14 => (:a, :a, :b)
+  15..=17 => (:b, :b, :a)
+  18..=20 => (:a, :b, :b)
+  else    => (:b, :a, :a)
 }
 
-// The clues that a seed gives a dream, in the order that he meets them. This reads the ticket's
-// table by figure, so that it's a check on the one above.
+// The clues that a seed gives a dream, in the order that he meets them. This reads README.md's
+// table by figure and shares nothing with the code above, so that it's a check on that.
 pub spec fn clues_of(dream: Dream, seed: Int) -> [Clue; hope_count] {
   remainder = seed.floor_mod(24)
-  third = remainder is 3..=5 | 9..=11 | 15..=17 | 21..=23
-  fourth = remainder is 0..=2 | 9..=11 | 15..=20
-  fifth = remainder is 3..=5 | 9..=14 | 18..=20
+  third_is_b = remainder is 3..=5 | 9..=11 | 15..=17 | 21..=23
+  fourth_is_b = remainder is 0..=2 | 9..=11 | 15..=20
+  fifth_is_b = remainder is 3..=5 | 9..=14 | 18..=20
   match dream {
     :harbor => [
       :warmth,
       :sloshing,
-      if third { :clatter } else { :singing },
-      if fourth { :thud } else { :flapping },
-      if fifth { :little_key } else { :grit },
+      if third_is_b { :clatter } else { :singing },
+      if fourth_is_b { :thud } else { :flapping },
+      if fifth_is_b { :little_key } else { :grit },
       :beam,
     ]
     :mountains => [
       :pale_light,
       :draft,
-      if third { :clanging } else { :flakes },
-      if fourth { :creaking } else { :whistle },
-      if fifth { :peg } else { :pine },
+      if third_is_b { :clanging } else { :flakes },
+      if fourth_is_b { :creaking } else { :whistle },
+      if fifth_is_b { :peg } else { :pine },
       :carrot,
     ]
     :orchard => [
       :golden_light,
       :fluff,
-      if third { :whirring } else { :apples },
-      if fourth { :roar } else { :trickle },
-      if fifth { :tendril } else { :hum },
+      if third_is_b { :whirring } else { :apples },
+      if fourth_is_b { :roar } else { :trickle },
+      if fifth_is_b { :tendril } else { :hum },
       :straw,
     ]
   }

@@ -1,4 +1,5 @@
 // A harbor, which is the laundry's wash house.
+import ../clue { Clue }
 import ../hope { Hope, Scene }
 import ../mix { Mix, clues_of }
 import ../number { digit_count }
@@ -19,41 +20,34 @@ pub fn scene(seed: u32) -> Scene {
   claim result.line_count()
     == 62
       + digit_count(seed)
-      + (if mix.has_new_third { 3 } else { 0 })
-      + (if mix.has_new_fifth { 2 } else { 0 })
+      + mix.third.pick(0, 3)
+      + mix.fifth.pick(0, 2)
   claim every number, hope in result.hopes { hope.clue == clues_of(:harbor, seed)[number] }
 
   layout = Layout(seed)
+  Mix { third, fourth, fifth } = layout.mix
   hopes = [
     Hope.from(:warmth, seed, (edit hope) => sun.add(edit hope, layout)),
     Hope.from(:sloshing, seed, (edit hope) => sea.add(edit hope, layout)),
-    if layout.mix.has_new_third {
-      Hope.from(:clatter, seed, (edit hope) => crane.add(edit hope, layout.crane))
-    } else {
-      Hope.from(:singing, seed, (edit hope) => village.add(edit hope, layout.village))
-    },
-    if layout.mix.has_new_fourth {
-      Hope.from(:thud, seed, (edit hope) => {
-        whales.add(edit hope, layout.whales)
-        layout.overhead.add_birds(edit hope)
-      })
-    } else {
-      Hope.from(:flapping, seed, (edit hope) => {
-        fleet.add(edit hope, layout.fleet)
-        layout.overhead.add_birds(edit hope)
-      })
-    },
-    if layout.mix.has_new_fifth {
-      Hope.from(:little_key, seed, (edit hope) => {
-        beach.add(edit hope, layout)
-        huts.add(edit hope, layout.huts)
-      })
-    } else {
-      Hope.from(:grit, seed, (edit hope) => {
-        beach.add(edit hope, layout)
-        palm.add(edit hope, layout.palm)
-      })
-    },
+    Hope.from(third.pick(Clue.singing, :clatter), seed, (edit hope) => match third {
+      :a => village.add(edit hope, layout.village)
+      :b => crane.add(edit hope, layout.crane)
+    }),
+    Hope.from(fourth.pick(Clue.flapping, :thud), seed, (edit hope) => {
+      match fourth {
+        :a => fleet.add(edit hope, layout.fleet)
+        :b => whales.add(edit hope, layout.whales)
+      }
+
+      layout.overhead.add_birds(edit hope)
+    }),
+    Hope.from(fifth.pick(Clue.grit, :little_key), seed, (edit hope) => {
+      beach.add(edit hope, layout)
+      match fifth {
+        :a => palm.add(edit hope, layout.palm)
+        :b => huts.add(edit hope, layout.huts)
+      }
+    }),
     Hope.from(:beam, seed, (edit hope) => lighthouse.add(edit hope, layout.lighthouse)),
   ]
 

@@ -35,7 +35,7 @@ const morning = Palette {
   streak: 0xf78fb3,
 }
 
-// A new figure stands where the one that it replaces would have.
+// The two choices for a place stand at the same spot, and the mix says which is there.
 pub data Layout {
   mix: Mix,
   palette: Palette,
@@ -89,19 +89,21 @@ pub fn Layout.new(seed: Int) -> Layout {
   }
 }
 
+fn has_huts(mix: Mix) -> Bool { mix.fifth == :b }
+
 // The huts are wider than the palm. They're low enough to overlap only the farther figures' feet,
 // but have to keep off the left edge and the guard's sock, and there's no room for them beyond him.
 fn arrange(edit dice: Dice, sun_size: F32, mix: Mix) -> List<F32> {
   loop {
     middles = guard.arrange(edit dice, [31 * sun_size, 52, 25, 13, 31])
-    if not mix.has_new_fifth or middles[3] < middles[4] { return middles }
+    if not has_huts(mix) or middles[3] < middles[4] { return middles }
   }
 }
 
 // Whether the guard or the huts stand in front of any of this stretch of the shore.
 pub fn Layout.blocks_view(self, left: F32, right: F32) -> Bool {
   left - 7 < @lighthouse.at.x < right + 7
-    or (@mix.has_new_fifth and left - 12 < @huts.at.x < right + 12)
+    or (has_huts(@mix) and left - 12 < @huts.at.x < right + 12)
 }
 
 // How far down the picture the sea comes.

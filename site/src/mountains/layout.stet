@@ -30,7 +30,8 @@ const aurora = Palette {
   streak: 0xb8a0ec,
 }
 
-// A peak's place is its summit. A new figure stands where the one that it replaces would have.
+// A peak's place is its summit. The two choices for a place stand at the same spot, and the mix
+// says which is there.
 pub data Layout {
   mix: Mix,
   palette: Palette,

@@ -1,4 +1,5 @@
 // Snowy mountains, which are the laundry's ironing room.
+import ../clue { Clue }
 import ../hope { Hope, Scene }
 import ../mix { Mix, clues_of }
 import ../number { digit_count }
@@ -19,38 +20,29 @@ pub fn scene(seed: u32) -> Scene {
   claim result.line_count()
     == 64
       + digit_count(seed)
-      + [mix.has_new_third, mix.has_new_fourth, mix.has_new_fifth].count(is_new => is_new)
+      + [mix.third, mix.fourth, mix.fifth].count(choice => choice == :b)
   claim every number, hope in result.hopes { hope.clue == clues_of(:mountains, seed)[number] }
 
   layout = Layout(seed)
+  Mix { third, fourth, fifth } = layout.mix
   hopes = [
     Hope.from(:pale_light, seed, (edit hope) => moon.add(edit hope, layout)),
     Hope.from(:draft, seed, (edit hope) => peaks.add(edit hope, layout)),
-    if layout.mix.has_new_third {
-      Hope.from(:clanging, seed, (edit hope) => {
-        snow.paint(edit hope, layout)
-        chapel.add(edit hope, layout.chapel, layout.palette)
-      })
-    } else {
-      Hope.from(:flakes, seed, (edit hope) => {
-        snow.paint(edit hope, layout)
-        cabin.add(edit hope, layout)
-      })
-    },
-    if layout.mix.has_new_fourth {
-      Hope.from(
-        :creaking,
-        seed,
-        (edit hope) => waterfall.add(edit hope, layout.waterfall, layout.palette),
-      )
-    } else {
-      Hope.from(:whistle, seed, (edit hope) => lake.add(edit hope, layout.lake))
-    },
-    if layout.mix.has_new_fifth {
-      Hope.from(:peg, seed, (edit hope) => tents.add(edit hope, layout.tents, layout.palette))
-    } else {
-      Hope.from(:pine, seed, (edit hope) => pines.add(edit hope, layout.pines))
-    },
+    Hope.from(third.pick(Clue.flakes, :clanging), seed, (edit hope) => {
+      snow.paint(edit hope, layout)
+      match third {
+        :a => cabin.add(edit hope, layout)
+        :b => chapel.add(edit hope, layout.chapel, layout.palette)
+      }
+    }),
+    Hope.from(fourth.pick(Clue.whistle, :creaking), seed, (edit hope) => match fourth {
+      :a => lake.add(edit hope, layout.lake)
+      :b => waterfall.add(edit hope, layout.waterfall, layout.palette)
+    }),
+    Hope.from(fifth.pick(Clue.pine, :peg), seed, (edit hope) => match fifth {
+      :a => pines.add(edit hope, layout.pines)
+      :b => tents.add(edit hope, layout.tents, layout.palette)
+    }),
     Hope.from(:carrot, seed, (edit hope) => snowman.add(edit hope, layout.snowman)),
   ]
 

@@ -34,8 +34,8 @@ const autumn = Palette {
   streak: 0xff9c78,
 }
 
-// A tree's place is the middle of its crown. A new figure stands where the one that it replaces
-// would have.
+// A tree's place is the middle of its crown. The two choices for a place stand at the same spot,
+// and the mix says which is there.
 pub data Layout {
   mix: Mix,
   palette: Palette,
@@ -82,6 +82,8 @@ pub fn Layout.new(seed: Int) -> Layout {
     },
   }
 }
+
+pub fn Layout.has_trees(self) -> Bool { @mix.third == :a }
 
 // What's overhead, and where the bulb's cord comes through it. The bulb has to miss the `tall`
 // figures, so it's over the fence, and some order of the things overhead has its gap there.

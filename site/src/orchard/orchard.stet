@@ -1,6 +1,7 @@
 // An orchard, which is the laundry's machine room.
+import ../clue { Clue }
 import ../hope { Hope, Scene }
-import ../mix { clues_of }
+import ../mix { Mix, clues_of }
 import ../number { digit_count }
 import ./hives
 import ./layout { Layout }
@@ -18,30 +19,26 @@ pub fn scene(seed: u32) -> Scene {
   claim every number, hope in result.hopes { hope.clue == clues_of(:orchard, seed)[number] }
 
   layout = Layout(seed)
+  Mix { third, fourth, fifth } = layout.mix
   hopes = [
     Hope.from(:golden_light, seed, (edit hope) => sun.add(edit hope, layout)),
     Hope.from(:fluff, seed, (edit hope) => meadow.add(edit hope, layout)),
-    if layout.mix.has_new_third {
-      Hope.from(:whirring, seed, (edit hope) => {
-        windmills.add(edit hope, layout)
-        layout.overhead.add_birds(edit hope)
-      })
-    } else {
-      Hope.from(:apples, seed, (edit hope) => {
-        trees.add(edit hope, layout)
-        layout.overhead.add_birds(edit hope)
-      })
-    },
-    if layout.mix.has_new_fourth {
-      Hope.from(:roar, seed, (edit hope) => tractor.add(edit hope, layout.tractor))
-    } else {
-      Hope.from(:trickle, seed, (edit hope) => pond.add(edit hope, layout.pond))
-    },
-    if layout.mix.has_new_fifth {
-      Hope.from(:tendril, seed, (edit hope) => pumpkins.add(edit hope, layout.pumpkins))
-    } else {
-      Hope.from(:hum, seed, (edit hope) => hives.add(edit hope, layout.hives))
-    },
+    Hope.from(third.pick(Clue.apples, :whirring), seed, (edit hope) => {
+      match third {
+        :a => trees.add(edit hope, layout)
+        :b => windmills.add(edit hope, layout)
+      }
+
+      layout.overhead.add_birds(edit hope)
+    }),
+    Hope.from(fourth.pick(Clue.trickle, :roar), seed, (edit hope) => match fourth {
+      :a => pond.add(edit hope, layout.pond)
+      :b => tractor.add(edit hope, layout.tractor)
+    }),
+    Hope.from(fifth.pick(Clue.hum, :tendril), seed, (edit hope) => match fifth {
+      :a => hives.add(edit hope, layout.hives)
+      :b => pumpkins.add(edit hope, layout.pumpkins)
+    }),
     Hope.from(:straw, seed, (edit hope) => scarecrow.add(edit hope, layout.scarecrow)),
   ]
 

@@ -21,7 +21,7 @@ pub fn add(edit hope: Hope, layout: Layout) {
   )
 
   // The sky is pale behind each tree, where a machine's cabinet will be.
-  doors: List<Place> = if layout.mix.has_new_third { [] } else { layout.trees }
+  doors: List<Place> = if layout.has_trees() { layout.trees } else { [] }
   layout.sky.paint(edit hope, (at, color) => {
     cabinets = doors.sum(door => soft_box(door.local(at) + vec2(0, 1.5), vec2(14, 17), 3))
     layout.overhead.tint_sky(at, color).mix(srgb(0xfffae4), min(cabinets, 1) * 0.6)
