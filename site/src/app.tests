@@ -310,8 +310,8 @@ test "the orchard has a sun, a fence, trees, a pond, hives and a scarecrow, each
   expect inked.all(at => viewer.finds(at, is_ink))
 }
 
-// A point on each of a dream's new figures.
-fn new_figures(seed: u32) -> [Vec2; 3] {
+// A point on each of a dream's B figures.
+fn b_figure_spots(seed: u32) -> [Vec2; 3] {
   if seed % 3 == 0 {
     harbor.Layout { crane, whales, huts, .. } = harbor.Layout(seed)
     [crane.point(4.6, -30), whales.point(-9, -12), huts.point(0, -5)]
@@ -324,11 +324,11 @@ fn new_figures(seed: u32) -> [Vec2; 3] {
   }
 }
 
-test "each new figure's paint arrives as he digs for it, and its ink in its own turn" {
+test "each B figure's paint arrives as he digs for it, and its ink in its own turn" {
   set_time_limit(8m)
   seed = u32(each(33..36))
   var viewer = Viewer(seed, meeting(2) + 1500)
-  for k, spot in new_figures(seed) {
+  for k, spot in b_figure_spots(seed) {
     before = viewer.color(spot)
     viewer.go_to(meeting(k + 3) + 1500)
     expect viewer.color(spot) != before
@@ -342,7 +342,7 @@ test "each new figure's paint arrives as he digs for it, and its ink in its own 
   }
 }
 
-test "the timeline names a new clue just as he meets it, and the caption has his guess" {
+test "the timeline names a clue just as he meets it, and the caption has his guess" {
   set_time_limit(2m)
   tab = open_playing("/?seed=36")
   tab.type("Time", "45399")
@@ -550,15 +550,17 @@ fn label_width(tab: BrowserTab, label: Str) -> F64 {
   tab.bounding_box(css(".mark", text: label)).width
 }
 
-test "no new label is wider than the widest old one, in the narrowest window that shows them" {
+test "no label is wider than Green fluff, in the narrowest window that shows them" {
   set_time_limit(3m)
   tab = open_playing("/?seed=35")
   tab.resize(993, 640)
   tab.type("Time", "72000")
   widest = label_width(tab, "Green fluff")
-  for seed in [u32(33), 34, 35] {
+  for seed in [u32(30), 31, 32, 33, 34, 35] {
     tab.visit("/?seed={seed}")
     tab.type("Time", "72000")
-    for clue in Picture(seed).clues[2..5] { expect 20 < label_width(tab, clue.label) < widest }
+    for clue in Picture(seed).clues.filter(other => other != :fluff) {
+      expect 20 < label_width(tab, clue.label) < widest
+    }
   }
 }

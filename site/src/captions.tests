@@ -1,11 +1,12 @@
 import shading { vec2 }
 import ./harbor/layout as harbor
+import ./mix { Mix }
 import ./mountains/layout as mountains
 import ./orchard/layout as orchard
 import ./playhead { Playhead }
 import ./scenes { heavens }
 import ./schedule { breakthrough, ending, first_scoop, last_ink, meeting }
-import ./seeds { is_new, sample_seeds }
+import ./seeds { listed_mix, sample_seeds }
 import ./trace
 import ./underground/fixtures { opening }
 
@@ -29,7 +30,7 @@ test "the place that he names as he leaves is the title of the next tunnel" {
 // A point on a figure, its clue's name on the timeline, and the two things that it's taken for.
 type Pun { at: Vec2, label: Text, hoped: Text, found: Text }
 
-fn harbor_puns(layout: harbor.Layout) -> List<Pun> {
+fn harbor_puns(layout: harbor.Layout, mix: Mix) -> List<Pun> {
   [
     Pun {
       at: layout.sky.light.at,
@@ -43,23 +44,47 @@ fn harbor_puns(layout: harbor.Layout) -> List<Pun> {
       hoped: "Sloshing! That must be the sea.",
       found: "The surf is suds.",
     },
-    Pun {
-      at: layout.village.point(0, -15),
-      label: "Singing",
-      hoped: "Someone is singing. A fishing village!",
-      found: "The village is soap on shelves.",
+    match mix.third {
+      :a => Pun {
+        at: layout.village.point(0, -15),
+        label: "Singing",
+        hoped: "Someone is singing. A fishing village!",
+        found: "The village is soap on shelves.",
+      }
+      :b => Pun {
+        at: layout.crane.point(6, -25),
+        label: "Clatter",
+        hoped: "A clatter of machinery. A crane, on a jetty!",
+        found: "The crane is a sewing machine.",
+      }
     },
-    Pun {
-      at: layout.fleet.point(0, -18),
-      label: "Flapping",
-      hoped: "Something flaps overhead. Sails!",
-      found: "The sails are sheets.",
+    match mix.fourth {
+      :a => Pun {
+        at: layout.fleet.point(0, -18),
+        label: "Flapping",
+        hoped: "Something flaps overhead. Sails!",
+        found: "The sails are sheets.",
+      }
+      :b => Pun {
+        at: layout.whales.point(-11, -9),
+        label: "A thud",
+        hoped: "A great, soft thud. Whales, slapping their tails!",
+        found: "The whales are sacks of washing.",
+      }
     },
-    Pun {
-      at: layout.palm.point(0, -3),
-      label: "Grit",
-      hoped: "White grit. Sand, and surely a palm tree!",
-      found: "The palm is a mop.",
+    match mix.fifth {
+      :a => Pun {
+        at: layout.palm.point(0, -3),
+        label: "Grit",
+        hoped: "White grit. Sand, and surely a palm tree!",
+        found: "The palm is a mop.",
+      }
+      :b => Pun {
+        at: layout.huts.point(0, -14),
+        label: "A key",
+        hoped: "A little key. Beach huts, on a stretch of sand!",
+        found: "The beach huts are lockers.",
+      }
     },
     Pun {
       at: layout.lighthouse.point(0, -36),
@@ -70,7 +95,7 @@ fn harbor_puns(layout: harbor.Layout) -> List<Pun> {
   ]
 }
 
-fn mountains_puns(layout: mountains.Layout) -> List<Pun> {
+fn mountains_puns(layout: mountains.Layout, mix: Mix) -> List<Pun> {
   [
     Pun {
       at: layout.sky.light.at,
@@ -84,23 +109,47 @@ fn mountains_puns(layout: mountains.Layout) -> List<Pun> {
       hoped: "An icy draft, straight off the peaks!",
       found: "The mountains are mountains of washing.",
     },
-    Pun {
-      at: layout.cabin.at,
-      label: "Flakes",
-      hoped: "White flakes! Deep snow, and a cabin snug in it.",
-      found: "The cabin is a washing machine.",
+    match mix.third {
+      :a => Pun {
+        at: layout.cabin.at,
+        label: "Flakes",
+        hoped: "White flakes! Deep snow, and a cabin snug in it.",
+        found: "The cabin is a washing machine.",
+      }
+      :b => Pun {
+        at: layout.chapel.point(-2.6, -6),
+        label: "Clanging",
+        hoped: "Clanging! A chapel's bell, across the snow.",
+        found: "The chapel is a boiler.",
+      }
     },
-    Pun {
-      at: layout.lake.at,
-      label: "A whistle",
-      hoped: "Water, steam and a whistle. A steamer on a lake!",
-      found: "The steamer is an iron.",
+    match mix.fourth {
+      :a => Pun {
+        at: layout.lake.at,
+        label: "A whistle",
+        hoped: "Water, steam and a whistle. A steamer on a lake!",
+        found: "The steamer is an iron.",
+      }
+      :b => Pun {
+        at: layout.waterfall.point(-6, -12),
+        label: "Creaking",
+        hoped: "Creaks and splashes. A waterfall, turning a wheel!",
+        found: "The waterfall is a mangle.",
+      }
     },
-    Pun {
-      at: layout.pines.point(0, -12),
-      label: "Pine",
-      hoped: "The scent of pine. Trees!",
-      found: "The pines are coats, and pine fresh.",
+    match mix.fifth {
+      :a => Pun {
+        at: layout.pines.point(0, -12),
+        label: "Pine",
+        hoped: "The scent of pine. Trees!",
+        found: "The pines are coats, and pine fresh.",
+      }
+      :b => Pun {
+        at: layout.tents.point(9, -16),
+        label: "A peg",
+        hoped: "A wooden peg. Someone has pitched tents!",
+        found: "The tents are clothes horses.",
+      }
     },
     Pun {
       at: layout.snowman.point(0, -21),
@@ -111,7 +160,7 @@ fn mountains_puns(layout: mountains.Layout) -> List<Pun> {
   ]
 }
 
-fn orchard_puns(layout: orchard.Layout) -> List<Pun> {
+fn orchard_puns(layout: orchard.Layout, mix: Mix) -> List<Pun> {
   [
     Pun {
       at: layout.sky.light.at,
@@ -125,23 +174,47 @@ fn orchard_puns(layout: orchard.Layout) -> List<Pun> {
       hoped: "Something soft and green. A meadow, with a fence to lean on!",
       found: "The grass was lint, and the fence is a radiator.",
     },
-    Pun {
-      at: layout.trees[0].at,
-      label: "Apples",
-      hoped: "The scent of apples. Fruit trees!",
-      found: "The trees are washing machines.",
+    match mix.third {
+      :a => Pun {
+        at: layout.trees[0].at,
+        label: "Apples",
+        hoped: "The scent of apples. Fruit trees!",
+        found: "The trees are washing machines.",
+      }
+      :b => Pun {
+        at: layout.windmills[0].at,
+        label: "Whirring",
+        hoped: "A whirring, and a breeze. Windmills!",
+        found: "The windmills are electric fans.",
+      }
     },
-    Pun {
-      at: layout.pond.at,
-      label: "A trickle",
-      hoped: "A trickle of water. A duck pond!",
-      found: "The pond is a tub, and the duck is rubber.",
+    match mix.fourth {
+      :a => Pun {
+        at: layout.pond.at,
+        label: "A trickle",
+        hoped: "A trickle of water. A duck pond!",
+        found: "The pond is a tub, and the duck is rubber.",
+      }
+      :b => Pun {
+        at: layout.tractor.point(-3, -11.6),
+        label: "A roar",
+        hoped: "The roar of a motor, and dust. A tractor!",
+        found: "The tractor is a vacuum cleaner.",
+      }
     },
-    Pun {
-      at: layout.hives.point(0, -8),
-      label: "A hum",
-      hoped: "A steady hum. Bees!",
-      found: "The hives are towels.",
+    match mix.fifth {
+      :a => Pun {
+        at: layout.hives.point(0, -8),
+        label: "A hum",
+        hoped: "A steady hum. Bees!",
+        found: "The hives are towels.",
+      }
+      :b => Pun {
+        at: layout.pumpkins.point(0, -10),
+        label: "A tendril",
+        hoped: "A curly tendril. Pumpkins, and prize ones!",
+        found: "The pumpkins are balls of wool.",
+      }
     },
     Pun {
       at: layout.scarecrow.point(0, -23),
@@ -152,89 +225,12 @@ fn orchard_puns(layout: orchard.Layout) -> List<Pun> {
   ]
 }
 
-// These take the third, fourth and fifth places.
-fn new_harbor_puns(layout: harbor.Layout) -> List<Pun> {
-  [
-    Pun {
-      at: layout.crane.point(6, -25),
-      label: "Clatter",
-      hoped: "A clatter of machinery. A crane, on a jetty!",
-      found: "The crane is a sewing machine.",
-    },
-    Pun {
-      at: layout.whales.point(-11, -9),
-      label: "A thud",
-      hoped: "A great, soft thud. Whales, slapping their tails!",
-      found: "The whales are sacks of washing.",
-    },
-    Pun {
-      at: layout.huts.point(0, -14),
-      label: "A key",
-      hoped: "A little key. Beach huts, on a stretch of sand!",
-      found: "The beach huts are lockers.",
-    },
-  ]
-}
-
-fn new_mountains_puns(layout: mountains.Layout) -> List<Pun> {
-  [
-    Pun {
-      at: layout.chapel.point(-2.6, -6),
-      label: "Clanging",
-      hoped: "Clanging! A chapel's bell, across the snow.",
-      found: "The chapel is a boiler.",
-    },
-    Pun {
-      at: layout.waterfall.point(-6, -12),
-      label: "Creaking",
-      hoped: "Creaks and splashes. A waterfall, turning a wheel!",
-      found: "The waterfall is a mangle.",
-    },
-    Pun {
-      at: layout.tents.point(9, -16),
-      label: "A peg",
-      hoped: "A wooden peg. Someone has pitched tents!",
-      found: "The tents are clothes horses.",
-    },
-  ]
-}
-
-fn new_orchard_puns(layout: orchard.Layout) -> List<Pun> {
-  [
-    Pun {
-      at: layout.windmills[0].at,
-      label: "Whirring",
-      hoped: "A whirring, and a breeze. Windmills!",
-      found: "The windmills are electric fans.",
-    },
-    Pun {
-      at: layout.tractor.point(-3, -11.6),
-      label: "A roar",
-      hoped: "The roar of a motor, and dust. A tractor!",
-      found: "The tractor is a vacuum cleaner.",
-    },
-    Pun {
-      at: layout.pumpkins.point(0, -10),
-      label: "A tendril",
-      hoped: "A curly tendril. Pumpkins, and prize ones!",
-      found: "The pumpkins are balls of wool.",
-    },
-  ]
-}
-
 fn puns(seed: u32) -> List<Pun> {
-  (old_puns, new_puns) = match seed % 3 {
-    0 => (harbor_puns(harbor.Layout(seed)), new_harbor_puns(harbor.Layout(seed)))
-    1 => (mountains_puns(mountains.Layout(seed)), new_mountains_puns(mountains.Layout(seed)))
-    else => (orchard_puns(orchard.Layout(seed)), new_orchard_puns(orchard.Layout(seed)))
+  match seed % 3 {
+    0 => harbor_puns(harbor.Layout(seed), listed_mix(seed))
+    1 => mountains_puns(mountains.Layout(seed), listed_mix(seed))
+    else => orchard_puns(orchard.Layout(seed), listed_mix(seed))
   }
-
-  var all = old_puns
-  for k, pun in new_puns {
-    if is_new(seed, ["third", "fourth", "fifth"][k]) { all[k + 2] = pun }
-  }
-
-  all
 }
 
 // It's tried on both sides of the start of every turn.
@@ -320,11 +316,11 @@ const sky_guesses: List<(Text, Text, Text)> = [
 // The birds' clue, what he makes of it, and when its turn begins.
 fn bird_guess(seed: u32) -> (Text, Text, Time) {
   match seed % 3 {
-    0 if is_new(seed, "fourth") =>
+    0 if listed_mix(seed).fourth == :b =>
       ("A thud", "A great, soft thud. That will have put up the birds!", 78_001)
     0 => ("Flapping", "Something flaps overhead. Birds!", 78_001)
     1 => ("A draft", "An icy draft, and birds soaring on it!", 74_001)
-    2 if is_new(seed, "third") =>
+    2 if listed_mix(seed).third == :b =>
       ("Whirring", "A whirring, and a breeze. Birds, riding on it!", 76_001)
     else => ("Apples", "The scent of apples. That will bring the birds!", 76_001)
   }
@@ -354,7 +350,7 @@ fn lesser_puns(picture: Picture) -> List<(Pun, Time)> {
       found = "The birds are coat hangers."
       all.push((Pun { at: stroke.at, label: bird_label, hoped: birds, found }, birds_told_from))
     } else if stroke.radius == 0.7 and stroke.color.g < stroke.color.r / 3 {
-      (star_label, hoped) = if is_new(picture.seed, "fifth") {
+      (star_label, hoped) = if listed_mix(picture.seed).fifth == :b {
         ("A key", "A little key. Sand to lose it in, and surely a starfish!")
       } else {
         ("Grit", "White grit. Sand, and surely a starfish!")
@@ -403,11 +399,11 @@ test "none of his guesses has a truth in it, or mentions the laundry" {
   expect not said.contains("laundry") and not truths.any(found => said.contains(found))
 }
 
-test "every figure has words of its own, and no new caption is as long as the meadow's" {
+test "every figure has words of its own, and the meadow's are the longest by far" {
   expect Set.of(Clue.all.map(clue => guess(clue, :main))).size == 27
   expect Set.of(Clue.all.map(clue => truth(clue, :main))).size == 27
   longest = guess(:fluff, :main).size + truth(:fluff, :main).size
-  for clue in Clue.all[18..] {
+  for clue in Clue.all.filter(other => other != :fluff) {
     expect Part.all.all(part => guess(clue, part).size + truth(clue, part).size < longest - 15)
   }
 }

@@ -87,7 +87,7 @@ test "the captions speak of each figure that's there, and of no other, even unde
   }
 }
 
-test "in seed 36, the huts take the palm's times for their paint, their ink and their captions" {
+test "in seed 36, the huts have the fifth place's times for their paint, their ink and their captions" {
   set_time_limit(2m)
   picture = Picture(36)
   expect picture.plan.thrown(45_399) <= picture.plan.strokes_before(4)
@@ -104,7 +104,7 @@ test "in seed 36, the huts take the palm's times for their paint, their ink and 
   expect lockers.all(dash => not is_inked(dash.due, 80_000) and is_inked(dash.due, 82_000))
 }
 
-test "the starfish in seed 36, and the birds in 47, go to the new figure's clue" {
+test "the starfish goes to the huts' clue in seed 36, and the birds to the windmills' in 47" {
   set_time_limit(2m)
   (seed, part, hope, told_from, hoped, found) = each(
     (

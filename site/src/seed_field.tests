@@ -67,7 +67,7 @@ test "typing the seed that's showing doesn't restart it" {
 
 type Step = digit | letter | erase | retype | next_tunnel | enter | leave
 
-// The field's rule, in the ticket's words.
+// The field's rule, as README.md gives it.
 type Model { seed: Int = 30, text: Text = "30", is_typing: Bool = false }
 
 fn Model.finish(edit self) {

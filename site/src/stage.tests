@@ -63,7 +63,7 @@ test "a hope changes the canvas only where its own strokes land" {
 
 test "the ink leaves the paint as it was, and scrubbing back restores every color" {
   set_time_limit(16m)
-  picture = Picture(each(seeds + [33, 34, 35]))  // The last three have all the new figures.
+  picture = Picture(each(seeds + [33, 34, 35]))  // The last three have all the B figures.
   var viewer = Viewer(picture.seed, breakthrough)
   dream = samples(viewer)
   for time in [breakthrough + 3000, last_ink, last_ink + 2900] {

@@ -133,7 +133,7 @@ test "they hide at most a quarter in any other picture too" (seed: u32) {
   expect percents_hidden(seed).filter(percent => not (percent <= 25)) == []
 }
 
-// ## How large the new figures are
+// ## How large the two choices for a place are
 
 // The areas of the boxes around the third, fourth and fifth figures.
 fn extents(seed: u32) -> List<F32> {
@@ -143,14 +143,14 @@ fn extents(seed: u32) -> List<F32> {
   })
 }
 
-test "a new figure is about as large as the one that it replaces, and the seed varies its size" {
+test "a place's B figure is about as large as its A figure, and the seed varies its size" {
   set_time_limit(3m)
-  first = each(30..33)
-  old_ones = List.filled_by(8, k => extents(u32(first + k * 24)))
-  new_ones = List.filled_by(8, k => extents(u32(first + 3 + k * 24)))
+  first = each(30..33)  // These have all the A figures, and three seeds on have all the B ones.
+  with_a = List.filled_by(8, k => extents(u32(first + k * 24)))
+  with_b = List.filled_by(8, k => extents(u32(first + 3 + k * 24)))
   for figure in 0..3 {
-    (before, now) = (old_ones.map(all => all[figure]), new_ones.map(all => all[figure]).sorted())
-    expect now.sum() > before.sum() * 0.9 and now[7] > now[0] * 1.05
+    (a, b) = (with_a.map(all => all[figure]), with_b.map(all => all[figure]).sorted())
+    expect b.sum() > a.sum() * 0.9 and b[7] > b[0] * 1.05
   }
 }
 

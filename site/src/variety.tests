@@ -9,7 +9,7 @@ import ./painting { height, width }
 import ./path { Place }
 import ./picture { Picture }
 import ./schedule { hope_count }
-import ./seeds { is_new, sample_seeds }
+import ./seeds { listed_mix, sample_seeds }
 
 // The unit square of the canvas that a point is in.
 fn square(at: Vec2) -> (Int, Int) {
@@ -73,11 +73,16 @@ test "two pictures of a dream differ in a fifth of their ink, and an eighth of t
 type Look { sky: [u32; 5], overhead: Overhead, figures: List<Place> }
 
 fn Look.new(seed: u32) -> Look {
+  mix = listed_mix(seed)
   match dream_of(seed) {
     :harbor => {
       layout = harbor.Layout(seed)
-      old_ones = [layout.village, layout.fleet, layout.palm]
-      mixed = present(seed, old_ones, [layout.crane, layout.whales, layout.huts])
+      mixed = [
+        if mix.third == :a { layout.village } else { layout.crane },
+        if mix.fourth == :a { layout.fleet } else { layout.whales },
+        if mix.fifth == :a { layout.palm } else { layout.huts },
+      ]
+
       Look {
         sky: layout.sky.colors,
         overhead: layout.overhead,
@@ -86,8 +91,12 @@ fn Look.new(seed: u32) -> Look {
     }
     :mountains => {
       layout = mountains.Layout(seed)
-      old_ones = [layout.cabin, layout.lake, layout.pines]
-      mixed = present(seed, old_ones, [layout.chapel, layout.waterfall, layout.tents])
+      mixed = [
+        if mix.third == :a { layout.cabin } else { layout.chapel },
+        if mix.fourth == :a { layout.lake } else { layout.waterfall },
+        if mix.fifth == :a { layout.pines } else { layout.tents },
+      ]
+
       Look {
         sky: layout.sky.colors,
         overhead: layout.overhead,
@@ -96,8 +105,12 @@ fn Look.new(seed: u32) -> Look {
     }
     :orchard => {
       layout = orchard.Layout(seed)
-      old_ones = [layout.trees[0], layout.pond, layout.hives]
-      mixed = present(seed, old_ones, [layout.windmills[0], layout.tractor, layout.pumpkins])
+      mixed = [
+        if mix.third == :a { layout.trees[0] } else { layout.windmills[0] },
+        if mix.fourth == :a { layout.pond } else { layout.tractor },
+        if mix.fifth == :a { layout.hives } else { layout.pumpkins },
+      ]
+
       Look {
         sky: layout.sky.colors,
         overhead: layout.overhead,
@@ -105,15 +118,6 @@ fn Look.new(seed: u32) -> Look {
       }
     }
   }
-}
-
-// The third, fourth and fifth figures that this seed has.
-fn present(seed: u32, old_ones: [Place], new_ones: [Place]) -> List<Place> {
-  List.filled_by(3, k => if is_new(seed, ["third", "fourth", "fifth"][k]) {
-    new_ones[k]
-  } else {
-    old_ones[k]
-  })
 }
 
 // The page picks its first tunnel from the seeds below 9,000.

@@ -30,8 +30,13 @@ fn silhouette(clue: Clue) -> Set<(Int, Int)> {
   squares
 }
 
-test "a new clue has a sign of its own, whose shape is unlike any other clue's" {
-  clue = Clue.all[each(18..27)]
+// The other clues may share a sign, as the smells of pine and apples do.
+const b_clues: List<Clue> = [
+  :clatter, :thud, :little_key, :clanging, :creaking, :peg, :whirring, :roar, :tendril,
+]
+
+test "each B figure's clue has a sign of its own, whose shape is unlike any other clue's" {
+  clue = each(b_clues)
   mine = silhouette(clue)
   for other in Clue.all.filter(another => another != clue) {
     theirs = silhouette(other)
