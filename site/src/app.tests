@@ -6,7 +6,7 @@ import ./harbor/layout as harbor
 import ./mountains/layout as mountains
 import ./orchard/layout as orchard
 import ./picture { Picture }
-import ./scenes { scene_of }
+import ./scenes { ink_of, scene_of }
 import ./schedule { Time, breakthrough, ending, last_ink, meeting }
 import ./spoonful { throw_all }
 import ./underground/blob { Blob, dot }
@@ -335,7 +335,7 @@ test "each B figure's paint arrives as he digs for it, and its ink in its own tu
   }
 
   boldest = scene_of(seed).hopes[2..5]
-    .filter_map(hope => hope.pen.dashes().max_by(dash => (dash.radius * 1000).to_int_clamped()))
+    .filter_map(hope => ink_of(hope.pen).max_by(dash => (dash.radius * 1000).to_int_clamped()))
   for turns in 0..=3 {
     viewer.go_to(76_000 + turns * 2000)
     expect boldest.map(dash => viewer.finds(dash.from, is_ink)) == [turns > 0, turns > 1, turns > 2]

@@ -17,7 +17,7 @@ pub table Nib | radius: F32 {
 }
 
 // A `cover` isn't drawn. It's the outline of something solid, which hides the lines before it.
-type Mark = line(Path, Nib, Figure) | cover(Path)
+type Mark = line(Path, Nib, Part) | cover(Path)
 
 // Draw with a pen from back to front. `part` is what it's drawing now.
 pub type Pen { marks: List<Mark> = [], pub readonly lines: Int = 0, pub part: Part = :main }
@@ -28,7 +28,7 @@ pub fn Pen.new() -> Pen { Pen {} }
 pub fn Pen.line(edit self, path: Path, nib: Nib = :regular) {
   claim @lines == old @lines + 1
 
-  @marks.push(:line(path, nib, Figure { hope: 0, part: @part }))
+  @marks.push(:line(path, nib, @part))
   @lines += 1
 }
 
@@ -40,18 +40,17 @@ pub fn Pen.outline(edit self, shape: Path, nib: Nib = :bold) {
   @line(shape, nib: nib)
 }
 
-// Adds a hope's drawing in front of this one. A line is the first hope's until it's added like
-// this.
-pub fn Pen.extend(edit self, nearer: Pen, hope: HopeNumber) {
+// All of a picture's ink, from back to front. Each mark has the hope that it's inked with.
+pub type Drawing { marks: List<(Mark, HopeNumber)> = [], pub readonly lines: Int = 0 }
+  claim @lines == @marks.count(((mark, _)) => mark is :line(_, _, _))
+
+pub fn Drawing.new() -> Drawing { Drawing {} }
+
+// Lays a pen's work in front of all that's there, whichever hope it's inked with.
+pub fn Drawing.add(edit self, nearer: Pen, hope: HopeNumber) {
   claim @lines == old @lines + nearer.lines
 
-  for mark in nearer.marks {
-    @marks.push(match mark {
-      :line(path, nib, figure) => :line(path, nib, Figure { ..figure, hope })
-      :cover(_) => mark
-    })
-  }
-
+  for mark in nearer.marks { @marks.push((mark, hope)) }
   @lines += nearer.lines
 }
 
@@ -59,12 +58,12 @@ pub fn Pen.extend(edit self, nearer: Pen, hope: HopeNumber) {
 pub data Dash { from: Vec2, to: Vec2, radius: F32, due: InkTime }
 
 // The order of the marks decides what hides what, whichever turns they're inked in.
-pub fn Pen.dashes(self) -> List<Dash> {
+pub fn Drawing.dashes(self) -> List<Dash> {
   var all = List<Dash>()
-  for k, mark in @marks {
+  for k, (mark, hope) in @marks {
     match mark {
-      :line(path, nib, figure) => {
-        turn = figure.turn()
+      :line(path, nib, part) => {
+        turn = Figure { hope, part }.turn()
         all.append(dashes_of(path, nib, turn, lines_in(@marks[..k], turn), lines_in(@marks, turn)))
       }
       :cover(shape) => hide(edit all, shape)
@@ -74,8 +73,8 @@ pub fn Pen.dashes(self) -> List<Dash> {
   all
 }
 
-fn lines_in(marks: [Mark], turn: Turn) -> Int {
-  marks.count(mark => mark is :line(_, _, figure) and figure.turn() == turn)
+fn lines_in(marks: [(Mark, HopeNumber)], turn: Turn) -> Int {
+  marks.count(((mark, hope)) => mark is :line(_, _, part) and Figure { hope, part }.turn() == turn)
 }
 
 fn hide(edit dashes: List<Dash>, shape: Path) {

@@ -7,8 +7,8 @@ import ./orchard/layout as orchard
 import ./orchard/sun
 import ./painting { height }
 import ./picture { Picture }
+import ./scenes { ends, ink_of, scene_of }
 import ./schedule { ending, is_inked, meeting }
-import ./scenes { ends, scene_of }
 import ./seeds { every_mix }
 import ./stroke { Stroke }
 import ./trace
@@ -98,7 +98,7 @@ test "in seed 36, the huts have the fifth place's times for their paint, their i
     expect narration(picture, time) == "The beach huts are lockers."
   }
 
-  drawn = Set.of(scene_of(36).hopes[4].pen.dashes().map(ends))
+  drawn = Set.of(ink_of(scene_of(36).hopes[4].pen).map(ends))
   lockers = picture.ink.filter(dash => drawn.has(ends(dash)))
   expect lockers.size > 1000
   expect lockers.all(dash => not is_inked(dash.due, 80_000) and is_inked(dash.due, 82_000))

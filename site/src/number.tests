@@ -4,7 +4,7 @@ import ./ink { Dash }
 import ./path { Path }
 import ./picture { Picture }
 import ./reader { chest_of, read }
-import ./scenes { ends, heavens }
+import ./scenes { ends, heavens, ink_of }
 import ./schedule { is_inked }
 import ./seeds { every_mix }
 
@@ -77,7 +77,7 @@ fn expect_legible(seed: u32, ink: [Dash]) {
 }
 
 fn overhead_ink(seed: u32) -> List<Dash> {
-  Hope.from(:warmth, seed, (edit hope) => heavens(seed).1.add_clouds(edit hope)).pen.dashes()
+  ink_of(Hope.from(:warmth, seed, (edit hope) => heavens(seed).1.add_clouds(edit hope)).pen)
 }
 
 test "a number can be read, is centered, and is clear of the outline, wherever the shirt hangs" {

@@ -3,7 +3,7 @@ import ./clue { Clue }
 import ./dream { Dream, dream_of }
 import ./harbor/harbor
 import ./hope { Scene }
-import ./ink { Dash, Pen }
+import ./ink { Dash, Drawing }
 import ./laundry/floor
 import ./mix { clues_of }
 import ./mountains/mountains
@@ -66,9 +66,9 @@ fn assemble(seed: u32, dream: Dream, scene: Scene) -> Picture {
 
   // He comes up just under the sock.
   tunnel = Tunnel { exit: guard.point(17, 0).x, winding: F32(seed % 1000) }
-  var plan = Plan { spoonfuls: [0; hope_count] }, strokes = List<Stroke>(), pen = Pen()
+  var plan = Plan { spoonfuls: [0; hope_count] }, strokes = List<Stroke>(), drawing = Drawing()
   for number, hope in hopes {
-    invariant pen.lines == hopes[..number].sum(done => done.pen.lines)
+    invariant drawing.lines == hopes[..number].sum(done => done.pen.lines)
     invariant plan.strokes_before(number) == strokes.size
     invariant every done in 0..number {
       identical(share(strokes, plan, done), hopes[done].paint.strokes[..])
@@ -76,19 +76,19 @@ fn assemble(seed: u32, dream: Dream, scene: Scene) -> Picture {
 
     plan.spoonfuls[number] = u16(hope.paint.strokes.size)
     strokes.extend(hope.paint.strokes)
-    pen.extend(hope.pen, number)
+    drawing.add(hope.pen, number)
   }
 
-  // These are in front of everything, but are inked in the first turn.
-  floor.draw_cracks(edit pen, tunnel.exit)
+  // The cracks are in front of everything, but are inked with the room, which is the first hope's.
+  drawing.add(floor.cracks(tunnel.exit), hope: 0)
   Picture {
     seed,
     dream,
     clues: hopes.map(hope => hope.clue),
     plan,
     strokes,
-    lines: pen.lines,
-    ink: pen.dashes(),
+    lines: drawing.lines,
+    ink: drawing.dashes(),
     tunnel,
   }
 }

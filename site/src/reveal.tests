@@ -2,17 +2,17 @@
 import ./captions { narration }
 import ./harbor/harbor
 import ./hope { Hope, Scene }
-import ./ink { Dash, Pen }
+import ./ink { Dash }
 import ./laundry/floor
 import ./overhead { Overhead }
 import ./picture { Picture }
-import ./scenes { ends, heavens, scene_of }
+import ./scenes { ends, heavens, ink_of, scene_of }
 import ./schedule { is_inked }
 import ./seeds { sample_seeds }
 
 test "the guard isn't drawn under the caption about the sails" {
   set_time_limit(2m)
-  (picture, guard) = (Picture(30), harbor.scene(30).hopes[5].pen.dashes().map(dash => dash.from))
+  (picture, guard) = (Picture(30), ink_of(harbor.scene(30).hopes[5].pen).map(dash => dash.from))
   expect narration(picture, 79_000) == "The sails are sheets."
   expect picture.ink.count(dash => is_inked(dash.due, 79_000) and guard.has(dash.from)) == 0
 }
@@ -23,16 +23,14 @@ test "the guard isn't drawn under the caption about the sails" {
 fn ink_by_turn(picture: Picture, scene: Scene, overhead: Overhead) -> List<List<Dash>> {
   var turn_of = Map<(u32, u32, u32, u32), Int>()
   for number, hope in scene.hopes {
-    for dash in hope.pen.dashes() { turn_of[ends(dash)] = number }
+    for dash in ink_of(hope.pen) { turn_of[ends(dash)] = number }
   }
 
-  var cracks = Pen()
-  floor.draw_cracks(edit cracks, picture.tunnel.exit)
-  for dash in cracks.dashes() { turn_of[ends(dash)] = 0 }
+  for dash in ink_of(floor.cracks(picture.tunnel.exit)) { turn_of[ends(dash)] = 0 }
 
   // The window and the uniforms hang beside the sign, which is 36 wide.
   clouds = Hope.from(picture.clues[0], picture.seed, (edit hope) => overhead.add_clouds(edit hope))
-  for dash in clouds.pen.dashes() {
+  for dash in ink_of(clouds.pen) {
     turn_of[ends(dash)] = if (dash.from.x - overhead.sign.at.x).abs() < 19 { 6 } else { 0 }
   }
 

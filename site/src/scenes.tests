@@ -2,7 +2,7 @@
 import ./harbor/harbor
 import ./harbor/layout as harbor_layout
 import ./hope { Scene }
-import ./ink { Dash }
+import ./ink { Dash, Drawing, Pen }
 import ./mountains/layout as mountains_layout
 import ./mountains/mountains
 import ./orchard/layout as orchard_layout
@@ -24,6 +24,13 @@ pub fn heavens(seed: u32) -> (Sky, Overhead) {
     1 => (mountains_layout.Layout(seed).sky, mountains_layout.Layout(seed).overhead)
     else => (orchard_layout.Layout(seed).sky, orchard_layout.Layout(seed).overhead)
   }
+}
+
+// A pen's work with nothing else in the picture, in the first hope's turn.
+pub fn ink_of(pen: Pen) -> List<Dash> {
+  var drawing = Drawing()
+  drawing.add(pen, hope: 0)
+  drawing.dashes()
 }
 
 // What tells one dash from another, whichever pen has it.

@@ -11,7 +11,7 @@ import ./orchard/layout as orchard_layout
 import ./orchard/orchard
 import ./path { Path, origin }
 import ./picture { Picture }
-import ./scenes { ends, heavens, scene_of }
+import ./scenes { ends, heavens, ink_of, scene_of }
 import ./seeds { every_mix }
 
 fn dashes_in(ink: [Dash], area: Path) -> Int { ink.count(dash => area.depth(dash.from) > 0) }
@@ -29,12 +29,12 @@ fn expect_clear_cord(seed: u32) {
 
   // The first hope has the cord itself, and its sign would hide a part of that.
   clouds = Hope.from(:golden_light, seed, (edit hope) => layout.overhead.add_clouds(edit hope))
-  expect dashes_in(clouds.pen.dashes(), around_cord(seed, 3)) == 0
+  expect dashes_in(ink_of(clouds.pen), around_cord(seed, 3)) == 0
   for hope in scene.hopes[1..] {
-    expect dashes_in(hope.pen.dashes(), around_cord(seed, 3)) == 0
+    expect dashes_in(ink_of(hope.pen), around_cord(seed, 3)) == 0
   }
 
-  ink = scene.hopes[0].pen.dashes()
+  ink = ink_of(scene.hopes[0].pen)
   for y in 2..16 {
     expect ink.any(dash => (dash.from - vec2(layout.sky.light.at.x, F32(y))).length() < 0.5)
   }
@@ -72,16 +72,16 @@ fn expect_clear_carts(seed: u32) {
   (scene, layout) = (mountains.scene(seed), mountains_layout.Layout(seed))
 
   // The hangers are inked with the carts, but are all above them.
-  carts = scene.hopes[1].pen.dashes().filter(dash => dash.from.y > 17)
+  carts = ink_of(scene.hopes[1].pen).filter(dash => dash.from.y > 17)
   lowest = carts.map(dash => dash.from.y).max() else panic("there are carts")
   for hope in scene.hopes[2..5] {
-    expect hope.pen.dashes().all(dash => dash.from.y > lowest + 1)
+    expect ink_of(hope.pen).all(dash => dash.from.y > lowest + 1)
   }
 
   // His cap and face are in this box, with room to spare. Only the edge of the floor passes behind.
   head = layout.snowman.box(-9, -43, 9, -27)
   expect dashes_in(carts, head) == 0
-  expect scene.hopes[0].pen.dashes()
+  expect ink_of(scene.hopes[0].pen)
     .all(dash => head.depth(dash.from) < 0 or dash.from.y > layout.sky.horizon - 0.5)
 }
 
@@ -107,10 +107,10 @@ fn main_ink(seed: u32, scene: Scene) -> List<List<Dash>> {
 
   var room = Pen()
   floor.draw(edit room, sky.horizon)
-  lesser = Set.of((scenery.pen.dashes() + room.dashes()).map(ends))
+  lesser = Set.of((ink_of(scenery.pen) + ink_of(room)).map(ends))
   hangers = overhead.birds.box(-12, -10, 12, 6.8)
   scene.hopes.map(
-    hope => hope.pen.dashes()
+    hope => ink_of(hope.pen)
       .filter(dash => not lesser.has(ends(dash)) and hangers.depth(dash.from) < 0)
   )
 }
@@ -172,7 +172,7 @@ test "the pen's way between the floor's joints, and between the hangers, is unde
   })
 
   // The outline is the first of the three lines, so it has the first third of the turn.
-  ink = hope.pen.dashes()
+  ink = ink_of(hope.pen)
   outline = ink.filter(dash => dash.due < 72_667)
   ways = ink[outline.size..].filter(dash => is_along_outline(dash, sky.horizon))
   expect ways.count(way => way.from.y < 2.5) > 20 and ways.size > 1000

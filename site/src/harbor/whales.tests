@@ -2,7 +2,7 @@
 import ../captions { remark, tally }
 import ../ink { Dash }
 import ../picture { Picture }
-import ../scenes { ends, scene_of }
+import ../scenes { ends, ink_of, scene_of }
 import ../schedule { is_inked }
 import ./layout { Layout }
 
@@ -36,10 +36,10 @@ fn expect_socks(seed: u32) {
   // They hide nothing, and nothing hides them. A toe may be just beside the shelves, as in seed 96.
   showing = Set.of(picture.ink.map(ends))
   for hope in scene.hopes[..4] {
-    expect around(spout, hope.pen.dashes()).all(dash => showing.has(ends(dash)))
+    expect around(spout, ink_of(hope.pen)).all(dash => showing.has(ends(dash)))
   }
 
-  sacks = Set.of(scene.hopes[3].pen.dashes().map(ends))
+  sacks = Set.of(ink_of(scene.hopes[3].pen).map(ends))
   socks = around(spout, picture.ink).filter(dash => sacks.has(ends(dash)))
   expect socks.all(dash => not is_inked(dash.due, 78_000) and is_inked(dash.due, 80_000))
   expect spout.count(at => is_enclosed(at, socks)) > 340 * 9 / 10
@@ -57,7 +57,7 @@ test "any other whale's spout is socks too" (round: u16, mix: u8) {
 
 test "the sack's outline is torn open where the socks come through, and goes on to each side" {
   whale = Place { at: vec2(60, 55), size: each(F32(0.88), 0.98), facing: each(F32(-1), 1) }
-  ink = Hope.from(:thud, 48, (edit hope) => add_basker(edit hope, whale, hides[0])).pen.dashes()
+  ink = ink_of(Hope.from(:thud, 48, (edit hope) => add_basker(edit hope, whale, hides[0])).pen)
   crossings = [F32(-12.5), -8.85, -7.15, -3.5].map(x => {
     ink.any(dash => (dash.from - whale.point(x, -16.9)).length() < 0.5)
   })

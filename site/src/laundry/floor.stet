@@ -16,12 +16,15 @@ pub fn draw(edit pen: Pen, horizon: F32) {
   pen.line(level_joints(horizon).then(receding_joints(horizon)), nib: :thin)
 }
 
-pub fn draw_cracks(edit pen: Pen, x: F32) {
-  claim pen.lines == old pen.lines + 1
+// Where he breaks through.
+pub fn cracks(x: F32) -> Pen {
+  claim result.lines == 1
 
   leftward = "-4,0 -6,-1.2 -9.5,-1 -6,-1.2 -4.6,-2.6 -6.6,-4.4 -4.6,-2.6 -2,-3.4"
   rightward = "2,-3.2 4.4,-2.4 6,-4.2 4.4,-2.4 5.6,-1.2 9,-1.8 5.6,-1.2 4,0"
+  var pen = Pen()
   pen.outline(origin.part(x, height).path("{leftward} {rightward}"), nib: :regular)
+  pen
 }
 
 // The pen comes back from each joint along the walls, where the room's bolder line hides it.
