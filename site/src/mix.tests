@@ -2,7 +2,7 @@
 import shading { vec2 }
 import ./captions { narration, remark, tally }
 import ./figure { Part }
-import ./hope { Hope }
+import ./laundry/room
 import ./orchard/layout as orchard
 import ./orchard/sun
 import ./painting { height }
@@ -150,7 +150,11 @@ test "in every mix, the sand or the snow goes from edge to edge, and his guess a
 }
 
 fn sky_strokes(layout: orchard.Layout) -> List<Stroke> {
-  Hope.from(:golden_light, 47, (edit hope) => sun.add(edit hope, layout)).paint.strokes
+  first = room.first_hope(:golden_light, 47, layout.sky, layout.overhead, (edit hope) => {
+    sun.add(edit hope, layout)
+  })
+
+  first.paint.strokes
 }
 
 test "the pale patches behind the machines go when the trees do" {

@@ -37,8 +37,10 @@ pub fn Overhead.tint_sky(self, at: Vec2, color: Rgb) -> Rgb {
   color.mix(srgb(0xb8ecff), soft_box(@window.local(at), vec2(8, 5), 4) * 0.45)
 }
 
+pub spec fn cloud_lines(seed: u32) -> Int { window_lines + sign_lines + uniform_lines(seed) }
+
 pub fn Overhead.add_clouds(self, edit hope: Hope) {
-  claim hope.pen.lines == old hope.pen.lines + 12 + digit_count(old hope.seed)
+  claim hope.pen.lines == old hope.pen.lines + cloud_lines(old hope.seed)
 
   draw_window(edit hope, @window)
   hope.add_part(:cloud, (edit cloud) => {
@@ -49,7 +51,11 @@ pub fn Overhead.add_clouds(self, edit hope: Hope) {
   hope.add_part(:streaks, (edit streaks) => add_uniforms(edit streaks, @uniforms, @tint))
 }
 
+const window_lines = 1
+
 fn draw_window(edit hope: Hope, window: Place) {
+  claim hope.pen.lines == old hope.pen.lines + window_lines
+
   frame = "-8,5 -9.4,5 -9.4,6.3 9.4,6.3 9.4,5 -8,5 -8,-4 Q 0,-7.4 8,-4 8,5"
   bars = "4.8,5 4.8,-5 4.8,5 1.6,5 1.6,-5.6 1.6,5 -1.6,5 -1.6,-5.6 -1.6,5 -4.8,5 -4.8,-5"
   hope.pen.line(window.path("{frame} {bars} -4.8,0 -8,0 8,0"), nib: :bold)
@@ -86,8 +92,11 @@ const letters: List<Str> = [
   "0,0 1.6,2.6 1.6,5 1.6,2.6 3.2,0",
 ]
 
+// The board, and each letter.
+const sign_lines = 1 + letters.size
+
 fn draw_sign(edit hope: Hope, sign: Place) {
-  claim hope.pen.lines == old hope.pen.lines + 8
+  claim hope.pen.lines == old hope.pen.lines + sign_lines
 
   hope.pen.cover(sign.box(-18, -4, 18, 4))
   hope.pen.line(hung(sign.path("-14,-4 -18,-4 -18,4 18,4 18,-4 -14,-4 14,-4")))
@@ -104,8 +113,11 @@ fn hung(path: Path) -> Path {
   Path { points }
 }
 
+// The rope, the shirt, the trousers and each digit.
+spec fn uniform_lines(seed: u32) -> Int { 3 + digit_count(seed) }
+
 fn add_uniforms(edit hope: Hope, line: Place, tint: u32) {
-  claim hope.pen.lines == old hope.pen.lines + 3 + digit_count(old hope.seed)
+  claim hope.pen.lines == old hope.pen.lines + uniform_lines(old hope.seed)
 
   hope.pen.line(hung(line.path("-23,-7.4 Q 0,-2.4 23,-7.4")), nib: :thin)
   shirt = "-2,0 Q 0,2.4 2,0 4.4,0 8.6,3.2 6.8,5.2"
@@ -137,8 +149,11 @@ fn paint_streaks(edit hope: Hope, garment: Place, tint: u32) {
   }
 }
 
+// The pair of hangers.
+pub const bird_lines = 1
+
 pub fn Overhead.add_birds(self, edit hope: Hope) {
-  claim hope.pen.lines == old hope.pen.lines + 1
+  claim hope.pen.lines == old hope.pen.lines + bird_lines
 
   hope.add_part(:birds, (edit birds) => add_hangers(edit birds, @birds))
 }

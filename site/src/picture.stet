@@ -29,7 +29,7 @@ pub type Picture {
   claim @clues.size == hope_count
   // Every spoonful lands in the picture.
   claim every stroke in @strokes { 0 < stroke.at.x < width and 0 < stroke.at.y < height }
-  // The ink is a few dozen lines. Each figure claims its own number, and they add up to this.
+  // The ink is a few dozen lines. Each figure claims its own `lines`, and each scene adds them up.
   claim 36 <= @lines <= most_lines
 
 pub fn Picture.new(seed: u32) -> Picture {
@@ -52,8 +52,7 @@ spec fn share(strokes: [Stroke], plan: Plan, hope: HopeNumber) -> [Stroke] {
 }
 
 fn assemble(seed: u32, dream: Dream, scene: Scene) -> Picture {
-  // The cracks where he breaks through are one line more.
-  proved require 36 <= scene.line_count() + 1 <= most_lines
+  proved require 36 <= scene.line_count() + floor.crack_lines <= most_lines
   claim result.seed == seed and result.dream == dream
 
   // A clue's share is all that was painted for that clue, in order, and nothing else.

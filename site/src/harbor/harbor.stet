@@ -1,6 +1,7 @@
 // A harbor, which is the laundry's wash house.
 import ../clue { Clue }
 import ../hope { Hope, Scene }
+import ../laundry/room
 import ../mix { Mix, clues_of }
 import ../number { digit_count }
 import ./beach
@@ -27,7 +28,9 @@ pub fn scene(seed: u32) -> Scene {
   layout = Layout(seed)
   Mix { third, fourth, fifth } = layout.mix
   hopes = [
-    Hope.from(:warmth, seed, (edit hope) => sun.add(edit hope, layout)),
+    room.first_hope(:warmth, seed, layout.sky, layout.overhead, (edit hope) => {
+      sun.add(edit hope, layout)
+    }),
     Hope.from(:sloshing, seed, (edit hope) => sea.add(edit hope, layout)),
     Hope.from(third.pick(Clue.singing, :clatter), seed, (edit hope) => match third {
       :a => village.add(edit hope, layout.village)

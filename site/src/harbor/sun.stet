@@ -1,21 +1,18 @@
 // The sun, which is the door of a dryer.
 import shading { srgb, vec2 }
 import ../hope { Hope }
-import ../laundry/floor
 import ../laundry/machine
-import ../number { digit_count }
 import ../painting { Brush, ramp, wander }
 import ../sky { circling, soft_box }
 import ./layout { Layout }
 
+pub const lines = machine.lines
+
 pub fn add(edit hope: Hope, layout: Layout) {
-  claim hope.pen.lines == old hope.pen.lines + 19 + digit_count(old hope.seed)
+  claim hope.pen.lines == old hope.pen.lines + lines
 
   paint(edit hope, layout)
-  floor.draw(edit hope.pen, layout.sky.horizon)
   machine.draw(edit hope.pen, layout.sky.light)
-  machine.draw_tumbling(edit hope.pen, layout.sky.light)
-  layout.overhead.add_clouds(edit hope)
 }
 
 fn paint(edit hope: Hope, layout: Layout) {

@@ -8,17 +8,22 @@ const left: F32 = 0.8
 const right: F32 = width - left
 pub const ceiling: F32 = 0.8
 
+// The room's outline, and the tiles.
+pub const lines = 2
+
 pub fn draw(edit pen: Pen, horizon: F32) {
-  claim pen.lines == old pen.lines + 2
+  claim pen.lines == old pen.lines + lines
 
   room = origin.box(left, ceiling, right, height).then(origin.box(left, ceiling, right, horizon))
   pen.line(room, nib: :bold)
   pen.line(level_joints(horizon).then(receding_joints(horizon)), nib: :thin)
 }
 
+pub const crack_lines = 1
+
 // Where he breaks through.
 pub fn cracks(x: F32) -> Pen {
-  claim result.lines == 1
+  claim result.lines == crack_lines
 
   leftward = "-4,0 -6,-1.2 -9.5,-1 -6,-1.2 -4.6,-2.6 -6.6,-4.4 -4.6,-2.6 -2,-3.4"
   rightward = "2,-3.2 4.4,-2.4 6,-4.2 4.4,-2.4 5.6,-1.2 9,-1.8 5.6,-1.2 4,0"

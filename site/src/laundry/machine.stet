@@ -4,8 +4,11 @@ import shading { direction }
 import ../ink { Pen }
 import ../path { Path, Place, traced }
 
+// The cabinet, the door, two dials and the wash.
+pub const lines = 5
+
 pub fn draw(edit pen: Pen, door: Place) {
-  claim pen.lines == old pen.lines + 4
+  claim pen.lines == old pen.lines + lines
 
   pen.cover(door.box(-14, -18.5, 14, 15))
   cabinet =
@@ -21,10 +24,8 @@ pub fn draw(edit pen: Pen, door: Place) {
     dial = door.part(x, -15.5)
     pen.line(ring(dial, 1.6).then(dial.path("1.6,0 0,0")))
   }
-}
 
-// The wash going around.
-pub fn draw_tumbling(edit pen: Pen, door: Place) {
+  // The wash going around.
   pen.line(traced(60, t => door.at + direction(t * tau * 2.2) * ((0.6 + t * 6.2) * door.size)))
 }
 

@@ -16,7 +16,6 @@ pub fn add(edit hope: Hope, layout: Layout) {
   paint_walls(edit hope, cabin)
   paint_roof(edit hope, cabin, layout.palette)
   machine.draw(edit hope.pen, cabin)
-  machine.draw_tumbling(edit hope.pen, cabin)
   hope.pen.outline(
     cabin.box(5, -26, 10.4, -18.5).then(cabin.path("5,-22 Q 7.7,-25.4 10.4,-22 Q 7.7,-19 5,-22")),
     nib: :regular,

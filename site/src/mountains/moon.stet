@@ -2,15 +2,16 @@
 import math { tau }
 import shading { Vec2, direction }
 import ../hope { Hope }
-import ../laundry/floor
-import ../number { digit_count }
 import ../painting { Brush, ramp, wander }
 import ../path { Path, Place }
 import ../sky { circling }
 import ./layout { Layout }
 
+// The clock's rim, its dial and its hands.
+pub const lines = 3
+
 pub fn add(edit hope: Hope, layout: Layout) {
-  claim hope.pen.lines == old hope.pen.lines + 17 + digit_count(old hope.seed)
+  claim hope.pen.lines == old hope.pen.lines + lines
 
   moon = layout.sky.light
   hope.paint.fill(
@@ -21,9 +22,7 @@ pub fn add(edit hope: Hope, layout: Layout) {
   )
 
   layout.sky.paint(edit hope, (at, color) => layout.overhead.tint_sky(at, color))
-  floor.draw(edit hope.pen, layout.sky.horizon)
   draw_clock(edit hope, moon)
-  layout.overhead.add_clouds(edit hope)
 }
 
 fn draw_clock(edit hope: Hope, clock: Place) {

@@ -1,6 +1,7 @@
 // Snowy mountains, which are the laundry's ironing room.
 import ../clue { Clue }
 import ../hope { Hope, Scene }
+import ../laundry/room
 import ../mix { Mix, clues_of }
 import ../number { digit_count }
 import ./cabin
@@ -26,7 +27,9 @@ pub fn scene(seed: u32) -> Scene {
   layout = Layout(seed)
   Mix { third, fourth, fifth } = layout.mix
   hopes = [
-    Hope.from(:pale_light, seed, (edit hope) => moon.add(edit hope, layout)),
+    room.first_hope(:pale_light, seed, layout.sky, layout.overhead, (edit hope) => {
+      moon.add(edit hope, layout)
+    }),
     Hope.from(:draft, seed, (edit hope) => peaks.add(edit hope, layout)),
     Hope.from(third.pick(Clue.flakes, :clanging), seed, (edit hope) => {
       snow.paint(edit hope, layout)

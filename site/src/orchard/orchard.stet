@@ -1,6 +1,7 @@
 // An orchard, which is the laundry's machine room.
 import ../clue { Clue }
 import ../hope { Hope, Scene }
+import ../laundry/room
 import ../mix { Mix, clues_of }
 import ../number { digit_count }
 import ./hives
@@ -21,7 +22,9 @@ pub fn scene(seed: u32) -> Scene {
   layout = Layout(seed)
   Mix { third, fourth, fifth } = layout.mix
   hopes = [
-    Hope.from(:golden_light, seed, (edit hope) => sun.add(edit hope, layout)),
+    room.first_hope(:golden_light, seed, layout.sky, layout.overhead, (edit hope) => {
+      sun.add(edit hope, layout)
+    }),
     Hope.from(:fluff, seed, (edit hope) => meadow.add(edit hope, layout)),
     Hope.from(third.pick(Clue.apples, :whirring), seed, (edit hope) => {
       match third {

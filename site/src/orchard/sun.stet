@@ -2,15 +2,16 @@
 import math { pi }
 import shading { direction, mix, srgb, vec2 }
 import ../hope { Hope }
-import ../laundry/floor
-import ../number { digit_count }
 import ../painting { fine, ramp }
 import ../path { Path, Place, traced }
 import ../sky { circling, soft_box }
 import ./layout { Layout }
 
+// The cord, the bulb and its filament.
+pub const lines = 3
+
 pub fn add(edit hope: Hope, layout: Layout) {
-  claim hope.pen.lines == old hope.pen.lines + 17 + digit_count(old hope.seed)
+  claim hope.pen.lines == old hope.pen.lines + lines
 
   sun = layout.sky.light
   hope.paint.fill(
@@ -27,9 +28,7 @@ pub fn add(edit hope: Hope, layout: Layout) {
     layout.overhead.tint_sky(at, color).mix(srgb(0xfffae4), min(cabinets, 1) * 0.6)
   })
 
-  floor.draw(edit hope.pen, layout.sky.horizon)
   draw_bulb(edit hope, sun)
-  layout.overhead.add_clouds(edit hope)
 }
 
 fn draw_bulb(edit hope: Hope, bulb: Place) {

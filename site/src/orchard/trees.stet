@@ -66,7 +66,6 @@ fn draw_washer(edit hope: Hope, door: Place) {
   claim hope.pen.lines == old hope.pen.lines + 6
 
   machine.draw(edit hope.pen, door)
-  machine.draw_tumbling(edit hope.pen, door)
   heel = "-2,18.6 Q 0,19 -0.2,21.6 Q 0,19 -2,18.6 Q -2.6,21.6 -0.2,21.6"
   hope.pen.cover(door.path("-2,10.9 -2.2,21.6 5,21.6 1.8,18 2,10.9"))
   hope.pen.line(door.path("-2,10.7 Q -1.4,15 {heel} 4,21.6 Q 6.4,20 1.7,18.2 Q 1.4,14 2,10.7"))
