@@ -5,8 +5,11 @@ import ../painting { Brush, height, ramp, wander, width }
 import ../path { Path, Place, traced }
 import ./layout { Layout }
 
+// The glove.
+pub const lines = 1
+
 pub fn add(edit hope: Hope, layout: Layout) {
-  claim hope.pen.lines == old hope.pen.lines + 1
+  claim hope.pen.lines == old hope.pen.lines + lines
 
   paint_sand(edit hope, layout)
   x = if layout.palm.at.x < 50 { hope.dice.between(62, 85) } else { hope.dice.between(12, 38) }

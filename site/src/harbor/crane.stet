@@ -21,9 +21,12 @@ const cable = srgb(0x5c5070)
 const body = "2.6,-12.4 Q 3.8,-15 3.4,-19.4 Q 3,-22 0,-22 -5.4,-22 -5.4,-19 -10.6,-19 -10.6,-26"
   + " Q -10.6,-28 -8.4,-28 Q -3,-26.8 1,-27.4 6,-28 Q 9,-28 9,-25 9,-15 9.8,-12.4 Z"
 
+// The table, and the machine on it.
+pub const lines = 1 + machine_lines
+
 // The origin is at the waterline, under the middle of the jetty.
 pub fn add(edit hope: Hope, crane: Place) {
-  claim hope.pen.lines == old hope.pen.lines + 7
+  claim hope.pen.lines == old hope.pen.lines + lines
 
   livery = hope.dice.pick(liveries)
   paint_jetty(edit hope, crane, livery)
@@ -115,8 +118,11 @@ fn draw_table(edit hope: Hope, table_foot: Place) {
   )
 }
 
+// Its body, its dial, the spool with its thread, the cloth, the seam and the needle.
+const machine_lines = 6
+
 fn draw_machine(edit hope: Hope, machine: Place) {
-  claim hope.pen.lines == old hope.pen.lines + 6
+  claim hope.pen.lines == old hope.pen.lines + machine_lines
 
   hope.pen.cover(machine.box(-10.6, -23, 9, -11.4))
   hope.pen.cover(machine.path(body))

@@ -14,9 +14,12 @@ const mainsail =
 
 const topsail = "-3.2,-34 3.2,-34 Q 5.4,-31 5,-27.6 Q 0.6,-29.6 -4.6,-27.6 Q -3,-31 -3.2,-34"
 
+// The clothesline, and each boat's washing.
+pub const lines = 1 + 3 * washing_lines
+
 // A boat's origin is at its waterline, under the mast.
 pub fn add(edit hope: Hope, fleet: Place) {
-  claim hope.pen.lines == old hope.pen.lines + 13
+  claim hope.pen.lines == old hope.pen.lines + lines
 
   boats = [F32(-16.8), 0, 16.8].map(
     x => fleet.part(x - 1, hope.dice.spread(2), size: hope.dice.between(0.86, 1.04))
@@ -97,8 +100,11 @@ fn draw_clothesline(edit hope: Hope, boats: [Place]) {
   )
 }
 
+// A sheet, some shorts, a basket and its weave.
+const washing_lines = 4
+
 fn draw_washing(edit hope: Hope, boat: Place) {
-  claim hope.pen.lines == old hope.pen.lines + 4
+  claim hope.pen.lines == old hope.pen.lines + washing_lines
 
   top = "-6.4,-26 -5.8,-25 -6,-27.8 -5.2,-27.8 -5.4,-25 -5.2,-25.8"
     + " Q 0,-24 5.2,-25.8 5.4,-25 5.2,-27.8 6,-27.8 5.8,-25 6.4,-26"

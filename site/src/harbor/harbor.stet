@@ -3,7 +3,7 @@ import ../clue { Clue }
 import ../hope { Hope, Scene }
 import ../laundry/room
 import ../mix { Mix, clues_of }
-import ../number { digit_count }
+import ../overhead { bird_lines }
 import ./beach
 import ./crane
 import ./fleet
@@ -19,10 +19,12 @@ import ./whales
 pub fn scene(seed: u32) -> Scene {
   spec mix = Mix(seed)
   claim result.line_count()
-    == 62
-      + digit_count(seed)
-      + mix.third.pick(0, 3)
-      + mix.fifth.pick(0, 2)
+    == room.lines(seed) + sun.lines
+      + sea.lines
+      + mix.third.pick(village.lines, crane.lines)
+      + mix.fourth.pick(fleet.lines, whales.lines) + bird_lines
+      + beach.lines + mix.fifth.pick(palm.lines, huts.lines)
+      + lighthouse.lines
   claim every number, hope in result.hopes { hope.clue == clues_of(:harbor, seed)[number] }
 
   layout = Layout(seed)

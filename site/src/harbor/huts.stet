@@ -9,9 +9,12 @@ const paints: [u32; _] = [0xee5a48, 0x3f84dc, 0xf6b030, 0x30b090, 0xe873a4]
 const trim = srgb(0xfffaf0)
 const hut_width: F32 = 8
 
+// The row of lockers, the vents of each of the three, and the padlock.
+pub const lines = 5
+
 // The origin is on the sand, under the middle hut.
 pub fn add(edit hope: Hope, row: Place) {
-  claim hope.pen.lines == old hope.pen.lines + 5
+  claim hope.pen.lines == old hope.pen.lines + lines
 
   huts = [-hut_width, 0, hut_width].map(x => row.part(x, 0))
   hope.paint.block(row.oval(0, 0.2, 14, 1.1), srgb(0xd0a890))

@@ -6,8 +6,10 @@ import ../laundry/guard
 import ../painting { fine, medium, ramp, wander }
 import ../path { Place }
 
+pub const lines = uniform_lines + guard.head_lines + guard.sock_lines
+
 pub fn add(edit hope: Hope, tower: Place) {
-  claim hope.pen.lines == old hope.pen.lines + 14
+  claim hope.pen.lines == old hope.pen.lines + lines
 
   lantern = tower.part(0, -36.5, size: 1.15)
   paint_beams(edit hope, lantern)
@@ -101,8 +103,11 @@ fn paint_lantern(edit hope: Hope, lantern: Place) {
   hope.paint.block(lantern.path("-6,3.9 6,3.9 5,5.3 -5,5.3"), srgb(0x4a72c4))
 }
 
+// His jacket, and what every guard wears.
+const uniform_lines = 1 + guard.trouser_lines + guard.belt_lines + guard.tie_lines
+
 fn draw_uniform(edit hope: Hope, tower: Place) {
-  claim hope.pen.lines == old hope.pen.lines + 6
+  claim hope.pen.lines == old hope.pen.lines + uniform_lines
 
   guard.draw_trousers(edit hope.pen, tower)
   outstretched = "5.7,-19.4 5.3,-26.6 Q 9,-26 12.4,-27.2 12.4,-30 Q 8,-30.2 5.6,-31.9"

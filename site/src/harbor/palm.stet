@@ -5,9 +5,12 @@ import ../hope { Hope }
 import ../painting { fine, medium, ramp, wander }
 import ../path { Path, Place, traced }
 
+// The mop's handle, its strings and the bucket.
+pub const lines = 3
+
 // The origin is under the rock.
 pub fn add(edit hope: Hope, palm: Place) {
-  claim hope.pen.lines == old hope.pen.lines + 3
+  claim hope.pen.lines == old hope.pen.lines + lines
 
   paint_palm(edit hope, palm)
   draw_mop(edit hope, palm)

@@ -8,8 +8,11 @@ import ./layout { Layout }
 
 const foam: [u32; _] = [0xf2fffa, 0x8fdcdc, 0xe2f3fa, 0xffffff, 0xfffdf4]
 
+// Three breakers, and four clusters of bubbles.
+pub const lines = 3 * breaker_lines + 4 * suds.bubble_lines
+
 pub fn add(edit hope: Hope, layout: Layout) {
-  claim hope.pen.lines == old hope.pen.lines + 7
+  claim hope.pen.lines == old hope.pen.lines + lines
 
   paint_water(edit hope, layout)
   paint_glitter(edit hope, layout)
@@ -84,8 +87,10 @@ fn Breaker.height(self, x: F32, tide: F32) -> F32 {
   @size * crests * smoothstep(-2, 7, min(x - @left, @right - x))
 }
 
+const breaker_lines = suds.heap_lines
+
 fn add_breaker(edit hope: Hope, layout: Layout, breaker: Breaker) {
-  claim hope.pen.lines == old hope.pen.lines + 1
+  claim hope.pen.lines == old hope.pen.lines + breaker_lines
 
   Breaker { left, right, offshore, .. } = breaker
   foot = traced(80, t => vec2(mix(left, right, t), layout.shore(mix(left, right, t)) - offshore))

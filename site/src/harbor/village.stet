@@ -8,9 +8,12 @@ import ../path { Path, Place }
 const walls: [u32; _] = [0xfff3dc, 0xffcf6a, 0xf8a08e, 0xfffaf0, 0x9fd0ee, 0xf6bcd0]
 const terrace_height: F32 = 10.2
 
+// The shelves, and each of the three rows of bottles.
+pub const lines = 4
+
 // The origin is in the middle of the quay, at the waterline.
 pub fn add(edit hope: Hope, village: Place) {
-  claim hope.pen.lines == old hope.pen.lines + 4
+  claim hope.pen.lines == old hope.pen.lines + lines
 
   paint_headland(edit hope, village)
   paint_hill(edit hope, village)

@@ -29,9 +29,11 @@ const stencil: List<Str> = [
   "0,0 0,3.6 0,1.8 2.2,1.8 2.2,0 2.2,3.6",
 ]
 
+pub const lines = diver_lines + basker_lines
+
 // The origin is at the waterline, between them.
 pub fn add(edit hope: Hope, pod: Place) {
-  claim hope.pen.lines == old hope.pen.lines + 13
+  claim hope.pen.lines == old hope.pen.lines + lines
 
   hide = hope.dice.count(0, hides.size - 1)
   diver = pod.part(15, hope.dice.between(-1.5, 0), size: hope.dice.between(0.9, 1.04))
@@ -40,8 +42,11 @@ pub fn add(edit hope: Hope, pod: Place) {
   add_basker(edit hope, basker, hides[hide])
 }
 
+// The sack, its patch and its neck.
+const diver_lines = 2 + tail_lines
+
 fn add_diver(edit hope: Hope, whale: Place, hide: [u32]) {
-  claim hope.pen.lines == old hope.pen.lines + 3
+  claim hope.pen.lines == old hope.pen.lines + diver_lines
 
   hope.paint.fill(
     whale.path(diving),
@@ -66,8 +71,11 @@ fn add_diver(edit hope: Hope, whale: Place, hide: [u32]) {
   add_tail(edit hope, whale.part(3, -25), hide)
 }
 
+// The sack, its seam and its patch, and then the socks, each letter and the neck.
+const basker_lines = 3 + sock_lines + stencil.size + tail_lines
+
 fn add_basker(edit hope: Hope, whale: Place, hide: [u32]) {
-  claim hope.pen.lines == old hope.pen.lines + 10
+  claim hope.pen.lines == old hope.pen.lines + basker_lines
 
   hope.paint.fill(
     whale.path(basking),
@@ -131,9 +139,12 @@ fn paint_wash(edit hope: Hope, waterline: Place, reach: F32) {
   }
 }
 
+// The sack's neck, with its cord.
+const tail_lines = 1
+
 // The origin is where the tail is thinnest, which is where the cord is tied.
 fn add_tail(edit hope: Hope, tail: Place, hide: [u32]) {
-  claim hope.pen.lines == old hope.pen.lines + 1
+  claim hope.pen.lines == old hope.pen.lines + tail_lines
 
   hope.paint.fill(
     tail.path("-1.6,1 Q -7.6,-1.6 -8.4,-8 Q -3,-7.6 0,-5 Q 3,-7.6 8.4,-8 Q 7.6,-1.6 1.6,1"),
@@ -167,9 +178,12 @@ fn paint_spout(edit hope: Hope, blowhole: Place) {
   }
 }
 
+// The pair of socks, and the tear.
+const sock_lines = 2
+
 // They burst out feet first, back to back, with a heel where each jet bends.
 fn draw_socks(edit hope: Hope, blowhole: Place) {
-  claim hope.pen.lines == old hope.pen.lines + 2
+  claim hope.pen.lines == old hope.pen.lines + sock_lines
 
   // The tear hides a stretch of the sack's outline, and its edge is in front of the socks.
   tear = "-1.7,-0.2 -3.3,-2.2 -3.3,-0.9 -5,-1.3 -3.6,0.4 -2.6,0.5 -2.7,2.2 -1.2,1.1 -0.3,3.2"

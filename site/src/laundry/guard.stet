@@ -15,9 +15,12 @@ pub fn arrange(edit dice: Dice, widths: [F32]) -> List<F32> {
   }
 }
 
+// His face, cap and badge, each eye, and his nose with its moustache.
+pub const head_lines = 6
+
 // The middle of his face is at the origin, and he scowls down toward +x.
 pub fn draw_head(edit pen: Pen, head: Place) {
-  claim pen.lines == old pen.lines + 6
+  claim pen.lines == old pen.lines + head_lines
 
   left_cheek = "-3.8,-3.2 -3.8,-1 Q -5.4,-1.6 -5,0 Q -4.8,1 -3.8,1 Q -3.8,4.6 0,4.6"
   right_cheek = "Q 3.8,4.6 3.8,1 Q 4.8,1 5,0 Q 5.4,-1.6 3.8,-1 3.8,-3.2"
@@ -36,10 +39,13 @@ pub fn draw_head(edit pen: Pen, head: Place) {
   pen.line(head.path("{nose} {moustache}"))
 }
 
+// The sock, and his fist.
+pub const sock_lines = 2
+
 // The sock hangs from his fist, at the origin. The paint is only a striped streamer that the wind
 // has bent, and it's the ink that gives it a heel.
 pub fn add_sock(edit hope: Hope, fist: Place) {
-  claim hope.pen.lines == old hope.pen.lines + 2
+  claim hope.pen.lines == old hope.pen.lines + sock_lines
 
   hope.paint.fill(
     fist.path("-1.9,0.8 2,0.8 Q 1,8.6 7.4,11 Q -2.2,11 -1.9,0.8"),
@@ -56,22 +62,34 @@ pub fn add_sock(edit hope: Hope, fist: Place) {
   hope.pen.outline(fist.path("{knuckles} -0.6,1.2 Q -2.4,1.6 -1.8,-0.8"), nib: :regular)
 }
 
+pub const tie_lines = 1
+
 // His collar and tie, which hang from the origin.
 pub fn draw_tie(edit pen: Pen, neck: Place) {
+  claim pen.lines == old pen.lines + tie_lines
+
   collar = "-3,-0.6 -1.8,1.9 0,0.3 1.8,1.9 3,-0.6 1.8,1.9 0,0.3"
   pen.line(neck.path("{collar} -0.9,6 0,7.4 0.9,6 0,0.3 -0.4,6.2 0,7 0.4,6.2 0,2 0,7"))
 }
 
+// The belt, and the key.
+pub const belt_lines = 2
+
 // His belt, with its buckle at the origin and a key hanging from one end.
 pub fn draw_belt(edit pen: Pen, buckle: Place, half_width: F32) {
+  claim pen.lines == old pen.lines + belt_lines
+
   pen.line(buckle.box(-half_width, -1.4, half_width, 1.4).then(buckle.box(-1.3, -1.4, 1.3, 1.4)))
   ring = "0,0 Q -1.3,0 -1.3,-1.2 Q -1.3,-2.4 0,-2.4 Q 1.3,-2.4 1.3,-1.2 Q 1.3,0 0,0"
   pen.line(buckle.part(2.2 - half_width, 3.8).path("{ring} 0,3.6 1.1,3.6 0,3.6 0,2.6 1,2.6"))
 }
 
+// Each leg.
+pub const trouser_lines = 2
+
 // His legs, with the origin between his boots.
 pub fn draw_trousers(edit pen: Pen, feet: Place) {
-  claim pen.lines == old pen.lines + 2
+  claim pen.lines == old pen.lines + trouser_lines
 
   for side in [F32(-1), 1] {
     leg =

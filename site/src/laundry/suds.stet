@@ -4,9 +4,11 @@ import shading { Vec2, direction, modulo, sin }
 import ../hope { Hope }
 import ../path { Path, origin, traced }
 
+pub const heap_lines = 1
+
 // Goes clockwise around a heap of lather, in bumps of about this size.
 pub fn draw_heap(edit hope: Hope, heap: Path, size: F32) {
-  claim hope.pen.lines == old hope.pen.lines + 1
+  claim hope.pen.lines == old hope.pen.lines + heap_lines
 
   var points: List<Vec2> = [heap.points[0]], from = heap.points[0], span = size
   for to in heap.subdivided(0.3) {
@@ -21,9 +23,11 @@ pub fn draw_heap(edit hope: Hope, heap: Path, size: F32) {
   hope.pen.outline(Path { points: points + [heap.points[0]] }, nib: :regular)
 }
 
+pub const bubble_lines = 1
+
 // A cluster of bubbles. Each touches the last, so the pen never lifts.
 pub fn draw_bubbles(edit hope: Hope, at: Vec2, count: Int) {
-  claim hope.pen.lines == old hope.pen.lines + 1
+  claim hope.pen.lines == old hope.pen.lines + bubble_lines
 
   var points = List<Vec2>(), contact = at, heading: F32 = 0
   for number in 0..count {

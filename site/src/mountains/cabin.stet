@@ -9,8 +9,11 @@ import ../path { Place }
 import ../sky { circling }
 import ./layout { Layout, Palette }
 
+// The machine, and the box of soap and the bubbles on top of it.
+pub const lines = machine.lines + 1 + suds.bubble_lines
+
 pub fn add(edit hope: Hope, layout: Layout) {
-  claim hope.pen.lines == old hope.pen.lines + 7
+  claim hope.pen.lines == old hope.pen.lines + lines
 
   cabin = layout.cabin
   paint_walls(edit hope, cabin)

@@ -18,9 +18,11 @@ const copper: [u32; _] = [0x1f7478, 0x38a494, 0x88d8b8]
 const dome = "-9,-19 Q -8.6,-25.4 0,-25.6 Q 8.6,-25.4 9,-19"
 const door = "-3.8,-1.6 -3.8,-6 Q -3.8,-9.4 0,-9.4 Q 3.8,-9.4 3.8,-6 3.8,-1.6 Z"
 
+pub const lines = flue_lines + boiler_lines
+
 // The origin is on the ground, under the middle of the whole building.
 pub fn add(edit hope: Hope, chapel: Place, palette: Palette) {
-  claim hope.pen.lines == old hope.pen.lines + 8
+  claim hope.pen.lines == old hope.pen.lines + lines
 
   (nave, tower, plaster) = (chapel.part(-2.6, 0), chapel.part(10.4, 0), hope.dice.pick(plasters))
   hope.paint.block(chapel.oval(0, 0, 15, 1.3), srgb(palette.snow[0]))
@@ -123,8 +125,10 @@ fn paint_snow(edit hope: Hope, nave: Place, palette: Palette) {
   }
 }
 
+const flue_lines = 1
+
 fn draw_flue(edit hope: Hope, flue: Place) {
-  claim hope.pen.lines == old hope.pen.lines + 1
+  claim hope.pen.lines == old hope.pen.lines + flue_lines
 
   cowl = "-2.1,-23.8 -3.6,-23.8 0,-28.4 3.6,-23.8 -2.1,-23.8 2.1,-23.8"
   elbow = "2.1,-16.6 -2.1,-16.6 2.1,-16.6 2.1,-11 -2.1,-12.6 2.1,-11"
@@ -132,8 +136,11 @@ fn draw_flue(edit hope: Hope, flue: Place) {
   hope.pen.outline(flue.path("-4,-10.8 -2.6,-10.8 -2.1,-12.6 {cowl} {elbow}"))
 }
 
+// Its shell, valve and band of rivets, the gauge and its needle, and the door and its flames.
+const boiler_lines = 7
+
 fn draw_boiler(edit hope: Hope, boiler: Place) {
-  claim hope.pen.lines == old hope.pen.lines + 7
+  claim hope.pen.lines == old hope.pen.lines + boiler_lines
 
   hope.pen.outline(boiler.path("{dome} 9,0 7,0 7,1 5,1 5,0 -5,0 -5,1 -7,1 -7,0 -9,0 Z"))
   hope.pen.line(

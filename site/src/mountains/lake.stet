@@ -7,8 +7,11 @@ import ../path { Path, Place, traced }
 
 const board = "-21,-4 8,-4 Q 22,-3.6 24,0 Q 22,3.6 8,4 -23,4 Q -24.4,0 -21,-4"
 
+// The board and each of its legs, and the iron, its handle and its flex.
+pub const lines = 6
+
 pub fn add(edit hope: Hope, lake: Place) {
-  claim hope.pen.lines == old hope.pen.lines + 6
+  claim hope.pen.lines == old hope.pen.lines + lines
 
   shore = lake.path(board).subdivided(2).map(at => at + vec2(0, wander(at, 4, 4) * 1.1))
   hope.paint.fill(

@@ -47,10 +47,11 @@ pub data Layout {
   tents: Place,
 }
 
+pub const peak_count = 3
 pub const peak_height: F32 = 30
 
 pub fn Layout.new(seed: Int) -> Layout {
-  claim result.peaks.size == 3
+  claim result.peaks.size == peak_count
 
   var dice = Dice(seed, 0)
   (palette, horizon) = (dice.pick([dusk, dawn, aurora]), dice.between(44, 45.5))
@@ -65,7 +66,7 @@ pub fn Layout.new(seed: Int) -> Layout {
 
   far = dice.arrange([38, 38, 38, 15], 2, snowman.at.x - 10)
   near = dice.arrange([27, 50, 38], 3, snowman.at.x - 23)
-  peaks = far[..3].sorted().map(x => {
+  peaks = far[..peak_count].sorted().map(x => {
     size = dice.between(0.8, 0.9)
     Place {
       at: vec2(x, horizon + 1 - peak_height * size),

@@ -3,7 +3,7 @@ import ../clue { Clue }
 import ../hope { Hope, Scene }
 import ../laundry/room
 import ../mix { Mix, clues_of }
-import ../number { digit_count }
+import ../overhead { bird_lines }
 import ./cabin
 import ./chapel
 import ./lake
@@ -19,9 +19,12 @@ import ./waterfall
 pub fn scene(seed: u32) -> Scene {
   spec mix = Mix(seed)
   claim result.line_count()
-    == 64
-      + digit_count(seed)
-      + [mix.third, mix.fourth, mix.fifth].count(choice => choice == :b)
+    == room.lines(seed) + moon.lines
+      + peaks.lines + bird_lines
+      + mix.third.pick(cabin.lines, chapel.lines)
+      + mix.fourth.pick(lake.lines, waterfall.lines)
+      + mix.fifth.pick(pines.lines, tents.lines)
+      + snowman.lines
   claim every number, hope in result.hopes { hope.clue == clues_of(:mountains, seed)[number] }
 
   layout = Layout(seed)
@@ -30,7 +33,10 @@ pub fn scene(seed: u32) -> Scene {
     room.first_hope(:pale_light, seed, layout.sky, layout.overhead, (edit hope) => {
       moon.add(edit hope, layout)
     }),
-    Hope.from(:draft, seed, (edit hope) => peaks.add(edit hope, layout)),
+    Hope.from(:draft, seed, (edit hope) => {
+      peaks.add(edit hope, layout)
+      layout.overhead.add_birds(edit hope)
+    }),
     Hope.from(third.pick(Clue.flakes, :clanging), seed, (edit hope) => {
       snow.paint(edit hope, layout)
       match third {

@@ -4,23 +4,25 @@ import shading { Rgb, Vec2, abs, direction, mix, sin, smoothstep, srgb, vec2 }
 import ../hope { Hope }
 import ../painting { Brush, fine, ramp, wander, width }
 import ../path { Path, Place, traced }
-import ./layout { Layout, Palette, peak_height }
+import ./layout { Layout, Palette, peak_count, peak_height }
 
 const snow_line: F32 = 16
 
+// A heap, the shirt in it, its cart and the pair of wheels.
+const peak_lines = 4
+pub const lines = peak_count * peak_lines
+
 pub fn add(edit hope: Hope, layout: Layout) {
-  claim hope.pen.lines == old hope.pen.lines + 4 * layout.peaks.size + 1
+  claim hope.pen.lines == old hope.pen.lines + layout.peaks.size * peak_lines
 
   paint_far_range(edit hope, layout)
   for number, peak in layout.peaks {
-    invariant hope.pen.lines == old hope.pen.lines + 4 * number
+    invariant hope.pen.lines == old hope.pen.lines + number * peak_lines
 
     paint_peak(edit hope, peak, layout.palette)
     draw_heap(edit hope, peak)
     draw_cart(edit hope, peak)
   }
-
-  layout.overhead.add_birds(edit hope)
 }
 
 fn paint_far_range(edit hope: Hope, layout: Layout) {

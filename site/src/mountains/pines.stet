@@ -7,9 +7,12 @@ import ../path { Place }
 
 const rail_height: F32 = 26
 
+// The rail, and three coats.
+pub const lines = 1 + 3 * coat_lines
+
 // The origin is on the ground, under the middle tree.
 pub fn add(edit hope: Hope, grove: Place) {
-  claim hope.pen.lines == old hope.pen.lines + 7
+  claim hope.pen.lines == old hope.pen.lines + lines
 
   feet = "-20.4,3 -18.4,1.4 -16.4,3 -18.4,1.4"
   hope.pen.line(
@@ -45,7 +48,12 @@ fn paint_pine(edit hope: Hope, top: Place) {
   }
 }
 
+// Its outline, and its hook with its lapels.
+const coat_lines = 2
+
 fn draw_coat(edit hope: Hope, top: Place) {
+  claim hope.pen.lines == old hope.pen.lines + coat_lines
+
   left = "-1.4,4.4 -4,5.8 -6.6,15.6 -4.6,16 -3.4,10 -5.4,23.4"
   right = "5.4,23.4 3.4,10 4.6,16 6.6,15.6 4,5.8 1.4,4.4 Z"
   hope.pen.outline(top.path("{left} {right}"), nib: :regular)

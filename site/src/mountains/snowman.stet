@@ -6,8 +6,10 @@ import ../painting { Brush, ramp }
 import ../path { Place }
 import ../sky { circling }
 
+pub const lines = uniform_lines + guard.head_lines + guard.sock_lines
+
 pub fn add(edit hope: Hope, snowman: Place) {
-  claim hope.pen.lines == old hope.pen.lines + 14
+  claim hope.pen.lines == old hope.pen.lines + lines
 
   head = snowman.part(0, -32.5, size: 1.15)
   hope.paint.block(snowman.oval(-2, 0, 11, 1.5), srgb(0x8c9adc))
@@ -47,8 +49,11 @@ fn paint_trimmings(edit hope: Hope, snowman: Place, head: Place) {
   }
 }
 
+// Each leg, his jacket, and what every guard wears.
+const uniform_lines = 3 + guard.belt_lines + guard.tie_lines
+
 fn draw_uniform(edit hope: Hope, snowman: Place) {
-  claim hope.pen.lines == old hope.pen.lines + 6
+  claim hope.pen.lines == old hope.pen.lines + uniform_lines
 
   for side in [F32(-1), 1] {
     leg = "0,-14 7.8,-14 Q 10.6,-7 6.4,-2.8"

@@ -15,9 +15,11 @@ const lean: F32 = 0.16
 // Where the middle of each stripe meets the ridge, which runs from (-7, -24) to (9, -24).
 const stripes: [F32; _] = [-2.9, 4.7]
 
+pub const lines = 2 * horse_lines
+
 // The origin is on the ground, between them.
 pub fn add(edit hope: Hope, camp: Place, palette: Palette) {
-  claim hope.pen.lines == old hope.pen.lines + 8
+  claim hope.pen.lines == old hope.pen.lines + lines
 
   first = hope.dice.count(0, dyes.size - 1)
   far = Place { ..camp.part(-10, -8.6, size: hope.dice.between(0.68, 0.74)), facing: -camp.facing }
@@ -83,8 +85,11 @@ const vest = "-2,0 -1.1,0 Q 0,4.4 1.1,0 2,0 Q 2,3.4 2.8,3.8 2.7,9.6"
 
 const shorts = "-2.4,0 -2.4,1.4 2.4,1.4 -2.4,1.4 -3,7.6 -0.7,7.8 0,4.2 0.7,7.8 3,7.6 2.4,1.4 2.4,0"
 
+// Each end, and each rail with its washing.
+const horse_lines = 4
+
 fn draw_horse(edit hope: Hope, horse: Place) {
-  claim hope.pen.lines == old hope.pen.lines + 4
+  claim hope.pen.lines == old hope.pen.lines + horse_lines
 
   hope.pen.cover(horse.path("-12.6,0 -7,-24 9,-24 12.6,-1.6 -3.4,-1.6 -3.2,0"))
   hope.pen.line(

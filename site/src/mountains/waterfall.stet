@@ -12,9 +12,11 @@ const water: [u32; _] = [0x2f94d0, 0x4cc4e4, 0xb0f0f0, 0xffffff]
 const timber: [u32; _] = [0x9c5c40, 0xd8985c, 0xf8d098]
 const spokes = 6
 
+pub const lines = mangle_lines + crank_lines
+
 // The origin is on the ground, under the middle of the whole thing.
 pub fn add(edit hope: Hope, gorge: Place, palette: Palette) {
-  claim hope.pen.lines == old hope.pen.lines + 7
+  claim hope.pen.lines == old hope.pen.lines + lines
 
   (fall, wheel) = (gorge.part(-6, 0), gorge.part(15.6, -17.4))
   paint_crags(edit hope, fall, palette)
@@ -119,8 +121,11 @@ fn paint_wheel(edit hope: Hope, wheel: Place) {
   hope.paint.block(wheel.circle(0, 0, 1.4), srgb(0xd84c40))
 }
 
+// Each side of the frame, the pair of rollers, the blanket and its fringe.
+const mangle_lines = 5
+
 fn draw_mangle(edit hope: Hope, mangle: Place) {
-  claim hope.pen.lines == old hope.pen.lines + 5
+  claim hope.pen.lines == old hope.pen.lines + mangle_lines
 
   hope.pen.cover(mangle.box(-15, -26, 15, -1))
   for side in [F32(-1), 1] {
@@ -151,8 +156,11 @@ fn draw_mangle(edit hope: Hope, mangle: Place) {
   hope.pen.line(Path { points: fringe }, nib: :thin)
 }
 
+// The wheel, and its handle.
+const crank_lines = 2
+
 fn draw_crank(edit hope: Hope, wheel: Place) {
-  claim hope.pen.lines == old hope.pen.lines + 2
+  claim hope.pen.lines == old hope.pen.lines + crank_lines
 
   var points = List<Vec2>()
   for step in 0..=36 {

@@ -7,9 +7,12 @@ const paints: [u32; _] = [0xfff8e8, 0x8cc8f0, 0xffd460, 0xf8a4b4, 0xc0b0f0]
 const box_height: F32 = 2.9
 const wood = srgb(0xb88458)
 
+// The bench, and each of the three stacks.
+pub const lines = 4
+
 // The origin is on the ground, under the middle of the bench.
 pub fn add(edit hope: Hope, bench: Place) {
-  claim hope.pen.lines == old hope.pen.lines + 4
+  claim hope.pen.lines == old hope.pen.lines + lines
 
   for timber in ["-17.5,-3.2 17.5,-3.2", "-14,-3 -14,0.6", "14,-3 14,0.6"] {
     hope.paint.follow(bench.path(timber), 0.8, wood)

@@ -8,8 +8,11 @@ import ./layout { Layout }
 
 const petals: [u32; _] = [0xf04a38, 0xfffcf0, 0xffd83c, 0x8c88ec]
 
+// The radiator's fins, and its pipe.
+pub const lines = 2
+
 pub fn add(edit hope: Hope, layout: Layout) {
-  claim hope.pen.lines == old hope.pen.lines + 2
+  claim hope.pen.lines == old hope.pen.lines + lines
 
   paint_hills(edit hope, layout)
   paint_grass(edit hope, layout)

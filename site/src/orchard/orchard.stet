@@ -3,7 +3,7 @@ import ../clue { Clue }
 import ../hope { Hope, Scene }
 import ../laundry/room
 import ../mix { Mix, clues_of }
-import ../number { digit_count }
+import ../overhead { bird_lines }
 import ./hives
 import ./layout { Layout }
 import ./meadow
@@ -16,7 +16,14 @@ import ./trees
 import ./windmills
 
 pub fn scene(seed: u32) -> Scene {
-  claim result.line_count() == 67 + digit_count(seed)
+  spec mix = Mix(seed)
+  claim result.line_count()
+    == room.lines(seed) + sun.lines
+      + meadow.lines
+      + mix.third.pick(trees.lines, windmills.lines) + bird_lines
+      + mix.fourth.pick(pond.lines, tractor.lines)
+      + mix.fifth.pick(hives.lines, pumpkins.lines)
+      + scarecrow.lines
   claim every number, hope in result.hopes { hope.clue == clues_of(:orchard, seed)[number] }
 
   layout = Layout(seed)

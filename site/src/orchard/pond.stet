@@ -7,8 +7,11 @@ import ../laundry/suds
 import ../painting { Brush, ramp, wander }
 import ../path { Path, Place }
 
+// The tub, the washboard, its ribs, the duck and the suds.
+pub const lines = tub_lines + 3 + suds.bubble_lines
+
 pub fn add(edit hope: Hope, pond: Place) {
-  claim hope.pen.lines == old hope.pen.lines + 10
+  claim hope.pen.lines == old hope.pen.lines + lines
 
   bank = pond.oval(0, 0, 21, 5.2).points.map(at => at + vec2(0, wander(at, 5, 5) * 1.5))
   hope.paint.fill(
@@ -55,8 +58,11 @@ fn paint_reeds(edit hope: Hope, pond: Place) {
   }
 }
 
+// Its side, its rim, its hoop and three seams between its staves.
+const tub_lines = 6
+
 fn draw_tub(edit hope: Hope, tub: Place) {
-  claim hope.pen.lines == old hope.pen.lines + 6
+  claim hope.pen.lines == old hope.pen.lines + tub_lines
 
   hope.pen.outline(tub.path("-19.5,0 -17.4,9.4 Q 0,16.6 17.4,9.4 19.5,0"))
   hope.pen.outline(tub.oval(0, 0, 19.5, 5))

@@ -16,10 +16,12 @@ const rinds: [[u32; 3]; _] = [
 
 const leaves: [u32; _] = [0x1f7858, 0x38985c, 0x78c068]
 
+pub const lines = needle_lines + 3 * ball_lines
+
 // The origin is on the ground, in the middle of the patch. A pumpkin's own place is its middle, and
 // its size is its radius.
 pub fn add(edit hope: Hope, patch: Place) {
-  claim hope.pen.lines == old hope.pen.lines + 4
+  claim hope.pen.lines == old hope.pen.lines + lines
 
   for _ in 0..26 {
     paint_leaf(edit hope, patch.part(hope.dice.spread(20), hope.dice.between(-7, 0)))
@@ -44,9 +46,12 @@ fn paint_leaf(edit hope: Hope, leaf: Place) {
   }
 }
 
+// The pair of needles.
+const needle_lines = 1
+
 // A vine has climbed each cane, and flowered at the top.
 fn add_canes(edit hope: Hope, ball: Place) {
-  claim hope.pen.lines == old hope.pen.lines + 1
+  claim hope.pen.lines == old hope.pen.lines + needle_lines
 
   var needles = List<Vec2>()
   crossing = ball.point(0, 0)
@@ -72,8 +77,11 @@ fn add_canes(edit hope: Hope, ball: Place) {
   hope.pen.line(Path { points: needles })
 }
 
+// A ball of wool, with its loose end.
+const ball_lines = 1
+
 fn add_pumpkin(edit hope: Hope, pumpkin: Place, rind: [u32]) {
-  claim hope.pen.lines == old hope.pen.lines + 1
+  claim hope.pen.lines == old hope.pen.lines + ball_lines
 
   hope.paint.block(pumpkin.oval(0, 0.94, 1.05, 0.14), srgb(leaves[0]))
 

@@ -7,8 +7,10 @@ import ../painting { fine, medium, ramp, wander }
 import ../path { Place }
 import ../sky { circling }
 
+pub const lines = uniform_lines + guard.head_lines + guard.sock_lines
+
 pub fn add(edit hope: Hope, scarecrow: Place) {
-  claim hope.pen.lines == old hope.pen.lines + 15
+  claim hope.pen.lines == old hope.pen.lines + lines
 
   head = scarecrow.part(0, -35.5, size: 1.15)
   paint_body(edit hope, scarecrow)
@@ -80,8 +82,11 @@ fn paint_head(edit hope: Hope, head: Place) {
   hope.paint.follow(head.path("-6.6,-2.2 Q 0,-4.6 6.8,-2.6"), 0.6, srgb(0x4468b8))
 }
 
+// His jacket, his pointing hand, and what every guard wears.
+const uniform_lines = 2 + guard.trouser_lines + guard.belt_lines + guard.tie_lines
+
 fn draw_uniform(edit hope: Hope, body: Place) {
-  claim hope.pen.lines == old hope.pen.lines + 7
+  claim hope.pen.lines == old hope.pen.lines + uniform_lines
 
   guard.draw_trousers(edit hope.pen, body)
   outstretched = "5.7,-19.4 5.3,-26 Q 9,-25.6 12.4,-27 12.4,-30 4,-31"

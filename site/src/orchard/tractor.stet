@@ -16,9 +16,11 @@ const liveries: [[u32; 3]; _] = [
 
 const hay: [u32; _] = [0xc88c30, 0xf4c850, 0xffec98]
 
+pub const lines = hose_lines + cleaner_lines
+
 // The origin is on the ground, under the middle of the whole thing.
 pub fn add(edit hope: Hope, tractor: Place) {
-  claim hope.pen.lines == old hope.pen.lines + 10
+  claim hope.pen.lines == old hope.pen.lines + lines
 
   hope.paint.block(tractor.oval(-6, 0, 15, 1.2), srgb(0x4c8850))
   paint_smoke(edit hope, tractor)
@@ -107,8 +109,11 @@ fn paint_hay(edit hope: Hope, field: Place) {
   )
 }
 
+// The hose, the wand and the nozzle.
+const hose_lines = 3
+
 fn draw_hose(edit hope: Hope, cleaner: Place) {
-  claim hope.pen.lines == old hope.pen.lines + 3
+  claim hope.pen.lines == old hope.pen.lines + hose_lines
 
   // The pen goes out along one side and back along the other, and crosses over for each rib.
   spine =
@@ -131,8 +136,11 @@ fn draw_hose(edit hope: Hope, cleaner: Place) {
   hope.pen.line(nozzle.then(Path { points: bristles.flat_map(tuft => tuft) }))
 }
 
+// Its handle, body, seam and vent, each wheel, and the cord.
+const cleaner_lines = 7
+
 fn draw_cleaner(edit hope: Hope, cleaner: Place) {
-  claim hope.pen.lines == old hope.pen.lines + 7
+  claim hope.pen.lines == old hope.pen.lines + cleaner_lines
 
   grip = "-17.8,-14 Q -18.4,-21.4 -14,-21.4 -10,-21.4 Q -5.8,-21.4 -5.8,-14 -8.2,-14"
   hope.pen.outline(

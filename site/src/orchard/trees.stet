@@ -8,8 +8,10 @@ import ../path { Place, traced }
 import ../sky { circling }
 import ./layout { Layout, Palette }
 
+pub const lines = 3 * washer_lines
+
 pub fn add(edit hope: Hope, layout: Layout) {
-  claim hope.pen.lines == old hope.pen.lines + 18
+  claim hope.pen.lines == old hope.pen.lines + lines
 
   for k, fruit in [u32(0xec3c34), 0x9048b8, 0xd8385c] {
     tree = layout.trees[k]
@@ -62,8 +64,11 @@ fn paint_fruit(edit hope: Hope, tree: Place, color: u32) {
   }
 }
 
+// The machine, and the stocking.
+const washer_lines = machine.lines + 1
+
 fn draw_washer(edit hope: Hope, door: Place) {
-  claim hope.pen.lines == old hope.pen.lines + 6
+  claim hope.pen.lines == old hope.pen.lines + washer_lines
 
   machine.draw(edit hope.pen, door)
   heel = "-2,18.6 Q 0,19 -0.2,21.6 Q 0,19 -2,18.6 Q -2.6,21.6 -0.2,21.6"

@@ -18,9 +18,11 @@ const spar = srgb(0x8c5c40)
 // How far below the hub the ground is.
 const tower_height: F32 = 23
 
+pub const lines = 3 * fan_lines
+
 // A mill's origin is at its hub.
 pub fn add(edit hope: Hope, layout: Layout) {
-  claim hope.pen.lines == old hope.pen.lines + 18
+  claim hope.pen.lines == old hope.pen.lines + lines
 
   for k, (cloth, walls) in liveries {
     (mill, turn) = (layout.windmills[k], pi / 4 + hope.dice.spread(0.3))
@@ -89,8 +91,11 @@ fn paint_sail(edit hope: Hope, mill: Place, angle: F32, cloth: Rgb) {
   hope.paint.follow(on_arm(mill, angle, "0,0 13,0"), 0.26, spar)
 }
 
+// Its stand, its base, the buttons with the plug, the rim, the blades and the cage.
+const fan_lines = 6
+
 fn draw_fan(edit hope: Hope, fan: Place, turn: F32) {
-  claim hope.pen.lines == old hope.pen.lines + 6
+  claim hope.pen.lines == old hope.pen.lines + fan_lines
 
   foot = fan.part(0, tower_height)
   hope.pen.outline(fan.path("-4.4,10 -4.6,19.4 4.6,19.4 4.4,10"), nib: :regular)
