@@ -44,6 +44,12 @@ pub fn Place.path(self, notation: Str) -> Path {
   Path { points }
 }
 
+// The same, but turned about the origin by this angle.
+pub fn Place.turned_path(self, angle: F32, notation: Str) -> Path {
+  turned = origin.path(notation).points.map(at => at.rotate(direction(angle)))
+  Path { points: turned.map(at => @point(at.x, at.y)) }
+}
+
 fn Place.parse_point(self, word: Str) -> Vec2 {
   (x, y) = word.cut(',')
   (some(across), some(down)) = (x.to_float(), y?.to_float()) else panic("{word} isn't a point")
@@ -69,6 +75,27 @@ pub fn Place.circle(self, x: F32, y: F32, radius: F32) -> Path { @oval(x, y, rad
 pub fn Place.box(self, left: F32, top: F32, right: F32, bottom: F32) -> Path {
   corners = [(left, bottom), (left, top), (right, top), (right, bottom), (left, bottom)]
   Path { points: corners.map(((x, y)) => @point(x, y)) }
+}
+
+// A ring around the origin, which the pen follows clockwise from the angle `start`, and which is
+// never mirrored. At each step that has a spoke, the pen goes in to the radius `inner` and back.
+pub fn Place.spoked_ring(
+  self,
+  steps: Size,
+  has_spoke: fn(Int) -> Bool,
+  inner: F32 = 0,
+  outer: F32 = 1,
+  start: F32 = 0,
+) -> Path {
+  var points = List<Vec2>()
+  for step in 0..=steps {
+    outward = direction(start + F32(step) / F32(steps) * tau) * @size
+    edge = @at + outward * outer
+    points.push(edge)
+    if has_spoke(step) { points.extend([@at + outward * inner, edge]) }
+  }
+
+  Path { points }
 }
 
 // The path of a formula, as its argument goes from 0 to 1.

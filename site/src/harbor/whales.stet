@@ -1,7 +1,7 @@
 // Two whales, which are sacks of washing. Their tails are the sacks' tied necks, and the spout is a
 // pair of socks.
 import math { pi }
-import shading { Rgb, Vec2, direction, fract, srgb, vec2 }
+import shading { Rgb, direction, fract, srgb, vec2 }
 import ../hope { Hope }
 import ../painting { Brush, fine, ramp, wander }
 import ../path { Path, Place }
@@ -204,15 +204,7 @@ fn draw_socks(edit hope: Hope, blowhole: Place) {
 
 // A square patch, with stitches across its edges.
 fn draw_patch(edit hope: Hope, patch: Place) {
-  var points = List<Vec2>()
-  for side in 0..4 {
-    for at in Place { at: Vec2.zero() }.path(
-      "-2.4,-2.4 -1,-2.4 -1,-3.1 -1,-1.7 -1,-2.4 1,-2.4 1,-3.1 1,-1.7 1,-2.4 2.4,-2.4"
-    ).points {
-      turned = at.rotate(direction(F32(side) * pi / 2 + 0.15))
-      points.push(patch.point(turned.x, turned.y))
-    }
-  }
-
+  edge = "-2.4,-2.4 -1,-2.4 -1,-3.1 -1,-1.7 -1,-2.4 1,-2.4 1,-3.1 1,-1.7 1,-2.4 2.4,-2.4"
+  points = [F32(0), 1, 2, 3].flat_map(side => patch.turned_path(side * pi / 2 + 0.15, edge).points)
   hope.pen.line(Path { points }, nib: :thin)
 }

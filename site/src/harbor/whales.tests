@@ -1,4 +1,5 @@
 // The spout, which is a pair of socks.
+import shading { Vec2 }
 import ../captions { remark, tally }
 import ../ink { Dash }
 import ../picture { Picture }

@@ -1,7 +1,7 @@
 // A round chapel, which is the boiler. Its rose window is the gauge, its lamplit door is the
 // firebox, and its bell tower is the flue.
 import math { pi, tau }
-import shading { Vec2, direction, srgb, vec2 }
+import shading { direction, srgb, vec2 }
 import ../hope { Hope }
 import ../painting { Brush, fine, ramp, wander }
 import ../path { Path, Place, traced }
@@ -151,14 +151,8 @@ fn draw_boiler(edit hope: Hope, boiler: Place) {
   hope.pen.line(riveted(boiler.part(0, -19)), nib: :thin)
 
   gauge = boiler.part(0, -14.2)
-  var dial = List<Vec2>()
-  for step in 0..=24 {
-    edge = direction(F32(step) / 24 * tau) * (3.2 * gauge.size)
-    dial.push(gauge.at + edge)
-    if step >= 12 and step % 3 == 0 { dial.extend([gauge.at + edge * 0.7, gauge.at + edge]) }
-  }
-
-  hope.pen.line(Path { points: dial })
+  dial = gauge.part(0, 0, size: 3.2)
+  hope.pen.line(dial.spoked_ring(24, step => step >= 12 and step % 3 == 0, inner: 0.7))
   hope.pen.line(gauge.path("1.5,-1.3 -0.4,0.8 0.2,1.1 Z"))
   hope.pen.line(boiler.path("{door} -3.8,-3.6 -5,-3.6 -5,-6 -3.8,-6"), nib: :bold)
   flames = "-2.4,-1.6 Q -3.6,-4 -2,-6 Q -1.8,-4.4 -0.9,-4.2 Q -1.4,-6.4 0.2,-8.2 Q 0.4,-6 1.2,-4.4"

@@ -1,6 +1,6 @@
 // The moon, which is the clock on the wall.
 import math { tau }
-import shading { Vec2, direction }
+import shading { direction }
 import ../hope { Hope }
 import ../painting { Brush, ramp, wander }
 import ../path { Path, Place }
@@ -26,15 +26,9 @@ pub fn add(edit hope: Hope, layout: Layout) {
 }
 
 fn draw_clock(edit hope: Hope, clock: Place) {
-  var dial = List<Vec2>()
-  for step in 0..=36 {
-    edge = direction(F32(step) / 36 * tau) * (5.9 * clock.size)
-    dial.push(clock.at + edge)
-    if step % 3 == 0 { dial.extend([clock.at + edge * 0.8, clock.at + edge]) }
-  }
-
+  dial = clock.part(0, 0, size: 5.9).spoked_ring(36, step => step % 3 == 0, inner: 0.8)
   hope.pen.line(clock.circle(0, 0, 7), nib: :bold)
-  hope.pen.line(Path { points: dial }, nib: :thin)
+  hope.pen.line(dial, nib: :thin)
   hour = hope.dice.between(0, tau)
   minute = hour + hope.dice.between(1.2, 2.6)
   hope.pen.line(

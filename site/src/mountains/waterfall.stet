@@ -1,7 +1,7 @@
 // A waterfall with a wheel beside it, which is a mangle. The logs of its weir are the rollers, the
 // crags are the frame, and the water is a blue blanket on its way through.
 import math { pi, tau }
-import shading { Vec2, direction, srgb, vec2 }
+import shading { direction, srgb, vec2 }
 import ../hope { Hope }
 import ../painting { Brush, fine, medium, ramp, wander }
 import ../path { Path, Place, traced }
@@ -162,16 +162,10 @@ const crank_lines = 2
 fn draw_crank(edit hope: Hope, wheel: Place) {
   claim hope.pen.lines == old hope.pen.lines + crank_lines
 
-  var points = List<Vec2>()
-  for step in 0..=36 {
-    edge = wheel.at + direction(F32(step) / 36 * tau) * (5.8 * wheel.size)
-    points.push(edge)
-    if step % (36 / spokes) == 0 { points.extend([wheel.at, edge]) }
-  }
-
+  spoked = wheel.part(0, 0, size: 5.8).spoked_ring(36, step => step % (36 / spokes) == 0)
   rim = traced(36, t => wheel.at + direction(t * tau) * (7.4 * wheel.size))
   hope.pen.cover(rim)
-  hope.pen.line(Path { points }.then(rim))
+  hope.pen.line(spoked.then(rim))
   grip = "0,-0.8 5,3.4 6.2,3.4 6.2,2.8 9.6,2.8 Q 10.8,4 9.6,5.2 6.2,5.2 6.2,4.8 4.4,4.8 -0.8,0.4 Z"
   hope.pen.outline(wheel.path(grip))
 }

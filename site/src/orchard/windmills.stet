@@ -1,9 +1,9 @@
 // Three windmills, which are electric fans. A tower is a stand, and its mound is the base.
-import math { pi, tau }
-import shading { Rgb, Vec2, direction, srgb, vec2 }
+import math { pi }
+import shading { Rgb, srgb, vec2 }
 import ../hope { Hope }
 import ../painting { Brush, fine, ramp, wander }
-import ../path { Path, Place, origin }
+import ../path { Path, Place }
 import ./layout { Layout }
 
 // A mill's sailcloth, and its tower from shadow to light.
@@ -67,16 +67,10 @@ fn paint_tower(edit hope: Hope, mill: Place, walls: [u32], grass: Rgb) {
   }
 }
 
-// A line on one arm of a mill, whose +x points out along the arm.
-fn on_arm(mill: Place, angle: F32, notation: Str) -> Path {
-  turned = origin.path(notation).points.map(at => at.rotate(direction(angle)))
-  Path { points: turned.map(at => mill.point(at.x, at.y)) }
-}
-
-// The cloth is spread on a lattice, mostly to one side of the spar.
+// The cloth is spread on a lattice, mostly to one side of the spar, which runs along +x.
 fn paint_sail(edit hope: Hope, mill: Place, angle: F32, cloth: Rgb) {
   hope.paint.fill(
-    on_arm(mill, angle, "3,-0.9 12,-1.6 12,4.6 3,2.4"),
+    mill.turned_path(angle, "3,-0.9 12,-1.6 12,4.6 3,2.4"),
     Brush { size: 0.5, spill: 0.05 },
     at => cloth.mix(srgb(0xfff4e0), 0.12 + wander(at, 3, 3) * 0.12),
     _ => angle,
@@ -85,10 +79,10 @@ fn paint_sail(edit hope: Hope, mill: Place, angle: F32, cloth: Rgb) {
   for bar in [
     "3.2,-0.9 3.2,2.4", "6,-1.1 6,3.1", "9,-1.4 9,3.9", "11.8,-1.6 11.8,4.6", "3,1.3 12,2.3",
   ] {
-    hope.paint.follow(on_arm(mill, angle, bar), 0.13, srgb(0xfff4e0))
+    hope.paint.follow(mill.turned_path(angle, bar), 0.13, srgb(0xfff4e0))
   }
 
-  hope.paint.follow(on_arm(mill, angle, "0,0 13,0"), 0.26, spar)
+  hope.paint.follow(mill.turned_path(angle, "0,0 13,0"), 0.26, spar)
 }
 
 // Its stand, its base, the buttons with the plug, the rim, the blades and the cage.
@@ -109,25 +103,14 @@ fn draw_fan(edit hope: Hope, fan: Place, turn: F32) {
 
   hope.pen.outline(fan.circle(0, 0, 13.2))
   blade = "2,0 Q 6,-2.4 10.4,-1.8 Q 12.8,1.4 10.4,4.6 Q 5,4.6 1.4,1.4 Q 0.8,2 0,2"
-  blades = [F32(0), 1, 2, 3].flat_map(arm => on_arm(fan, turn + arm * pi / 2, blade).points)
+  blades = [F32(0), 1, 2, 3].flat_map(arm => fan.turned_path(turn + arm * pi / 2, blade).points)
   hope.pen.line(
     Path { points: blades }.then(
-      on_arm(fan, turn + pi * 1.5, "0,2 Q -2,2 -2,0 Q -2,-2 0,-2 Q 2,-2 2,0 Q 2,2 0,2")
+      fan.turned_path(turn + pi * 1.5, "0,2 Q -2,2 -2,0 Q -2,-2 0,-2 Q 2,-2 2,0 Q 2,2 0,2")
     )
   )
-  hope.pen.line(cage(fan, turn), nib: :thin)
-}
 
-// The cage's wires run in from a ring, between the blades.
-fn cage(fan: Place, turn: F32) -> Path {
-  var points = List<Vec2>()
-  for step in 0..=48 {
-    outward = direction(turn + F32(step) / 48 * tau) * fan.size
-    points.push(fan.at + outward * 12.2)
-    if step % 12 is 5 | 7 | 9 {
-      points.extend([fan.at + outward * 4.4, fan.at + outward * 12.2])
-    }
-  }
-
-  Path { points }
+  // The cage's wires run in from a ring, between the blades.
+  cage = fan.spoked_ring(48, step => step % 12 is 5 | 7 | 9, inner: 4.4, outer: 12.2, start: turn)
+  hope.pen.line(cage, nib: :thin)
 }

@@ -41,6 +41,11 @@ fn Source.age(self, k: Int, count: Int, period: F32) -> F32 {
   fract(@seconds / period + F32(k) / F32(count))
 }
 
+// Where something is that drops from the opening, and comes to rest this far above the floor.
+fn Source.fallen(self, x: F32, above_floor: F32) -> Vec2 {
+  @at + vec2(x, saturate(@seconds * 1.4).powi(2) * (drop - above_floor))
+}
+
 fn Source.waves(self) -> List<Blob> {
   var parts: List<Blob> = [
     dot(@at, 7.5, @color, finish: :glow, opacity: 0.6 + sin(@seconds * 3) * 0.15),
@@ -163,7 +168,7 @@ fn Source.steam(self) -> List<Blob> {
 
 // It drops through the crack, and sticks in the floor.
 fn Source.carrot(self) -> List<Blob> {
-  tip = @at + vec2(0.6, saturate(@seconds * 1.4).powi(2) * (drop - 0.4))
+  tip = @fallen(0.6, above_floor: 0.4)
   leaves = [F32(-0.5), 0.5, 1.5].map(
     x => Blob(tip + vec2(0.5, -3.4), tip + vec2(x, -5.2), 0.22, srgb(0x6cc455))
   )
@@ -221,7 +226,7 @@ fn Source.shocks(self) -> List<Blob> {
 
 // It drops through the crack, and stands on end in the floor.
 fn Source.door_key(self) -> List<Blob> {
-  tip = Place { at: @at + vec2(0.4, saturate(@seconds * 1.4).powi(2) * (drop - 0.6)) }
+  tip = Place { at: @fallen(0.4, above_floor: 0.6) }
   blade = tip.path("0,-3 0,0 1.2,0 0,0 0,-1 1,-1")
   chain(tip.circle(0, -4, 1).points, 0.26, @color) + chain(blade.points, 0.26, @color)
 }
@@ -248,7 +253,7 @@ fn Source.zigzags(self) -> List<Blob> {
 
 // It drops through the grate, and stands on its two legs.
 fn Source.clothes_peg(self) -> List<Blob> {
-  feet = Place { at: @at + vec2(0.4, saturate(@seconds * 1.4).powi(2) * (drop - 0.6)) }
+  feet = Place { at: @fallen(0.4, above_floor: 0.6) }
   legs = feet.path("-0.7,0 -0.3,-2.6 0,-3.8 0.3,-2.6 0.7,0")
   chain(legs.points, 0.32, @color) + [dot(feet.point(0, -4.4), 0.75, @color)]
 }
