@@ -1,4 +1,5 @@
-// The random choices that compose a picture. The same seed always makes the same ones.
+// The random choices that compose a picture. The same seed always makes the same ones, in the same
+// order, so moving, adding or dropping a roll changes all that follow it. pinned.tests notices.
 import random { Rng }
 import shading { Vec2, mix, vec2 }
 

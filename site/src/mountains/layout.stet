@@ -50,6 +50,8 @@ pub data Layout {
 pub const peak_count = 3
 pub const peak_height: F32 = 30
 
+// Don't reorder the fields in here, even within a Place, or skip a figure that the mix leaves out.
+// The dice are rolled in the order that's written, so that would change every seed's picture.
 pub fn Layout.new(seed: Int) -> Layout {
   claim result.peaks.size == peak_count
 

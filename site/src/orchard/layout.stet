@@ -51,6 +51,8 @@ pub data Layout {
   pumpkins: Place,
 }
 
+// Don't reorder the fields in here, even within a Place, or skip a figure that the mix leaves out.
+// The dice are rolled in the order that's written, so that would change every seed's picture.
 pub fn Layout.new(seed: Int) -> Layout {
   var dice = Dice(seed, 0)
   (palette, horizon) = (dice.pick([spring, summer, autumn]), dice.between(48, 51))
