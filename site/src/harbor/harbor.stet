@@ -19,11 +19,14 @@ import ./whales
 pub fn scene(seed: u32) -> Scene {
   spec mix = Mix(seed)
   claim result.line_count()
-    == room.lines(seed) + sun.lines
+    == room.lines(seed)
+      + sun.lines
       + sea.lines
       + mix.third.pick(village.lines, crane.lines)
-      + mix.fourth.pick(fleet.lines, whales.lines) + bird_lines
-      + beach.lines + mix.fifth.pick(palm.lines, huts.lines)
+      + mix.fourth.pick(fleet.lines, whales.lines)
+      + bird_lines
+      + beach.lines
+      + mix.fifth.pick(palm.lines, huts.lines)
       + lighthouse.lines
   claim every number, hope in result.hopes { hope.clue == clues_of(:harbor, seed)[number] }
 

@@ -8,7 +8,13 @@ import ./floor
 pub spec fn lines(seed: u32) -> Int { floor.lines + cloud_lines(seed) }
 
 // The floor goes behind the sun or the moon, and the window, the sign and the uniforms in front.
-pub fn first_hope(clue: Clue, seed: u32, sky: Sky, overhead: Overhead, add_light: fn(edit Hope)) -> Hope {
+pub fn first_hope(
+  clue: Clue,
+  seed: u32,
+  sky: Sky,
+  overhead: Overhead,
+  add_light: fn(edit Hope),
+) -> Hope {
   Hope.from(clue, seed, (edit hope) => {
     floor.draw(edit hope.pen, sky.horizon)
     add_light(edit hope)

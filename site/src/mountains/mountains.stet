@@ -19,8 +19,10 @@ import ./waterfall
 pub fn scene(seed: u32) -> Scene {
   spec mix = Mix(seed)
   claim result.line_count()
-    == room.lines(seed) + moon.lines
-      + peaks.lines + bird_lines
+    == room.lines(seed)
+      + moon.lines
+      + peaks.lines
+      + bird_lines
       + mix.third.pick(cabin.lines, chapel.lines)
       + mix.fourth.pick(lake.lines, waterfall.lines)
       + mix.fifth.pick(pines.lines, tents.lines)

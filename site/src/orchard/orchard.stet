@@ -18,9 +18,11 @@ import ./windmills
 pub fn scene(seed: u32) -> Scene {
   spec mix = Mix(seed)
   claim result.line_count()
-    == room.lines(seed) + sun.lines
+    == room.lines(seed)
+      + sun.lines
       + meadow.lines
-      + mix.third.pick(trees.lines, windmills.lines) + bird_lines
+      + mix.third.pick(trees.lines, windmills.lines)
+      + bird_lines
       + mix.fourth.pick(pond.lines, tractor.lines)
       + mix.fifth.pick(hives.lines, pumpkins.lines)
       + scarecrow.lines
