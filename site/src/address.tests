@@ -1,6 +1,6 @@
 // The address names the seed that's showing.
-import test_tabs { BrowserTab, css, open_tab, wait }
-import ./viewer { open_playing }
+import test_tabs { css, wait }
+import ./viewer { enter_seed, open_playing }
 
 with test_tabs
 
@@ -11,11 +11,6 @@ test "after N, the address has the new seed, and a reload keeps it" {
   expect tab.address() == "/?seed=31"
   tab.reload()
   expect tab.value("Seed") == "31"
-}
-
-fn enter_seed(tab: BrowserTab, typed: Str) {
-  tab.type("Seed", typed)
-  tab.press("enter")
 }
 
 type Change = key | button | play_out | field

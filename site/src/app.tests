@@ -1,6 +1,5 @@
 import shading { Vec2, srgb, vec2 }
 import test_tabs { BrowserTab, TestColor, css, open_blank_tab, open_tab, wait }
-import ./camera
 import ./clue { Clue }
 import ./harbor/layout as harbor
 import ./mountains/layout as mountains
@@ -13,7 +12,7 @@ import ./underground/blob { Blob, dot }
 import ./underground/fixtures { opening }
 import ./underground/pose { pose_at }
 import ./underground/signs { Source }
-import ./viewer { Viewer, caption, cramped, hold, is_ink, open_playing, open_wordiest }
+import ./viewer { Viewer, caption, cramped, enter_seed, hold, is_ink, open_playing, open_wordiest }
 
 with test_tabs
 
@@ -91,8 +90,7 @@ test "the seed comes from the address, the next tunnel or its field" {
   tab.click("Next tunnel")
   expect tab.value("Seed") == "7"
   tab.type("Time", "9000")
-  tab.type("Seed", "12")
-  tab.press("enter")
+  enter_seed(tab, "12")
   expect tab.value("Seed") == "12" and tab.is_visible("Spoonfuls: 0")
 }
 
@@ -101,8 +99,7 @@ test "a seed that isn't a number is ignored" {
   tab = open_playing("/?seed=oops")
   tab.type("Time", "5600")
   for nonsense in ["abc", "-1", "99999999999", ""] {
-    tab.type("Seed", nonsense)
-    tab.press("enter")
+    enter_seed(tab, nonsense)
     expect tab.value("Time") == "5600" and caption(tab) == "Warmth! That must be the sun."
   }
 }
@@ -517,10 +514,7 @@ test "the picture comes back after the GPU is lost" {
 test "a phone shows a close-up of him under the picture" {
   set_time_limit(3m)
   viewer = Viewer(6, 8000, window: (390, 800))
-  face = cheek(Picture(6), 8000)
-  close_up = camera.panes(viewer.window, viewer.tunnel, 8000)[1]
-  pixel = (face - close_up.camera.top_left) / close_up.pixel_size()
-  expect is_skin(viewer.tab.color_at(css("canvas"), F64(pixel.x), F64(pixel.y + close_up.top)))
+  expect is_skin(viewer.color(cheek(Picture(6), 8000), pane: 1))
   expect not viewer.tab.overflows_horizontally(css("html"))
 }
 

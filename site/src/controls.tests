@@ -1,6 +1,6 @@
 // The button that acts is the one that was pressed.
 import test_tabs { BoundingBox, BrowserTab, css, wait }
-import ./viewer { open_playing }
+import ./viewer { click_slowly, enter_seed, open_playing }
 
 with test_tabs
 
@@ -9,14 +9,6 @@ fn type_over_30(typed: Int) -> BrowserTab {
   tab.resize(1100, 760)
   tab.type("Seed", "{typed}")
   tab
-}
-
-// Holds the mouse down for a quarter of a second, on the middle of a small button.
-fn click_slowly(tab: BrowserTab, control: Str) {
-  tab.point_at(control, 16.0, 16.0)
-  tab.pointer_down()
-  wait(250ms)
-  tab.pointer_up()
 }
 
 test "Pause acts on a long seed that has just been typed over a short one" {
@@ -61,8 +53,7 @@ test "no seed and no time moves a control or the canvas" {
     tab.resize(columns, rows)
     before = places(tab)
     for digits in [1, 4, 5, 7, 10] {
-      tab.type("Seed", "4294967286".first_bytes(digits))
-      tab.press("enter")
+      enter_seed(tab, "4294967286".first_bytes(digits))
       expect places(tab) == before
       tab.type("Time", "85000")
       expect places(tab) == before

@@ -1,7 +1,6 @@
 // Touch input on a phone, and when pointing starts and stops.
 import shading { Vec2, vec2 }
 import test_tabs { BrowserTab, css, role, wait }
-import ./camera
 import ./captions { narration }
 import ./harbor/layout { Layout }
 import ./picture { Picture }
@@ -18,27 +17,19 @@ fn phone(time: Time) -> Viewer {
   viewer
 }
 
-// The first pane has the whole picture, and the second is the close-up.
-fn tap(viewer: Viewer, at: Vec2, pane: Int = 0) {
-  shown = camera.panes(viewer.window, viewer.tunnel, viewer.time)[pane]
-  pixel = (at - shown.camera.top_left) / shown.pixel_size() + vec2(0, shown.top)
-  viewer.tab.finger_down(css("canvas"), F64(pixel.x), F64(pixel.y))
-  viewer.tab.finger_up()
-}
-
 test "a tap pauses and points, and another points elsewhere without playing" {
   set_time_limit(3m)
   (viewer, layout) = (phone(70_000), Layout(6))
   viewer.tab.tap("Play")
   expect viewer.tab.is_visible("Pause") and caption(viewer.tab) == last_push
-  tap(viewer, layout.sky.light.at)
+  viewer.tap(layout.sky.light.at)
   expect viewer.tab.is_visible("Play") and caption(viewer.tab) == "Warmth! That must be the sun."
 
   paused_at = viewer.tab.value("Time")
-  tap(viewer, layout.lighthouse.point(0, -10), pane: 1)
+  viewer.tap(layout.lighthouse.point(0, -10), pane: 1)
   wait(1s)
   expect caption(viewer.tab) == "A beam sweeps by. A lighthouse!"
-  tap(viewer, vec2(80, 95))
+  viewer.tap(vec2(80, 95))
   expect caption(viewer.tab) == last_push and viewer.tab.value("Time") == paused_at
 }
 
@@ -47,7 +38,7 @@ test "a tap lifts the ink, and it stays lifted when the finger has gone" {
   (viewer, layout) = (Viewer(6, last_ink, has_touch: true), Layout(6))
   sun = layout.sky.light
   expect viewer.finds(sun.point(-14, -8), is_ink)
-  tap(viewer, sun.point(-14, -4))
+  viewer.tap(sun.point(-14, -4))
   wait(500ms)
   expect not viewer.finds(sun.point(-14, -8), is_ink)
   expect viewer.finds(layout.lighthouse.point(0, -26), is_ink)
@@ -57,7 +48,7 @@ test "a finger's drag scrubs both ways, and stops pointing" {
   set_time_limit(3m)
   viewer = phone(70_000)
   tab = viewer.tab
-  tap(viewer, Layout(6).sky.light.at)
+  viewer.tap(Layout(6).sky.light.at)
   tab.finger_down(css("canvas"), 200.0, 100.0)
   tab.finger_move(css("canvas"), 300.0, 140.0)
   expect tab.value("Time") == "76000"
@@ -85,7 +76,7 @@ test "an interrupted touch does nothing, and the next tap still works" {
   viewer.tab.finger_down(css("canvas"), 200.0, 100.0)
   viewer.tab.cancel_touch()
   expect viewer.tab.is_visible("Pause") and caption(viewer.tab) == last_push
-  tap(viewer, Layout(6).sky.light.at)
+  viewer.tap(Layout(6).sky.light.at)
   expect caption(viewer.tab) == "Warmth! That must be the sun."
 }
 
@@ -95,7 +86,7 @@ test "a tap stops pointing once the finger has gone on to a control" {
   set_time_limit(5m)
   viewer = phone(70_000)
   tab = viewer.tab
-  tap(viewer, Layout(6).sky.light.at)
+  viewer.tap(Layout(6).sky.light.at)
   match each(Control.all) {
     :break_through => {
       tab.tap("Break through")
@@ -153,7 +144,7 @@ test "pointing ends when anything moves the story on" {
   for move in Move.all {
     tab.type("Time", "70000")
     sky = vec2(10 + F32(Int(move)) * 20, 18)
-    if is_finger { tap(viewer, sky) } else { viewer.point_at(sky) }
+    if is_finger { viewer.tap(sky) } else { viewer.point_at(sky) }
     expect not is_narrating(tab)
 
     match move {

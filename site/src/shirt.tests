@@ -3,7 +3,7 @@ import shading { Vec2, vec2 }
 import test_tabs { TestColor, wait }
 import ./picture { Picture }
 import ./reader { chest_of, read }
-import ./viewer { Viewer, caption, is_ink }
+import ./viewer { Viewer, caption, click_slowly, enter_seed, is_ink }
 
 with test_tabs
 
@@ -62,8 +62,7 @@ test "the number follows the seed, from the next tunnel or from its field" {
   viewer.tab.click("Next tunnel")
   break_through(viewer)
   expect reading(viewer, 31) == "31"
-  viewer.tab.type("Seed", "36")
-  viewer.tab.press("enter")
+  enter_seed(viewer.tab, "36")
   break_through(viewer)
   expect reading(viewer, 36) == "36"
 }
@@ -72,10 +71,7 @@ test "a click on Break through, straight after typing a seed, puts that seed on 
   set_time_limit(8m)
   viewer = Viewer(4_294_967_286, 9000, window: window)
   viewer.tab.type("Seed", "36")
-  viewer.tab.point_at("Break through", 30.0, 16.0)
-  viewer.tab.pointer_down()
-  wait(250ms)
-  viewer.tab.pointer_up()
+  click_slowly(viewer.tab, "Break through", from_left: 30.0)
   wait(2s)
   expect viewer.tab.value("Time") == "85000" and viewer.tab.address() == "/?seed=36"
   expect reading(viewer, 36) == "36"

@@ -9,7 +9,7 @@ import ./stroke { Stroke }
 import ./trace
 import ./underground/blob { Blob }
 import ./underground/prisoner
-import ./viewer { Viewer, caption }
+import ./viewer { Viewer, caption, enter_seed }
 
 with test_tabs
 
@@ -115,12 +115,7 @@ test "a new seed on an open page looks just as it does on a fresh one" {
   seed = each(u32(7), u32(9))  // The next dream, and another harbor.
   var viewer = Viewer(6, last_ink)
   first = samples(viewer)
-  if seed == 7 {
-    viewer.tab.click("Next tunnel")
-  } else {
-    viewer.tab.type("Seed", "{seed}")
-    viewer.tab.press("enter")
-  }
+  if seed == 7 { viewer.tab.click("Next tunnel") } else { enter_seed(viewer.tab, "{seed}") }
 
   viewer.go_to(last_ink)
   second = samples(viewer)

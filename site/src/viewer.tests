@@ -19,6 +19,19 @@ pub fn open_playing(address: Str, has_touch: Bool = false) -> BrowserTab {
 
 pub fn caption(tab: BrowserTab) -> Text { tab.texts(css(".caption")).join("") }
 
+pub fn enter_seed(tab: BrowserTab, typed: Str) {
+  tab.type("Seed", typed)
+  tab.press("enter")
+}
+
+// Holds the mouse down for a quarter of a second, by default on the middle of a small button.
+pub fn click_slowly(tab: BrowserTab, control: Str, from_left: F64 = 16.0) {
+  tab.point_at(control, from_left, 16.0)
+  tab.pointer_down()
+  wait(250ms)
+  tab.pointer_up()
+}
+
 // A tab that's paused at some time in a tunnel.
 pub data Viewer { tab: BrowserTab, window: Vec2, tunnel: Tunnel, time: Time = 0 }
 
@@ -49,15 +62,16 @@ pub fn Viewer.go_to(edit self, time: Time) {
   wait(500ms)
 }
 
-// Where a point of the world is on the canvas.
-pub fn Viewer.pixel(self, at: Vec2) -> (F64, F64) {
-  shown = camera.panes(@window, @tunnel, @time)[0].camera
-  pixel = (at - shown.top_left) / shown.size * @window
+// Where a point of the world is on the canvas. Pane 0 has the whole picture, and in a tall window
+// pane 1 is the close-up.
+pub fn Viewer.pixel(self, at: Vec2, pane: Int = 0) -> (F64, F64) {
+  shown = camera.panes(@window, @tunnel, @time)[pane]
+  pixel = (at - shown.camera.top_left) / shown.camera.size * shown.size + vec2(0, shown.top)
   (F64(pixel.x), F64(pixel.y))
 }
 
-pub fn Viewer.color(self, at: Vec2) -> TestColor {
-  (x, y) = @pixel(at)
+pub fn Viewer.color(self, at: Vec2, pane: Int = 0) -> TestColor {
+  (x, y) = @pixel(at, pane: pane)
   @tab.color_at(css("canvas"), x, y)
 }
 
@@ -74,6 +88,12 @@ pub fn Viewer.point_at(self, at: Vec2) {
   (x, y) = @pixel(at)
   @tab.point_at(css("canvas"), x, y)
   wait(500ms)
+}
+
+pub fn Viewer.tap(self, at: Vec2, pane: Int = 0) {
+  (x, y) = @pixel(at, pane: pane)
+  @tab.finger_down(css("canvas"), x, y)
+  @tab.finger_up()
 }
 
 // It's paused in an orchard, and pointing at the meadow, which has the longest caption.
