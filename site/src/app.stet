@@ -11,7 +11,7 @@ import ./stage { Stage }
 // A hidden tab gets no frames, so the story skips no more than this between two of them.
 const longest_frame_ms = 250
 
-const commands: List<shortcuts.Command<Command>> = [
+pub const commands: List<shortcuts.Command<Command>> = [
   shortcuts.Command { id: :play_or_pause, label: "Play or pause", keys: "k" },
   shortcuts.Command { id: :hurry, label: "Hurry", keys: "h" },
   shortcuts.Command { id: :flip, label: "Add or lift the ink", keys: "i" },

@@ -33,88 +33,6 @@ test "the story plays by itself, until it's paused" {
   expect tab.value("Time") == paused_at and tab.is_visible("Play")
 }
 
-test "the timeline and the arrow keys scrub" {
-  set_time_limit(2m)
-  tab = open_playing("/?seed=6")
-  tab.type("Time", "5600")
-  expect tab.is_visible("Spoonfuls: 1")
-  tab.resize(800, 600)
-  tab.press_in("Time", "right")
-  expect tab.is_visible("Spoonfuls: 2") and tab.value("Time") == "6100"
-}
-
-test "the other keys scrub back, cross the moment of truth, hurry and skip" {
-  set_time_limit(2m)
-  tab = open_playing("/?seed=6")
-  tab.press("i")
-  wait(2s)
-  expect tab.value("Time") == "85000"
-  tab.press("left")
-  expect tab.value("Time") == "84500"
-  tab.press("h")
-  expect tab.attribute("Hurry", "aria-pressed") == "true"
-  tab.press("n")
-  expect tab.value("Seed") == "7"
-}
-
-// What the page shows after some keys, starting from a spot where one step in any direction is
-// still the village, and sixteen aren't.
-fn after_keys(tab: BrowserTab, keys: fn()) -> Text {
-  tab.visit("/?seed=30")
-  tab.type("Time", "72000")
-  tab.press("shift+left")
-  keys()
-  tab.screen()
-}
-
-test "holding any shortcut is one press, unless it's an arrow, when each repeat is another" {
-  set_time_limit(15m)
-  tab = open_playing("/?seed=30")
-  for command in commands {
-    is_arrow = ["left", "right", "up", "down"].any(arrow => command.keys.ends_with(arrow))
-    once = after_keys(tab, () => tab.press(command.keys))
-    wanted = if is_arrow {
-      after_keys(tab, () => for _ in 0..16 { tab.press(command.keys) })
-    } else {
-      once
-    }
-
-    expect after_keys(tab, () => hold(tab, command.keys, 15)) == wanted
-    expect (wanted != once) == is_arrow
-  }
-}
-
-test "the seed comes from the address, the next tunnel or its field" {
-  set_time_limit(2m)
-  tab = open_playing("/?seed=6")
-  tab.click("Next tunnel")
-  expect tab.value("Seed") == "7"
-  tab.type("Time", "9000")
-  enter_seed(tab, "12")
-  expect tab.value("Seed") == "12" and tab.is_visible("Spoonfuls: 0")
-}
-
-test "a seed that isn't a number is ignored" {
-  set_time_limit(2m)
-  tab = open_playing("/?seed=oops")
-  tab.type("Time", "5600")
-  for nonsense in ["abc", "-1", "99999999999", ""] {
-    enter_seed(tab, nonsense)
-    expect tab.value("Time") == "5600" and caption(tab) == "Warmth! That must be the sun."
-  }
-}
-
-test "one button crosses the moment of truth in both directions" {
-  set_time_limit(2m)
-  tab = open_playing("/?seed=6")
-  tab.click("Break through")
-  wait(2s)
-  expect tab.value("Time") == "85000"
-  tab.click("Lift the ink")
-  wait(2s)
-  expect tab.value("Time") == "72000" and caption(tab) == "He can taste the salt. One last push…"
-}
-
 test "he sighs, and starts another tunnel by himself" {
   set_time_limit(2m)
   tab = open_playing("/?seed=6")
@@ -339,16 +257,6 @@ test "each B figure's paint arrives as he digs for it, and its ink in its own tu
   }
 }
 
-test "the timeline names a clue just as he meets it, and the caption has his guess" {
-  set_time_limit(2m)
-  tab = open_playing("/?seed=36")
-  tab.type("Time", "45399")
-  expect tab.is_visible("Flapping") and not tab.is_visible("A key")
-  tab.type("Time", "45400")
-  expect tab.is_visible("A key")
-    and caption(tab) == "A little key. Beach huts, on a stretch of sand!"
-}
-
 fn timeline(tab: BrowserTab) -> Text {
   tab.type("Time", "72000")
   tab.texts(css(".mark")).join(", ")
@@ -437,15 +345,6 @@ test "the sign comes last, and the I key rests on it, or else before any ink" {
   }
 }
 
-test "the timeline's Ink mark spans the whole reveal" {
-  set_time_limit(2m)
-  tab = open_playing("/?seed=30")
-  (whole, mark) = (tab.bounding_box(css(".timeline")), tab.bounding_box(css(".mark.ink")))
-  expect tab.attribute("Time", "max") == "98000"
-  expect ((mark.x - whole.x) / whole.width * 98_000).is_near(72_000, 20)
-  expect (mark.width / whole.width * 98_000).is_near(13_000, 20)
-}
-
 test "the drain that he leaves by ends where the next tunnel's does" {
   set_time_limit(3m)
   leaving = Viewer(6, ending).color(vec2(245, 92))
@@ -522,39 +421,4 @@ test "on a phone that's on its side, he has left the old picture behind by the e
   set_time_limit(3m)
   tab = Viewer(6, ending, window: (844, 300)).tab
   expect is_linen(tab.color_at(css("canvas"), 10.0, 30.0))
-}
-
-test "on a small phone, the seed and the caption can be read" {
-  set_time_limit(3m)
-  tab = open_wordiest(5555)
-  tab.resize(320, 640)
-  expect cramped(tab) == []
-}
-
-test "the longest seed and the longest caption fit at any width" {
-  set_time_limit(5m)
-  tab = open_wordiest(4_294_967_294)
-  for columns in 321..1100 by 16 {
-    tab.resize(columns, 640)
-    expect cramped(tab).map(part => "{part} at {columns}") == []
-  }
-}
-
-fn label_width(tab: BrowserTab, label: Str) -> F64 {
-  tab.bounding_box(css(".mark", text: label)).width
-}
-
-test "no label is wider than Green fluff, in the narrowest window that shows them" {
-  set_time_limit(3m)
-  tab = open_playing("/?seed=35")
-  tab.resize(993, 640)
-  tab.type("Time", "72000")
-  widest = label_width(tab, "Green fluff")
-  for seed in [u32(30), 31, 32, 33, 34, 35] {
-    tab.visit("/?seed={seed}")
-    tab.type("Time", "72000")
-    for clue in Picture(seed).clues.filter(other => other != :fluff) {
-      expect 20 < label_width(tab, clue.label) < widest
-    }
-  }
 }

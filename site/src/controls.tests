@@ -1,8 +1,63 @@
-// The button that acts is the one that was pressed.
-import test_tabs { BoundingBox, BrowserTab, css, wait }
-import ./viewer { click_slowly, enter_seed, open_playing }
+// The buttons and the timeline.
+import test_tabs { BrowserTab, css, wait }
+import ./viewer { caption, click_slowly, open_playing }
 
 with test_tabs
+
+test "one button crosses the moment of truth in both directions" {
+  set_time_limit(2m)
+  tab = open_playing("/?seed=6")
+  tab.click("Break through")
+  wait(2s)
+  expect tab.value("Time") == "85000"
+  tab.click("Lift the ink")
+  wait(2s)
+  expect tab.value("Time") == "72000" and caption(tab) == "He can taste the salt. One last push…"
+}
+
+test "a button does what it said when it was pressed, though the story changes its label" {
+  set_time_limit(3m)
+  (time, label, stop) = each((71_900, "Break through", 85_000), (97_900, "Lift the ink", 72_000))
+  tab = open_playing("/?seed=30")
+  tab.type("Time", "{time}")
+  tab.press("k")
+  click_slowly(tab, label)
+  wait(2s)
+  expect tab.value("Time") == "{stop}"
+}
+
+test "a press that's dragged off a button is forgotten" {
+  set_time_limit(3m)
+  tab = open_playing("/?seed=30")
+  tab.hover("Pause")
+  tab.pointer_down()
+  tab.point_at("Pause", 16.0, -40.0)
+  tab.pointer_up()
+  tab.press("k")
+  tab.press_in("Play", "enter")
+  expect tab.is_visible("Pause")
+}
+
+test "the timeline names a clue just as he meets it, and the caption has his guess" {
+  set_time_limit(2m)
+  tab = open_playing("/?seed=36")
+  tab.type("Time", "45399")
+  expect tab.is_visible("Flapping") and not tab.is_visible("A key")
+  tab.type("Time", "45400")
+  expect tab.is_visible("A key")
+    and caption(tab) == "A little key. Beach huts, on a stretch of sand!"
+}
+
+test "the timeline's Ink mark spans the whole reveal" {
+  set_time_limit(2m)
+  tab = open_playing("/?seed=30")
+  (whole, mark) = (tab.bounding_box(css(".timeline")), tab.bounding_box(css(".mark.ink")))
+  expect tab.attribute("Time", "max") == "98000"
+  expect ((mark.x - whole.x) / whole.width * 98_000).is_near(72_000, 20)
+  expect (mark.width / whole.width * 98_000).is_near(13_000, 20)
+}
+
+// ## A press straight after typing a seed
 
 fn type_over_30(typed: Int) -> BrowserTab {
   tab = open_playing("/?seed=30")
@@ -44,23 +99,6 @@ test "a click on the timeline scrubs a typed seed" {
   expect tab.value("Time").to_int() is some(48_000..=50_000)
 }
 
-fn places(tab: BrowserTab) -> List<BoundingBox> { tab.bounding_boxes(css("canvas, button, input")) }
-
-test "no seed and no time moves a control or the canvas" {
-  set_time_limit(8m)
-  tab = open_playing("/?seed=30", has_touch: each(false, true))
-  for (columns, rows) in [(1100, 760), (720, 320), (568, 320), (390, 700), (320, 640)] {
-    tab.resize(columns, rows)
-    before = places(tab)
-    for digits in [1, 4, 5, 7, 10] {
-      enter_seed(tab, "4294967286".first_bytes(digits))
-      expect places(tab) == before
-      tab.type("Time", "85000")
-      expect places(tab) == before
-    }
-  }
-}
-
 // What each control has done two seconds after seed 36 has opened, whatever was showing before.
 table Control   | target: Str     | address: Str | is_playing: Bool | earliest: Int | latest: Int {
   play          | "Play"          | "/?seed=36"  | true             | 2000          | 2000
@@ -91,29 +129,6 @@ test "every control does what it said to a typed seed, from any state, by mouse 
       if control == :hurry { tab.press("h") }
     }
   }
-}
-
-test "a button does what it said when it was pressed, though the story changes its label" {
-  set_time_limit(3m)
-  (time, label, stop) = each((71_900, "Break through", 85_000), (97_900, "Lift the ink", 72_000))
-  tab = open_playing("/?seed=30")
-  tab.type("Time", "{time}")
-  tab.press("k")
-  click_slowly(tab, label)
-  wait(2s)
-  expect tab.value("Time") == "{stop}"
-}
-
-test "a press that's dragged off a button is forgotten" {
-  set_time_limit(3m)
-  tab = open_playing("/?seed=30")
-  tab.hover("Pause")
-  tab.pointer_down()
-  tab.point_at("Pause", 16.0, -40.0)
-  tab.pointer_up()
-  tab.press("k")
-  tab.press_in("Play", "enter")
-  expect tab.is_visible("Pause")
 }
 
 test "a tap on the picture pauses a typed seed, but one in the field leaves the entry open" {

@@ -1,6 +1,7 @@
 // How the window is shared between the picture and the controls.
-import test_tabs { BrowserTab, css }
-import ./viewer { cramped, open_playing, open_wordiest }
+import test_tabs { BoundingBox, BrowserTab, css }
+import ./picture { Picture }
+import ./viewer { cramped, enter_seed, open_playing, open_wordiest }
 
 with test_tabs
 
@@ -50,5 +51,59 @@ test "in any wide window the canvas has three fifths, and the longest seed and c
   // These are on both sides of each width and height at which the styles change.
   for columns in [568, 667, 704, 705, 800, 801, 992, 993, 1400] {
     for rows in [320, 375, 480, 544, 545, columns - 1] { expect faults(tab, columns, rows) == [] }
+  }
+}
+
+fn places(tab: BrowserTab) -> List<BoundingBox> { tab.bounding_boxes(css("canvas, button, input")) }
+
+test "no seed and no time moves a control or the canvas" {
+  set_time_limit(8m)
+  tab = open_playing("/?seed=30", has_touch: each(false, true))
+  for (columns, rows) in [(1100, 760), (720, 320), (568, 320), (390, 700), (320, 640)] {
+    tab.resize(columns, rows)
+    before = places(tab)
+    for digits in [1, 4, 5, 7, 10] {
+      enter_seed(tab, "4294967286".first_bytes(digits))
+      expect places(tab) == before
+      tab.type("Time", "85000")
+      expect places(tab) == before
+    }
+  }
+}
+
+// ## Room for the words
+
+test "on a small phone, the seed and the caption can be read" {
+  set_time_limit(3m)
+  tab = open_wordiest(5555)
+  tab.resize(320, 640)
+  expect cramped(tab) == []
+}
+
+test "the longest seed and the longest caption fit at any width" {
+  set_time_limit(5m)
+  tab = open_wordiest(4_294_967_294)
+  for columns in 321..1100 by 16 {
+    tab.resize(columns, 640)
+    expect cramped(tab).map(part => "{part} at {columns}") == []
+  }
+}
+
+fn label_width(tab: BrowserTab, label: Str) -> F64 {
+  tab.bounding_box(css(".mark", text: label)).width
+}
+
+test "no label is wider than Green fluff, in the narrowest window that shows them" {
+  set_time_limit(3m)
+  tab = open_playing("/?seed=35")
+  tab.resize(993, 640)
+  tab.type("Time", "72000")
+  widest = label_width(tab, "Green fluff")
+  for seed in [u32(30), 31, 32, 33, 34, 35] {
+    tab.visit("/?seed={seed}")
+    tab.type("Time", "72000")
+    for clue in Picture(seed).clues.filter(other => other != :fluff) {
+      expect 20 < label_width(tab, clue.label) < widest
+    }
   }
 }

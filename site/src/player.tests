@@ -1,11 +1,9 @@
 // Touch input on a phone, and when pointing starts and stops.
 import shading { Vec2, vec2 }
 import test_tabs { BrowserTab, css, role, wait }
-import ./captions { narration }
 import ./harbor/layout { Layout }
-import ./picture { Picture }
 import ./schedule { Time, last_ink }
-import ./viewer { Viewer, caption, is_ink, open_playing }
+import ./viewer { Viewer, caption, is_ink, is_narrating, open_playing }
 
 with test_tabs
 
@@ -109,30 +107,6 @@ test "a tap stops pointing once the finger has gone on to a control" {
   }
 }
 
-// ## The keyboard
-
-test "after a click has paused it, the I key shows the whole laundry" {
-  set_time_limit(3m)
-  (viewer, sun) = (Viewer(6, 70_000), Layout(6).sky.light)
-  viewer.tab.set_gpu_drawing(false)
-  viewer.tab.press("k")
-  viewer.point_at(sun.point(-14, -4))
-  viewer.tab.pointer_down()
-  viewer.tab.pointer_up()
-  viewer.tab.press("i")
-  wait(750ms)
-  viewer.tab.set_gpu_drawing(true)
-  wait(1s)
-  expect viewer.finds(sun.point(-14, -8), is_ink)
-  expect caption(viewer.tab) == "It's the prison laundry."
-}
-
-fn is_narrating(tab: BrowserTab) -> Bool {
-  (some(shown), some(time)) =
-    (tab.value("Seed").to_int(), tab.value("Time").to_int()) else panic("they're numbers")
-  caption(tab) == narration(Picture(u32(shown)), time)
-}
-
 type Move = earlier | later | flip | play_and_pause | button | timeline | next_tunnel
 
 test "pointing ends when anything moves the story on" {
@@ -163,71 +137,4 @@ test "pointing ends when anything moves the story on" {
     wait(2s)
     expect is_narrating(tab)
   }
-}
-
-test "Shift and an arrow pause and point, which lifts the ink in the middle of the picture" {
-  set_time_limit(3m)
-  (viewer, cabinet) = (Viewer(6, last_ink), Layout(6).sky.light.point(-14, -4))
-  expect viewer.finds(cabinet, is_ink)
-  viewer.tab.press("k")
-  viewer.tab.press("shift+up")
-  wait(500ms)
-  expect viewer.tab.is_visible("Play") and not viewer.finds(cabinet, is_ink)
-  viewer.tab.press("escape")
-  wait(500ms)
-  expect viewer.finds(cabinet, is_ink) and is_narrating(viewer.tab)
-}
-
-test "the keys reach each corner and figure, and find what the mouse does there" {
-  set_time_limit(8m)
-  (viewer, layout) = (Viewer(6, last_ink), Layout(6))
-  viewer.tab.set_gpu_drawing(false)
-  corners: List<Vec2> = [vec2(4, 4), vec2(156, 4), vec2(4, 78), vec2(156, 78)]
-  figures = [
-    layout.sky.light.point(0, 20),
-    layout.village.point(0, -15),
-    layout.fleet.point(0, -18),
-    layout.lighthouse.point(0, -36),
-  ]
-
-  var found = Set<Text>()
-  for spot in corners + figures {
-    steps = ((spot - vec2(80, 40)) / 2).map(count => count.round())
-    viewer.point_at(vec2(80, 40) + steps * 2)
-    by_mouse = caption(viewer.tab)
-    viewer.tab.hover("Seed")
-    for (key, count) in [
-      ("right", steps.x),
-      ("left", -steps.x),
-      ("down", steps.y),
-      ("up", -steps.y),
-    ] {
-      for _ in 0..count.to_int_clamped(0, 99) { viewer.tab.press("shift+{key}") }
-    }
-
-    expect caption(viewer.tab) == by_mouse and viewer.tab.value("Time") == "85000"
-    found.add(by_mouse)
-  }
-
-  expect found.size == 6
-}
-
-test "on the bare canvas, a dot shows where the keys point" {
-  set_time_limit(3m)
-  viewer = Viewer(6, 6000)
-  bare = viewer.color(vec2(78, 40))
-  viewer.tab.press("shift+left")
-  wait(500ms)
-  expect viewer.color(vec2(78, 40)).b > bare.b + 20
-}
-
-test "Escape still closes a tooltip" {
-  set_time_limit(3m)
-  tab = open_playing("/?seed=6")
-  tab.hover("Break through")
-  wait(2s)
-  expect tab.count(role(:tooltip)) == 1
-  tab.press("escape")
-  wait(1s)
-  expect tab.count(role(:tooltip)) == 0
 }

@@ -1,9 +1,46 @@
-// What's typed in the Seed field, while the story goes on.
+// What's typed in the Seed field. controls.tests has the presses that come straight after.
 import random
 import test_tabs { BrowserTab, wait }
-import ./viewer { open_playing }
+import ./viewer { caption, enter_seed, open_playing }
 
 with test_tabs
+
+fn is_on(tab: BrowserTab, seed: Int) -> Bool {
+  tab.value("Seed") == "{seed}" and tab.address() == "/?seed={seed}"
+}
+
+test "the seed comes from the address, the next tunnel or its field" {
+  set_time_limit(2m)
+  tab = open_playing("/?seed=6")
+  tab.click("Next tunnel")
+  expect tab.value("Seed") == "7"
+  tab.type("Time", "9000")
+  enter_seed(tab, "12")
+  expect tab.value("Seed") == "12" and tab.is_visible("Spoonfuls: 0")
+}
+
+test "a seed that isn't a number is ignored" {
+  set_time_limit(2m)
+  tab = open_playing("/?seed=oops")
+  tab.type("Time", "5600")
+  for nonsense in ["abc", "-1", "99999999999", ""] {
+    enter_seed(tab, nonsense)
+    expect tab.value("Time") == "5600" and caption(tab) == "Warmth! That must be the sun."
+  }
+}
+
+test "typing the seed that's showing doesn't restart it" {
+  set_time_limit(2m)
+  tab = open_playing("/?seed=30")
+  tab.type("Time", "9000")
+  for key in ["enter", "shift+tab"] {
+    tab.type("Seed", "30")
+    tab.press(key)
+    expect is_on(tab, 30) and tab.value("Time") == "9000"
+  }
+}
+
+// ## While the story goes on
 
 // Seed 30's tunnel ends, and 31's begins, just after this has been typed.
 fn type_as_tunnel_ends(typed: Str) -> BrowserTab {
@@ -15,10 +52,6 @@ fn type_as_tunnel_ends(typed: Str) -> BrowserTab {
   expect tab.is_visible("Almost the Mountains") and tab.address() == "/?seed=31"
   expect tab.value("Seed") == typed
   tab
-}
-
-fn is_on(tab: BrowserTab, seed: Int) -> Bool {
-  tab.value("Seed") == "{seed}" and tab.address() == "/?seed={seed}"
 }
 
 test "digits outlast the end of a tunnel, and after Enter the field follows the seed again" {
@@ -54,16 +87,7 @@ test "text that outlasts a tunnel can still be refused" {
   expect is_on(tab, 31)
 }
 
-test "typing the seed that's showing doesn't restart it" {
-  set_time_limit(2m)
-  tab = open_playing("/?seed=30")
-  tab.type("Time", "9000")
-  for key in ["enter", "shift+tab"] {
-    tab.type("Seed", "30")
-    tab.press(key)
-    expect is_on(tab, 30) and tab.value("Time") == "9000"
-  }
-}
+// ## A plain model
 
 type Step = digit | letter | erase | retype | next_tunnel | enter | leave
 

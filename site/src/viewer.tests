@@ -2,6 +2,7 @@
 import shading { Vec2, vec2 }
 import test_tabs { BrowserTab, TestColor, css, open_blank_tab, wait }
 import ./camera
+import ./captions { narration }
 import ./picture { Picture }
 import ./schedule { Time, last_ink }
 import ./underground/tunnel { Tunnel }
@@ -126,4 +127,11 @@ pub fn hold(tab: BrowserTab, chord: Str, repeats: Int) {
   for key in keys { tab.key_down(key) }
   for _ in 0..repeats { tab.key_repeat(keys[keys.size - 1]) }
   for key in reverse keys { tab.key_up(key) }
+}
+
+// Whether the caption is the story's, as it is when nothing is pointed at.
+pub fn is_narrating(tab: BrowserTab) -> Bool {
+  (some(shown), some(time)) =
+    (tab.value("Seed").to_int(), tab.value("Time").to_int()) else panic("they're numbers")
+  caption(tab) == narration(Picture(u32(shown)), time)
 }
