@@ -1,9 +1,77 @@
-// What's pointed at is what's drawn under the pointer. These go by the canvas's own pixels, and
-// never ask the camera where anything is.
+// What pointing shows, and when it ends. keys.tests and gestures.tests have the other ways to
+// point.
+import shading { srgb, vec2 }
 import test_tabs { BrowserTab, css, wait }
-import ./viewer { Viewer, caption, is_ink }
+import ./clue { Clue }
+import ./harbor/layout as harbor
+import ./schedule { last_ink }
+import ./underground/blob { dot }
+import ./viewer { Viewer, caption, is_ink, is_narrating }
 
 with test_tabs
+
+test "pointing lifts the ink nearby, and leads back to the clue" {
+  set_time_limit(3m)
+  layout = harbor.Layout(6)
+  (sun, viewer) = (layout.sky.light, Viewer(6, last_ink))
+  viewer.point_at(sun.point(-14, -4))
+
+  // The dryer's ink is here, but the paint under it is sky.
+  expect caption(viewer.tab) == "Warmth! That must be the open sky. The sky is the back wall."
+  expect not viewer.finds(sun.point(-14, -8), is_ink)
+  expect viewer.finds(layout.lighthouse.point(0, -26), is_ink)
+  expect viewer.finds(sun.point(-14, -4), color => color.r > 220 and color.b < 80)
+  viewer.point_at(sun.at)
+  expect caption(viewer.tab) == "Warmth! That must be the sun. The sun is a dryer door."
+}
+
+test "the starfish, a bird and the cloud have their own truths, and trails to a shared clue" {
+  set_time_limit(4m)
+  viewer = Viewer(30, 85_000)
+  for (at, truth, clue) in [
+    (vec2(18.8, 75.6), "The starfish is a rubber glove.", Clue.grit),
+    (vec2(58.8, 15.1), "The birds are coat hangers.", Clue.flapping),
+    (vec2(29.6, 9), "The cloud is a sign.", Clue.warmth),
+  ] {
+    viewer.point_at(at)
+    expect caption(viewer.tab).ends_with(truth) and viewer.shows(dot(at, 0.95, srgb(clue.color)))
+  }
+}
+
+type Move = earlier | later | flip | play_and_pause | button | timeline | next_tunnel
+
+test "pointing ends when anything moves the story on" {
+  set_time_limit(8m)
+  is_finger = each(true, false)
+  viewer = Viewer(6, 70_000, has_touch: is_finger)
+  tab = viewer.tab
+  tab.set_gpu_drawing(false)
+  for move in Move.all {
+    tab.type("Time", "70000")
+    sky = vec2(10 + F32(Int(move)) * 20, 18)
+    if is_finger { viewer.tap(sky) } else { viewer.point_at(sky) }
+    expect not is_narrating(tab)
+
+    match move {
+      :earlier => tab.press("left")
+      :later => tab.press("right")
+      :flip => tab.press("i")
+      :play_and_pause => for _ in 0..2 { tab.press("k") }
+      :button => tab.press_in("Break through", "enter")
+      :timeline => tab.type("Time", "71000")
+      :next_tunnel => {
+        tab.press("n")
+        tab.type("Time", "70000")
+      }
+    }
+
+    wait(2s)
+    expect is_narrating(tab)
+  }
+}
+
+// ## What's pointed at is what's drawn under the pointer
+// These go by the canvas's own pixels, and never ask the camera where anything is.
 
 fn point(tab: BrowserTab, x: F64, y: F64) {
   tab.point_at(css("canvas"), x, y)

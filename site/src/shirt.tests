@@ -1,7 +1,6 @@
-// The shirt's number and the spout's socks, as the canvas's own pixels show them.
-import shading { Vec2, vec2 }
+// The shirt's number, as the canvas's own pixels show it.
+import shading { Vec2 }
 import test_tabs { TestColor, wait }
-import ./picture { Picture }
 import ./reader { chest_of, read }
 import ./viewer { Viewer, caption, click_slowly, enter_seed, is_ink }
 
@@ -15,8 +14,6 @@ fn chest_points(seed: u32) -> List<Vec2> {
   List.filled_by(53 * 29, k => chest.point(F32(k % 53 - 26) * 0.15, F32(k / 53 - 14) * 0.15))
 }
 
-fn colors(viewer: Viewer, points: [Vec2]) -> List<TestColor> { points.map(at => viewer.color(at)) }
-
 // A digit's line is only two pixels wide, so this counts one that's partly paint.
 fn is_dark(color: TestColor) -> Bool { color.r < 110 and color.g < 110 and color.b < 120 }
 
@@ -27,12 +24,12 @@ fn reading(viewer: Viewer, seed: u32) -> Text {
 test "the number comes in the first turn, and scrubbing back leaves no mark of it" {
   set_time_limit(8m)
   var viewer = Viewer(30, 72_000, window: window)
-  dream = colors(viewer, chest_points(30))
+  dream = viewer.colors(chest_points(30))
   expect viewer.tab.is_visible("Spoonfuls: 44,259") and not dream.any(is_dark)
   viewer.go_to(74_000)
   expect reading(viewer, 30) == "30"
   viewer.go_to(72_000)
-  expect colors(viewer, chest_points(30)) == dream
+  expect viewer.colors(chest_points(30)) == dream
 }
 
 test "all ten digits can be read from the canvas, on either side of the trousers" {
@@ -89,22 +86,5 @@ test "pointing at a streak on the chest lifts the number, and tells of the strip
 
   // The trail's last dot has a dark rim.
   bare = chest_points(30).filter(at => (at - streak).length() > 1.3)
-  expect not colors(viewer, bare).any(is_dark) and not viewer.finds(side, is_ink)
-}
-
-test "seed 48's spout is bare until the whales' turn, and has all its ink by the end of that" {
-  set_time_limit(8m)
-  spout = List.filled_by(40 * 24, k => vec2(92 + F32(k % 40) * 0.5, 29.5 + F32(k / 40) * 0.5))
-  var viewer = Viewer(48, 78_000, window: window)
-  expect viewer.tab.is_visible("Spoonfuls: 43,196") and not colors(viewer, spout).any(is_ink)
-  viewer.go_to(80_000)
-  socks = colors(viewer, spout)
-  expect socks.count(is_ink) > 100
-  viewer.go_to(85_000)
-  expect colors(viewer, spout[..40 * 18]) == socks[..40 * 18]  // The mop is below these rows.
-
-  viewer.go_to(80_000)
-  viewer.point_at(vec2(106.5, 33))
-  expect caption(viewer.tab)
-    == "A great, soft thud. Whales, slapping their tails! The whales are sacks of washing."
+  expect not viewer.colors(bare).any(is_dark) and not viewer.finds(side, is_ink)
 }

@@ -20,7 +20,7 @@ const seeds: List<u32> = [6, 7, 8]
 const grid: List<Vec2> = List.filled_by(800, k => vec2(2 + F32(k % 40) * 4, 2 + F32(k / 40) * 4))
   + List.filled_by(60, k => vec2(7 + F32(k % 10) * 16, 5 + F32(k / 10) * 14))
 
-fn samples(viewer: Viewer) -> List<TestColor> { grid.map(at => viewer.color(at)) }
+fn samples(viewer: Viewer) -> List<TestColor> { viewer.colors(grid) }
 
 // The points of the grid whose colors aren't exactly the same.
 fn changes(before: [TestColor], after: [TestColor]) -> List<Vec2> {

@@ -5,6 +5,7 @@ import ./camera
 import ./captions { narration }
 import ./picture { Picture }
 import ./schedule { Time, last_ink }
+import ./underground/blob { Blob }
 import ./underground/tunnel { Tunnel }
 
 // For tests that only read the page's words, so the GPU needn't draw.
@@ -76,11 +77,23 @@ pub fn Viewer.color(self, at: Vec2, pane: Int = 0) -> TestColor {
   @tab.color_at(css("canvas"), x, y)
 }
 
+pub fn Viewer.colors(self, points: [Vec2]) -> List<TestColor> { points.map(at => @color(at)) }
+
 // Whether there's such a color at a point, or just beside it.
 pub fn Viewer.finds(self, at: Vec2, is_wanted: fn(TestColor) -> Bool) -> Bool {
   [vec2(0, 0), vec2(0.2, 0), vec2(-0.2, 0), vec2(0, 0.2), vec2(0, -0.2)].any(
     step => is_wanted(@color(at + step))
   )
+}
+
+// Whether the canvas has a blob's own color in its middle.
+pub fn Viewer.shows(self, blob: Blob) -> Bool {
+  wanted = blob.color.to_srgb() * 255
+  @finds(blob.from.mix(blob.to, 0.5), color => {
+    [F32(color.r) - wanted.r, F32(color.g) - wanted.g, F32(color.b) - wanted.b].all(
+      error => error.abs() < 40
+    )
+  })
 }
 
 pub fn is_ink(color: TestColor) -> Bool { color.r < 50 and color.g < 45 and 25 < color.b < 60 }

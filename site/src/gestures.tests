@@ -1,11 +1,31 @@
-// Touch input on a phone, and when pointing starts and stops.
-import shading { Vec2, vec2 }
-import test_tabs { BrowserTab, css, role, wait }
+// Dragging, clicking and tapping the picture.
+import shading { vec2 }
+import test_tabs { css, wait }
 import ./harbor/layout { Layout }
 import ./schedule { Time, last_ink }
-import ./viewer { Viewer, caption, is_ink, is_narrating, open_playing }
+import ./viewer { Viewer, caption, is_ink, open_playing }
 
 with test_tabs
+
+test "dragging scrubs both ways, and a click plays or pauses" {
+  set_time_limit(2m)
+  tab = open_playing("/?seed=6")
+  tab.resize(800, 600)
+  tab.type("Time", "70000")
+  tab.point_at(css("canvas"), 400.0, 200.0)
+  tab.pointer_down()
+  tab.point_at(css("canvas"), 600.0, 200.0)
+  expect tab.value("Time") == "76000"
+  tab.point_at(css("canvas"), 300.0, 200.0)
+  tab.pointer_up()
+  expect tab.value("Time") == "67000" and tab.is_visible("Play")
+  tab.click(css("canvas"))
+  expect tab.is_visible("Pause")
+  tab.click(css("canvas"))
+  expect tab.is_visible("Play")
+}
+
+// ## Touch
 
 const last_push = "He can taste the salt. One last push…"
 
@@ -104,37 +124,5 @@ test "a tap stops pointing once the finger has gone on to a control" {
       tab.tap("Seed")
       expect caption(tab) == last_push
     }
-  }
-}
-
-type Move = earlier | later | flip | play_and_pause | button | timeline | next_tunnel
-
-test "pointing ends when anything moves the story on" {
-  set_time_limit(8m)
-  is_finger = each(true, false)
-  viewer = Viewer(6, 70_000, has_touch: is_finger)
-  tab = viewer.tab
-  tab.set_gpu_drawing(false)
-  for move in Move.all {
-    tab.type("Time", "70000")
-    sky = vec2(10 + F32(Int(move)) * 20, 18)
-    if is_finger { viewer.tap(sky) } else { viewer.point_at(sky) }
-    expect not is_narrating(tab)
-
-    match move {
-      :earlier => tab.press("left")
-      :later => tab.press("right")
-      :flip => tab.press("i")
-      :play_and_pause => for _ in 0..2 { tab.press("k") }
-      :button => tab.press_in("Break through", "enter")
-      :timeline => tab.type("Time", "71000")
-      :next_tunnel => {
-        tab.press("n")
-        tab.type("Time", "70000")
-      }
-    }
-
-    wait(2s)
-    expect is_narrating(tab)
   }
 }
