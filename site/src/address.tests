@@ -76,7 +76,7 @@ test "after the last seed, the address has 1" {
   expect tab.address() == "/?seed=1"
 }
 
-test "the rest of the address is kept" {
+test "a change of seed keeps the rest of the address" {
   set_time_limit(2m)
   tab = open_playing("/?seed=30&from=mail#top")
   tab.press("n")

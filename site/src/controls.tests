@@ -75,7 +75,7 @@ test "Pause acts on a long seed that has just been typed over a short one" {
   expect tab.value("Time") == "250"
 }
 
-test "and so does Next tunnel" {
+test "Next tunnel goes on from a long seed that has just been typed over a short one" {
   set_time_limit(3m)
   tab = type_over_30(4_294_967_286)
   click_slowly(tab, "Next tunnel")

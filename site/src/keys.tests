@@ -18,7 +18,7 @@ test "the timeline and the arrow keys scrub" {
   expect tab.is_visible("Spoonfuls: 2") and tab.value("Time") == "6100"
 }
 
-test "the other keys scrub back, cross the moment of truth, hurry and skip" {
+test "I crosses the moment of truth, the left arrow scrubs back, H hurries and N skips" {
   set_time_limit(2m)
   tab = open_playing("/?seed=6")
   tab.press("i")
@@ -48,7 +48,7 @@ test "after a click has paused it, the I key shows the whole laundry" {
   expect caption(viewer.tab) == "It's the prison laundry."
 }
 
-test "Escape still closes a tooltip" {
+test "Escape closes a tooltip, though it's also a shortcut" {
   set_time_limit(3m)
   tab = open_playing("/?seed=6")
   tab.hover("Break through")

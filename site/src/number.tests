@@ -47,7 +47,7 @@ test "the shirt has the whole of a short seed, and the last four digits of a lon
     == ["", expected, expected]
 }
 
-test "those shirts hang on both sides of the trousers" {
+test "the shirts of seeds 30, 1230, 4566 and 7998 hang on both sides of the trousers" {
   sides = [u32(30), 1230, 4566, 7998].map(seed => {
     if chest_of(seed).at.x < heavens(seed).1.uniforms.at.x { "left" } else { "right" }
   })
@@ -98,7 +98,7 @@ test "in every mix, four digits are in full view" {
   expect_in_view(each(every_mix()) + 2400)
 }
 
-test "any other seed's number is in full view too" (seed: u32) {
+test "any seed's number is in full view" (seed: u32) {
   set_time_limit(3m)
   expect_in_view(seed)
 }

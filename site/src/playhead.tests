@@ -1,4 +1,4 @@
-test "it plays, hurries and pauses" {
+test "the playhead plays, hurries and pauses" {
   var playhead = Playhead { seed: 7 }
   playhead.advance(100)
   playhead.is_hurried = true

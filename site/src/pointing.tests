@@ -142,7 +142,7 @@ test "the dot is under the pointer on both sides of square, at any density" {
   }
 }
 
-test "and on a canvas that has fewer pixels than the screen does" {
+test "the dot is under the pointer on a canvas that has fewer pixels than the screen does" {
   set_time_limit(8m)
   tab = Viewer(30, 6000).tab
   tab.resize(900, 1004, pixel_ratio: 3.0)

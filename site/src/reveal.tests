@@ -81,7 +81,7 @@ test "all of a figure's ink is drawn in its own turn, under one caption, and the
   expect_in_step(Picture(each(sample_seeds() + [30, 31, 32])))
 }
 
-test "any other seed's reveal keeps in step too" (seed: u32) {
+test "any seed's ink keeps in step with its captions" (seed: u32) {
   set_time_limit(3m)
   expect_in_step(Picture(seed))
 }

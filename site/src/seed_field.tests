@@ -63,7 +63,7 @@ test "digits outlast the end of a tunnel, and after Enter the field follows the 
   expect is_on(tab, 1231) and tab.is_focused("Seed")
 }
 
-test "so do digits that are the same as the seed that they replaced" {
+test "typed digits outlast the end of a tunnel, even if they spell the seed that they replaced" {
   set_time_limit(2m)
   tab = type_as_tunnel_ends("30")
   for key in ["5", "enter"] { tab.press(key) }

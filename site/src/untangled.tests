@@ -45,7 +45,7 @@ test "the bulb's cord is whole, and no other ink comes near it" {
   expect_clear_cord(u32(each(0..8) * 3 + 32))
 }
 
-test "in any other orchard, the bulb's cord is clear too" (seed: u32) {
+test "in any orchard, the bulb's cord is clear" (seed: u32) {
   set_time_limit(3m)
   expect_clear_cord(min(seed, 4_294_967_294) / 3 * 3 + 2)
 }
@@ -90,7 +90,7 @@ test "the nearer figures stay below the carts' wheels, and the guard's head stan
   expect_clear_carts(each(List.filled_by(8, k => u32(k * 3 + 31)) + [196_606]))
 }
 
-test "in any other mountains, the carts and the guard's head are clear too" (seed: u32) {
+test "in any mountains, the carts' wheels and the guard's head are clear" (seed: u32) {
   set_time_limit(3m)
   expect_clear_carts(min(seed, 4_294_967_294) / 3 * 3 + 1)
 }
@@ -128,7 +128,7 @@ test "nearer things hide at most a quarter of a main figure's ink, in every mix"
     == []
 }
 
-test "they hide at most a quarter in any other picture too" (seed: u32) {
+test "in any picture, nearer things hide at most a quarter of a main figure's ink" (seed: u32) {
   set_time_limit(3m)
   expect percents_hidden(seed).filter(percent => not (percent <= 25)) == []
 }

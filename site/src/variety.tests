@@ -162,6 +162,4 @@ test "every figure is on the canvas, with the guard at the far end of the tunnel
   expect common_looks(each(Dream.all)).all(look => look.is_sound())
 }
 
-test "any other seed keeps its figures on the canvas too" (seed: u32) {
-  expect Look(seed).is_sound()
-}
+test "any seed keeps its figures on the canvas" (seed: u32) { expect Look(seed).is_sound() }

@@ -51,7 +51,7 @@ test "in each mix that has whales, socks enclose the spout" {
   expect_socks(each(u32(0), 48, 33, 39, 42, 96, 4_294_967_295))
 }
 
-test "any other whale's spout is socks too" (round: u16, mix: u8) {
+test "any whale's spout is socks" (round: u16, mix: u8) {
   set_time_limit(3m)
   expect_socks(u32(round) * 24 + [u32(0), 9, 15, 18][mix % 4])
 }
@@ -66,7 +66,7 @@ test "the sack's outline is torn open where the socks come through, and goes on 
   expect crossings == [true, false, false, true]
 }
 
-test "pointing at the spout still speaks of the whales" {
+test "pointing at the spout speaks of the whales" {
   set_time_limit(2m)
   (picture, hoped) = (Picture(48), "A great, soft thud. Whales, slapping their tails!")
   expect tally(picture, 72_000) == "Spoonfuls: 43,196"
