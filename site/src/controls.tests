@@ -1,6 +1,6 @@
 // The buttons and the timeline.
 import test_tabs { BrowserTab, css, wait }
-import ./viewer { caption, click_slowly, open_playing }
+import ./viewer { caption, click_slowly, open_playing, open_scrubbed }
 
 with test_tabs
 
@@ -139,4 +139,15 @@ test "a tap on the picture pauses a typed seed, but one in the field leaves the 
   expect tab.address() == "/?seed=30" and tab.value("Seed") == "36"
   tab.tap(css("canvas"))
   expect tab.address() == "/?seed=36" and tab.is_visible("Play")
+}
+
+test "a drag on the picture scrubs a typed seed" {
+  set_time_limit(3m)
+  tab = open_scrubbed(10_000)
+  tab.type("Seed", "36")
+  tab.point_at(css("canvas"), 100.0, 130.0)
+  tab.pointer_down()
+  tab.point_at(css("canvas"), 650.0, 130.0)
+  tab.pointer_up()
+  expect tab.address() == "/?seed=36" and tab.value("Time") == "12000" and tab.is_visible("Play")
 }

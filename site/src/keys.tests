@@ -4,7 +4,7 @@ import test_tabs { BrowserTab, role, wait }
 import ./app { commands }
 import ./harbor/layout { Layout }
 import ./schedule { last_ink }
-import ./viewer { Viewer, caption, hold, is_ink, is_narrating, open_playing }
+import ./viewer { Viewer, caption, hold, is_ink, is_narrating, open_playing, open_scrubbed }
 
 with test_tabs
 
@@ -30,6 +30,57 @@ test "I crosses the moment of truth, the left arrow scrubs back, H hurries and N
   expect tab.attribute("Hurry", "aria-pressed") == "true"
   tab.press("n")
   expect tab.value("Seed") == "7"
+}
+
+test "the arrows stop at each end of a tunnel, and don't go on to another" {
+  set_time_limit(2m)
+  tab = open_scrubbed(200)
+  for _ in 0..2 {
+    tab.press_in("Play", "left")
+    expect tab.value("Time") == "0"
+  }
+
+  tab.type("Time", "97800")
+  for _ in 0..2 { tab.press_in("Play", "right") }
+  wait(2s)
+  expect (tab.value("Seed"), tab.value("Time")) == ("30", "98000") and tab.is_visible("Play")
+}
+
+test "I jumps to the breakthrough and glides on, and a second I turns it back" {
+  set_time_limit(2m)
+  tab = open_scrubbed(10_000)
+  tab.press("i")
+  expect tab.value("Time") == "72000"
+  wait(1s)
+  expect tab.value("Time") == "80000"
+  tab.press("i")
+  wait(500ms)
+  expect tab.value("Time") == "76000"
+  wait(2s)
+  expect tab.value("Time") == "72000" and caption(tab) == "He can taste the salt. One last push…"
+}
+
+test "Hurry carries over to the next tunnel, but doesn't speed up a glide" {
+  set_time_limit(2m)
+  tab = open_playing("/?seed=30")
+  tab.resize(1100, 760)
+  for key in ["h", "n"] { tab.press(key) }
+  wait(2s)
+  expect (tab.value("Seed"), tab.value("Time")) == ("31", "8000")
+  expect tab.attribute("Hurry", "aria-pressed") == "true"
+  tab.press("i")
+  wait(1s)
+  expect tab.value("Time") == "80000"
+}
+
+test "K during a glide plays on from there" {
+  set_time_limit(2m)
+  tab = open_scrubbed(10_000)
+  tab.press("i")
+  wait(500ms)
+  tab.press("k")
+  wait(1s)
+  expect tab.value("Time") == "77000" and tab.is_visible("Pause")
 }
 
 test "after a click has paused it, the I key shows the whole laundry" {

@@ -6,7 +6,7 @@ import ./clue { Clue }
 import ./harbor/layout as harbor
 import ./schedule { last_ink }
 import ./underground/blob { dot }
-import ./viewer { Viewer, caption, is_ink, is_narrating }
+import ./viewer { Viewer, caption, is_ink, is_narrating, open_scrubbed }
 
 with test_tabs
 
@@ -36,6 +36,17 @@ test "the starfish, a bird and the cloud have their own truths, and trails to a 
     viewer.point_at(at)
     expect caption(viewer.tab).ends_with(truth) and viewer.shows(dot(at, 0.95, srgb(clue.color)))
   }
+}
+
+test "a mouse that comes to rest on the picture during a glide doesn't point or stop it" {
+  set_time_limit(2m)
+  tab = open_scrubbed(10_000)
+  tab.press("i")
+  wait(500ms)
+  tab.point_at(css("canvas"), 500.0, 130.0)
+  expect tab.value("Time") == "76000" and caption(tab) == "The surf is suds."
+  wait(2s)
+  expect tab.value("Time") == "85000" and caption(tab) == "It's the prison laundry."
 }
 
 type Move = earlier | later | flip | play_and_pause | button | timeline | next_tunnel

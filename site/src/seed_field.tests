@@ -1,7 +1,7 @@
 // What's typed in the Seed field. controls.tests has the presses that come straight after.
 import random
 import test_tabs { BrowserTab, wait }
-import ./viewer { caption, enter_seed, open_playing }
+import ./viewer { caption, enter_seed, open_playing, open_scrubbed }
 
 with test_tabs
 
@@ -38,6 +38,18 @@ test "typing the seed that's showing doesn't restart it" {
     tab.press(key)
     expect is_on(tab, 30) and tab.value("Time") == "9000"
   }
+}
+
+test "shortcuts are only text in the field, and a button then acts on the seed that's showing" {
+  set_time_limit(2m)
+  tab = open_scrubbed(10_000)
+  tab.press_in("Seed", "end")
+  for key in ["n", "k", "left"] { tab.press(key) }
+  expect (tab.value("Seed"), tab.value("Time")) == ("30nk", "10000") and tab.is_visible("Play")
+  tab.click("Break through")
+  expect is_on(tab, 30)
+  wait(2s)
+  expect tab.value("Time") == "85000"
 }
 
 // ## While the story goes on
@@ -85,6 +97,13 @@ test "text that outlasts a tunnel can still be refused" {
   expect tab.is_visible("Seed: This isn't valid.") and tab.value("Seed") == "12x"
   tab.press("shift+tab")
   expect is_on(tab, 31)
+}
+
+test "invalid text that outlasts a tunnel is dropped without a notice, if it's left without Enter" {
+  set_time_limit(2m)
+  tab = type_as_tunnel_ends("12x")
+  tab.press("shift+tab")
+  expect is_on(tab, 31) and not tab.is_visible("Seed: This isn't valid.")
 }
 
 // ## A plain model

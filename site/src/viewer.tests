@@ -19,6 +19,14 @@ pub fn open_playing(address: Str, has_touch: Bool = false) -> BrowserTab {
   tab
 }
 
+// Seed 30 in a window 1100 by 760, paused at this time.
+pub fn open_scrubbed(time: Time) -> BrowserTab {
+  tab = open_playing("/?seed=30")
+  tab.resize(1100, 760)
+  tab.type("Time", "{time}")
+  tab
+}
+
 pub fn caption(tab: BrowserTab) -> Text { tab.texts(css(".caption")).join("") }
 
 pub fn enter_seed(tab: BrowserTab, typed: Str) {
