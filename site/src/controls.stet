@@ -58,16 +58,19 @@ view IconButton(command: Command, label: Str, icon: icons.Drawing, ...button) {
   <Button command={command} icon={icon} class="icon ghost" aria-label={label} data-tip={label} .../>
 }
 
-// A click runs the command that the button had when the pointer went down. A typed seed may have
-// opened since then, or the story moved on, and turned Play into Pause.
+// A button does what its label said when it was pressed. Between the press and the click, a typed
+// seed may open or the story move on, and turn Play into Pause. So this keeps the press's command.
 view Button(command: Command, text: Str = "", icon: icons.Drawing? = none, ...button) {
   var pressed: Command? = none
 
-  fn click(is_by_pointer: Bool) {
+  // Enter and Space click too, with a count of 0. They have no press of their own, and mustn't use
+  // one that was dragged off the button and never clicked.
+  fn click(event: PointerEvent) {
+    is_by_pointer = event.click_count > 0
     player.run(if @pressed.take() is some(chosen) and is_by_pointer { chosen } else { command })
   }
 
-  <button on.pointerdown={@pressed = command} on.click={click(event.click_count > 0)} ...>
+  <button on.pointerdown={@pressed = command} on.click={click(event)} ...>
     if icon is some(drawing) { <Icon name={drawing}/> } else { {text} }
   </button>
 }

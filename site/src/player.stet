@@ -11,6 +11,8 @@ import ./stage
 
 const nudge_ms = 500
 
+// A key toggles, by `play_or_pause` or `flip`. A button can't, since it has to do what its label
+// said even if the state has changed under the press. So it has a command for each of its labels.
 pub type Command =
   | play
   | pause
